@@ -1,0 +1,62 @@
+// Splits a planner's file into lines that nest by their indentation, each a keyword and its text.
+import unicode
+
+// Where a line stands, as "FILE:LINE".
+pub type Place = Text
+
+pub data Entry { place: Place, keyword: Text, text: Text, children: List<Entry> = [] }
+
+pub data Mistake { place: Place, message: Text }
+
+pub fn Entry.mistake(self, message: Str) -> Mistake { Mistake { place: @place, message } }
+
+// The deepest lines describe a step, which is under a task or a state.
+const deepest = 3
+
+pub fn parse(file_name: Str, text: Str) -> List<Entry> {
+  var entries = List<Entry>()
+  var indents: List<Str> = [""]  // Those of the last line and the lines that it's under.
+  for index, line in text.lines() {
+    content = unicode.trim(line)
+    if content.is_empty() or content.starts_with("#") { continue }
+    entry = parse_line("{file_name}:{index + 1}", content)
+
+    // Indentation decides whether a need is a step's or a whole task's, so none is guessed at.
+    indent = line[..line.size - line.trim_start().size]
+    if not line.trim_start().starts_with(content) {
+      fail entry.mistake("indent with plain spaces or tabs")
+    }
+
+    previous = indents[indents.size - 1]
+    if indents.find(indent) is some(depth) {
+      indents.truncate(depth + 1)
+    } else if indent.starts_with(previous) and not entries.is_empty() and indents.size < deepest {
+      indents.push(indent)
+    } else {
+      fail entry.mistake("the indentation doesn't line up with a line above")
+    }
+
+    add_at_depth(edit entries, indents.size - 1, entry)
+  }
+
+  entries
+}
+
+fn parse_line(place: Str, content: Str) -> Entry {
+  spaced = content.words().list().join(" ")
+  if spaced.char_list().any(char => char.is_unsafe_to_print()) {
+    fail Mistake { place, message: "the line has a control character" }
+  }
+
+  (keyword, text) = spaced.cut(' ')
+  Entry {
+    place,
+    keyword,
+    text: text else fail Mistake { place, message: "expected some text after '{keyword}'" },
+  }
+}
+
+fn add_at_depth(edit entries: List<Entry>, depth: Int, take entry: Entry) {
+  if depth == 0 { return entries.push(entry) }
+  add_at_depth(edit entries[entries.size - 1].children, depth - 1, entry)
+}

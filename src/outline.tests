@@ -1,0 +1,31 @@
+fn shape(entries: [Entry]) -> Text {
+  entries.map(entry => "{entry.keyword}={entry.text}({shape(entry.children)})").join(" ")
+}
+
+test "lines nest by their indentation" {
+  text = "task a\n  step b\n    needs c\n  needs d\nvisit e\n\ttask a"
+  expect shape(parse("f", text)) == "task=a(step=b(needs=c()) needs=d()) visit=e(task=a())"
+}
+
+test "comments, blank lines, extra spaces and what Windows adds are passed over" {
+  entries = parse("f", "\u{feff}# note\r\n\r\n   # note\r\nstep \t Løsne  bolt #3 \r\n")
+  expect entries == [Entry { place: "f:4", keyword: "step", text: "Løsne bolt #3" }]
+}
+
+test "indentation that could mean two things is refused" {
+  text = each(
+    "\n\n\n  a b",
+    "a b\n  a b\n      a b\n    a b",
+    "a b\n\n  a b\n\ta b",
+    "a b\n a b\n  a b\n   a b",
+    "a b\n\n  a b\n  \u{a0}a b",
+  )
+  expect parse("f", text) fails Mistake { place: "f:4", .. }
+}
+
+expect parse("f", "task") fails Mistake { message: "expected some text after 'task'", .. }
+
+expect parse("f", "task \u{1b}[2J") fails Mistake {
+  message: "the line has a control character",
+  ..,
+}
