@@ -30,3 +30,49 @@ pub data Procedure { name: Text, kind: Kind, holds: List<Need> = [], steps: Step
 pub data Visit { turbine: Text, tasks: List<ProcedureId> }
 
 pub data Catalog { procedures: List<Procedure>, visits: List<Visit> }
+
+pub fn Procedure.all_needs(self) -> List<Need> {
+  claim every need in @holds { result.has(need) }
+  claim every step in @steps {
+    every need in step.needs { result.has(need) }
+  }
+
+  @holds + @steps.flat_map(step => step.needs)
+}
+
+// Returns these needs and all that's in force with them, since an entered state holds others.
+pub fn implied_needs(procedures: [Procedure], needs: [Need]) -> List<Need> {
+  claim every need in needs { result.has(need) }
+  claim every need in result {
+    every held in held_with(procedures, need) { result.has(held) }
+  }
+
+  var found = List<Need>(), next = 0
+  for need in needs { found.push_unique(need) }
+  while next < found.size {
+    invariant next <= found.size
+    invariant every at in 0..next {
+      every held in held_with(procedures, found[at]) { found.has(held) }
+    }
+
+    for held in held_with(procedures, found[next]) { found.push_unique(held) }
+    next += 1
+  }
+
+  found
+}
+
+fn held_with(procedures: [Procedure], need: Need) -> [Need] {
+  if need.is_entered { procedures[need.state].holds } else { [] }
+}
+
+// Rivals are two tasks that need opposite states, at any of their steps, directly or not.
+pub fn are_rivals(procedures: [Procedure], one: ProcedureId, other: ProcedureId) -> Bool {
+  if one == other or procedures[one].kind is not :task or procedures[other].kind is not :task {
+    return false
+  }
+
+  others_needs = implied_needs(procedures, procedures[other].all_needs())
+  implied_needs(procedures, procedures[one].all_needs())
+    .any(need => others_needs.has(need.opposite()))
+}

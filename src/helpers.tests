@@ -1,5 +1,6 @@
 // Samples that the tests of several modules share.
 import ./catalog { Catalog }
+import ./checklist { Line }
 import ./outline
 import ./reader
 
@@ -7,4 +8,17 @@ import ./reader
 pub fn described(text: Str) -> Catalog {
   levels = outline.parse("levels", "level Base: 0 m\nlevel Yaw: 90 m\nlevel Top: 100 m")
   reader.read_catalog(levels + outline.parse("f", text))
+}
+
+// Finds the lines for steps that each have one word of their own, as in "lock grease unlock".
+pub fn lines_of(sample: Catalog, words: Str) -> List<Line> {
+  words.words().map(word => {
+    for id, procedure in sample.procedures {
+      if procedure.steps.find_where(step => step.text == word) is some(step) {
+        return Line { procedure: id, step }
+      }
+    }
+
+    panic("the sample has no such step")
+  })
 }

@@ -1,0 +1,132 @@
+// The safety rules. A planner may propose any order of steps, but it only becomes a Checklist, and
+// can be printed, by passing `check`.
+import ./catalog { Need, Procedure, ProcedureId, are_rivals }
+
+pub data Line { procedure: ProcedureId, step: Size }
+
+pub type Checklist {
+  pub readonly procedures: [Procedure],
+  pub readonly tasks: List<ProcedureId>,
+  pub readonly lines: List<Line>,
+}
+  claim every at in 0..@lines.size { is_next_step(@procedures, @lines[..at], @lines[at]) }
+  claim every at in 0..@lines.size { has_its_needs(@procedures, @lines[..at], @lines[at]) }
+  claim every at in 0..@lines.size { waits_for_rivals(@procedures, @lines[..at], @lines[at]) }
+  claim every at in 0..@lines.size { holds_are_kept(@procedures, @lines[..at]) }
+  claim is_complete(@procedures, @tasks, @lines)
+
+pub type Breach = out_of_order | need_not_met | rival_under_way | hold_broken | incomplete
+
+pub fn check(procedures: [Procedure], tasks: [ProcedureId], lines: [Line]) -> Checklist {
+  var done = List.filled(procedures.size, 0)
+  for at, line in lines {
+    invariant tallies(procedures, done, lines[..at])
+    invariant every past in 0..at { is_next_step(procedures, lines[..past], lines[past]) }
+    invariant every past in 0..at { has_its_needs(procedures, lines[..past], lines[past]) }
+    invariant every past in 0..at { waits_for_rivals(procedures, lines[..past], lines[past]) }
+    invariant every past in 0..at { holds_are_kept(procedures, lines[..past]) }
+
+    procedure = procedures[line.procedure]
+    if line.step != done[line.procedure] % procedure.steps.size { fail Breach.out_of_order }
+    if not are_met(procedures, done, procedure.holds) { fail Breach.need_not_met }
+    if not are_met(procedures, done, procedure.steps[line.step].needs) { fail Breach.need_not_met }
+    for id, other in procedures {
+      if done[id] % other.steps.size == 0 { continue }
+      if not are_met(procedures, done, other.holds) { fail Breach.hold_broken }
+      if are_rivals(procedures, id, line.procedure) { fail Breach.rival_under_way }
+    }
+
+    done[line.procedure] += 1
+  }
+
+  for id, procedure in procedures {
+    is_finished = match procedure.kind {
+      :task => done[id] == if tasks.has(id) { procedure.steps.size } else { 0 }
+      :state(_, _) => done[id] % procedure.steps.size == 0
+    }
+
+    if not is_finished { fail Breach.incomplete }
+  }
+
+  Checklist { procedures, tasks, lines }
+}
+
+fn are_met(procedures: [Procedure], done: [Int], needs: [Need]) -> Bool {
+  needs.all(need => {
+    state = procedures[need.state]
+    state.kind is :state(entering_steps, _)
+      and done[need.state] % state.steps.size == if need.is_entered { entering_steps } else { 0 }
+  })
+}
+
+// No step of a task ever comes between two steps of a task that needs the opposite state.
+pub proof fn rivals_never_interleave(checklist: Checklist, first: Size, middle: Size, last: Size) {
+  require first < middle < last < checklist.lines.size
+  require checklist.lines[first].procedure == checklist.lines[last].procedure
+  claim not are_rivals(
+    checklist.procedures,
+    checklist.lines[first].procedure,
+    checklist.lines[middle].procedure,
+  )
+
+  lines = checklist.lines
+  task = lines[first].procedure
+  prove is_next_step(checklist.procedures, lines[..first], lines[first])
+  prove lines == lines[..middle] + lines[middle..]
+  prove lines[..middle][first].procedure == task
+    and lines[middle..][last - middle].procedure == task
+  prove 0 < steps_done(lines[..middle], task) < steps_done(lines, task)
+  prove waits_for_rivals(checklist.procedures, lines[..middle], lines[middle])
+}
+
+spec fn tallies(procedures: [Procedure], done: [Int], before: [Line]) -> Bool {
+  done.size == procedures.size and every id in 0..done.size { done[id] == steps_done(before, id) }
+}
+
+spec fn steps_done(before: [Line], id: Int) -> Int { before.count(line => line.procedure == id) }
+
+// How far a procedure has come after these lines. It's 0 unless the procedure is under way.
+spec fn progress(procedures: [Procedure], before: [Line], id: Int) -> Int {
+  procedure = procedures.get(id) else return 0
+  steps_done(before, id) % procedure.steps.size
+}
+
+spec fn is_in_force(procedures: [Procedure], before: [Line], need: Need) -> Bool {
+  state = procedures.get(need.state) else return false
+  :state(entering_steps, _) = state.kind else return false
+  progress(procedures, before, need.state) == if need.is_entered { entering_steps } else { 0 }
+}
+
+spec fn is_next_step(procedures: [Procedure], before: [Line], line: Line) -> Bool {
+  line.procedure < procedures.size and line.step == progress(procedures, before, line.procedure)
+}
+
+spec fn has_its_needs(procedures: [Procedure], before: [Line], line: Line) -> Bool {
+  procedure = procedures.get(line.procedure) else return false
+  step = procedure.steps.get(line.step) else return false
+  (every need in procedure.holds { is_in_force(procedures, before, need) })
+    and every need in step.needs { is_in_force(procedures, before, need) }
+}
+
+spec fn waits_for_rivals(procedures: [Procedure], before: [Line], line: Line) -> Bool {
+  every id in 0..procedures.size {
+    if progress(procedures, before, id) != 0 { not are_rivals(procedures, id, line.procedure) }
+  }
+}
+
+spec fn holds_are_kept(procedures: [Procedure], before: [Line]) -> Bool {
+  every id, procedure in procedures {
+    if progress(procedures, before, id) != 0 {
+      every need in procedure.holds { is_in_force(procedures, before, need) }
+    }
+  }
+}
+
+spec fn is_complete(procedures: [Procedure], tasks: [ProcedureId], lines: [Line]) -> Bool {
+  every id, procedure in procedures {
+    match procedure.kind {
+      :task => steps_done(lines, id) == if tasks.has(id) { procedure.steps.size } else { 0 }
+      :state(_, _) => progress(procedures, lines, id) == 0
+    }
+  }
+}
