@@ -8,6 +8,15 @@ pub const boarding_height: Height = 0
 
 pub data Level { name: Text, height: Height }
 
+pub type ItemKind = tool | consumable(unit: Text?)
+pub data Item { name: Text, kind: ItemKind }
+
+pub type Quantity = Decimal(3)
+
+// The range leaves room to add up far more lines than fit in memory.
+pub type StatedQuantity = Quantity where 0 < it <= 1_000_000
+pub data Amount { item: Item, quantity: StatedQuantity }
+
 // A position in a list of procedures.
 pub type ProcedureId = Size
 
@@ -16,7 +25,7 @@ pub data Need { state: ProcedureId, is_entered: Bool }
 
 pub fn Need.opposite(self) -> Need { Need { state: @state, is_entered: not @is_entered } }
 
-pub data Step { text: Text, level: Level, needs: List<Need> = [] }
+pub data Step { text: Text, level: Level, needs: List<Need> = [], uses: List<Amount> = [] }
 
 pub type Steps = List<Step> where it.size > 0
 
@@ -24,8 +33,15 @@ pub type Steps = List<Step> where it.size > 0
 pub type Kind = task | state(entering_steps: Size, opposite_name: Text)
 
 // A task or a state. It's under way from its first step until its last, and all that it `holds`
-// has to stay in force for that long.
-pub data Procedure { name: Text, kind: Kind, holds: List<Need> = [], steps: Steps }
+// has to stay in force for that long. The tools that it `keeps`, such as a padlock, are in place
+// for that long too, so no step can use them.
+pub data Procedure {
+  name: Text,
+  kind: Kind,
+  holds: List<Need> = [],
+  keeps: List<Amount> = [],
+  steps: Steps,
+}
 
 pub data Visit { turbine: Text, tasks: List<ProcedureId> }
 

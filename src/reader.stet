@@ -1,6 +1,9 @@
 // Turns an outline into a catalog. A name may be used before the line that declares it.
 import unicode
-import ./catalog { Catalog, Height, Level, Metres, Need, Procedure, ProcedureId, Step, Visit }
+import ./catalog {
+  Amount, Catalog, Height, Item, Level, Metres, Need, Procedure, ProcedureId, Quantity,
+  StatedQuantity, Step, Visit,
+}
 import ./outline { Entry }
 
 // The things of one kind that have been declared, by name.
@@ -22,6 +25,7 @@ fn Names.find<T: Copy + Owned>(self, entry: Entry, name: Str) -> T {
 
 type Reader {
   levels: Names<Level> = Names { noun: "level" },
+  items: Names<Item> = Names { noun: "tool or consumable" },
   needs: Names<Need> = Names { noun: "state" },
   tasks: Names<ProcedureId> = Names { noun: "task" },
   turbines: Names<()> = Names { noun: "visit" },
@@ -35,6 +39,10 @@ pub fn read_catalog(entries: [Entry]) -> Catalog {
         level = read_level(entry)
         reader.levels.declare(entry, level.name, level)
       }
+      "tool" | "consumable" => {
+        item = read_item(entry)
+        reader.items.declare(entry, item.name, item)
+      }
       "state" => {
         reader.declare_state(entry, procedures.size)
         procedures.push(entry)
@@ -47,7 +55,7 @@ pub fn read_catalog(entries: [Entry]) -> Catalog {
         reader.turbines.declare(entry, entry.text, ())
         visits.push(entry)
       }
-      else => fail entry.mistake("expected level, state, task or visit, not '{entry.keyword}'")
+      else => fail entry.mistake("expected level, tool, consumable, state, task or visit")
     }
   }
 
@@ -73,6 +81,22 @@ fn parse_height(measure: Str?) -> Height? {
   Height.of(try Metres.read(number.trim()))
 }
 
+fn read_item(entry: Entry) -> Item {
+  allow_only(entry, [])
+  (name, after_colon) = entry.text.cut(':')
+  unit: Text? = after_colon?.trim()
+  if entry.keyword == "tool" {
+    if unit is not none {
+      fail entry.mistake("a tool has no unit, and its name has no colon")
+    }
+
+    return Item { name: name.trim(), kind: :tool }
+  }
+
+  if unit == "" { fail entry.mistake("expected a unit after the colon") }
+  Item { name: name.trim(), kind: :consumable(unit) }
+}
+
 fn Reader.declare_state(edit self, entry: Entry, state: ProcedureId) {
   entered = Need { state, is_entered: true }
   @declare_need(entry, entered)
@@ -85,23 +109,25 @@ fn Reader.declare_need(edit self, entry: Entry, need: Need) {
 }
 
 fn Reader.read_state(self, entry: Entry) -> Procedure {
-  allow_only(entry, ["opposite", "at", "needs"], steps: ["enter", "undo"])
+  allow_only(entry, ["opposite", "at", "needs", "uses", "keeps"], steps: ["enter", "undo"])
   entering = @read_steps(entry, "enter")
   opposite_name = only_child(entry, "opposite")?.text else "not {entry.text}"
   Procedure {
     name: entry.text,
     kind: :state(entering_steps: entering.size, opposite_name),
     holds: @read_needs(entry),
+    keeps: @read_amounts(entry, "keeps", are_tools: true),
     steps: entering + @read_steps(entry, "undo"),
   }
 }
 
 fn Reader.read_task(self, entry: Entry) -> Procedure {
-  allow_only(entry, ["at", "needs"], steps: ["step"])
+  allow_only(entry, ["at", "needs", "uses", "keeps"], steps: ["step"])
   Procedure {
     name: entry.text,
     kind: :task,
     holds: @read_needs(entry),
+    keeps: @read_amounts(entry, "keeps", are_tools: true),
     steps: @read_steps(entry, "step"),
   }
 }
@@ -116,7 +142,7 @@ fn Reader.read_steps(self, procedure: Entry, keyword: Str) -> List<Step> {
 }
 
 fn Reader.read_step(self, procedure: Entry, entry: Entry) -> Step {
-  allow_only(entry, ["at", "needs"])
+  allow_only(entry, ["at", "needs", "uses"])
   usual_level = @read_at(procedure)
   level = @read_at(entry) else usual_level
   Step {
@@ -124,6 +150,7 @@ fn Reader.read_step(self, procedure: Entry, entry: Entry) -> Step {
     level: level
       else fail entry.mistake("neither the step nor its {procedure.keyword} has an 'at' line"),
     needs: @read_needs(entry),
+    uses: @read_uses(procedure, entry),
   }
 }
 
@@ -135,6 +162,60 @@ fn Reader.read_at(self, entry: Entry) -> Level? {
 fn Reader.read_needs(self, entry: Entry) -> List<Need> {
   children(entry, "needs").map(line => @needs.find(line, line.text))
 }
+
+// A step uses what it names, and its procedure's tools. If both name a tool, the larger number
+// counts.
+fn Reader.read_uses(self, procedure: Entry, step: Entry) -> List<Amount> {
+  var amounts = @read_amounts(procedure, "uses", are_tools: true)
+  for amount in @read_amounts(step, "uses") {
+    if edit amounts.first_where(usual => usual.item == amount.item) is some(usual) {
+      usual.quantity = max(usual.quantity, amount.quantity)
+    } else {
+      amounts.push(amount)
+    }
+  }
+
+  amounts
+}
+
+fn Reader.read_amounts(self, entry: Entry, keyword: Str, are_tools: Bool = false) -> List<Amount> {
+  var amounts = List<Amount>()
+  for line in children(entry, keyword) {
+    (name, measure) = line.text.cut(':')
+    item = @items.find(line, name.trim())
+    if are_tools and item.kind is not :tool {
+      fail line.mistake("'{item.name}' is a consumable, so it goes under the step that uses it up")
+    }
+
+    if amounts.any(amount => amount.item == item) {
+      fail line.mistake("'{item.name}' is listed twice")
+    }
+
+    amounts.push(Amount { item, quantity: read_quantity(line, item, measure else "1") })
+  }
+
+  amounts
+}
+
+fn read_quantity(line: Entry, item: Item, measure: Str) -> StatedQuantity {
+  (number, unit) = measure.trim().cut(' ')
+  quantity = parse_quantity(number) else fail line.mistake(
+    "expected a number from 0.001 to 1000000, such as 2 or 0.25, not '{number}'"
+  )
+  match item.kind {
+    :tool => if unit is not none or quantity % 1 != 0 {
+      fail line.mistake("'{item.name}' is a tool, so it takes a whole number and no unit")
+    }
+    :consumable(none) => if unit is not none { fail line.mistake("'{item.name}' has no unit") }
+    :consumable(some(declared)) => if unit != declared {
+      fail line.mistake("'{item.name}' takes a quantity in {declared}")
+    }
+  }
+
+  quantity
+}
+
+fn parse_quantity(number: Str) -> StatedQuantity? { StatedQuantity.of(try Quantity.read(number)) }
 
 fn Reader.read_visit(self, entry: Entry) -> Visit {
   allow_only(entry, ["task"])

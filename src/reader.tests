@@ -74,3 +74,52 @@ test "a height is a number of metres" {
   height = each("", ": 5", ": 5 ft", ": 5 mm", ": 1,5 m", ": 1000.01 m", ": 0.001 m")
   expect mistake_in("level L{height}").starts_with("f:1: expected a name and a height")
 }
+
+const stores = "tool jack\ntool lamp\nconsumable grease: kg\nconsumable rag"
+
+fn listed(amounts: [Amount]) -> Text {
+  amounts.map(amount => "{amount.item.name} {amount.quantity}").join(", ")
+}
+
+test "every step uses its task's tools, and may use more" {
+  task = described("""
+    task t
+      at Top
+      keeps jack
+      uses jack: 2
+      uses lamp: 2
+      step a
+      step b
+        uses jack: 3
+        uses lamp
+        uses grease: 0.25 kg
+        uses rag: 4
+    {stores}
+    """).procedures[0]
+  expect listed(task.keeps) == "jack 1.000"
+  expect listed(task.steps[0].uses) == "jack 2.000, lamp 2.000"
+  expect listed(task.steps[1].uses) == "jack 3.000, lamp 2.000, grease 0.250, rag 4.000"
+}
+
+fn mistake_in_step(lines: Str) -> Text { mistake_in("task t\n at Top\n step s\n{lines}\n{stores}") }
+
+test "a quantity is positive, exact and in range" {
+  number = each("0", "-1", "0,5", "0.0005", "1000001", "99999999999999999999")
+  expect mistake_in_step("  uses grease: {number} kg").starts_with("f:4: expected a number")
+}
+
+test "units have to match, so that sums mean something" {
+  expect mistake_in_step(each("  uses grease", "  uses grease: 1", "  uses grease: 400 g"))
+    == "f:4: 'grease' takes a quantity in kg"
+  expect mistake_in_step("  uses rag: 1 box") == "f:4: 'rag' has no unit"
+  expect mistake_in_step(each("  uses jack: 1.5", "  uses jack: 1 pair"))
+    == "f:4: 'jack' is a tool, so it takes a whole number and no unit"
+  expect mistake_in("tool jack: t") == "f:1: a tool has no unit, and its name has no colon"
+  expect mistake_in("consumable oil:") == "f:1: expected a unit after the colon"
+}
+
+test "an amount that could be counted in two ways is refused" {
+  expect mistake_in_step("  uses rag\n  uses rag") == "f:5: 'rag' is listed twice"
+  expect mistake_in_step(each(" uses rag", " keeps rag"))
+    == "f:4: 'rag' is a consumable, so it goes under the step that uses it up"
+}
