@@ -1,6 +1,6 @@
 // The safety rules. A planner may propose any order of steps, but it only becomes a Checklist, and
 // can be printed, by passing `check`.
-import ./catalog { Need, Procedure, ProcedureId, are_rivals }
+import ./catalog { Need, Procedure, ProcedureId, Step, are_rivals }
 
 pub data Line { procedure: ProcedureId, step: Size }
 
@@ -14,6 +14,10 @@ pub type Checklist {
   claim every at in 0..@lines.size { waits_for_rivals(@procedures, @lines[..at], @lines[at]) }
   claim every at in 0..@lines.size { holds_are_kept(@procedures, @lines[..at]) }
   claim is_complete(@procedures, @tasks, @lines)
+
+pub fn Checklist.step(self, line: Line) -> read Step {
+  @procedures[line.procedure].steps[line.step]
+}
 
 pub type Breach = out_of_order | need_not_met | rival_under_way | hold_broken | incomplete
 
@@ -79,14 +83,26 @@ pub proof fn rivals_never_interleave(checklist: Checklist, first: Size, middle: 
   prove waits_for_rivals(checklist.procedures, lines[..middle], lines[middle])
 }
 
+pub proof fn line_advances_its_procedure(checklist: Checklist, at: Size) {
+  require at < checklist.lines.size
+
+  spec line = checklist.lines[at]
+  spec is_last = line.step == checklist.procedures[line.procedure].steps.size - 1
+  claim progress(checklist.procedures, checklist.lines[..at], line.procedure) == line.step
+  claim progress(checklist.procedures, checklist.lines[..at] + [line], line.procedure)
+    == if is_last { 0 } else { line.step + 1 }
+}
+
 spec fn tallies(procedures: [Procedure], done: [Int], before: [Line]) -> Bool {
   done.size == procedures.size and every id in 0..done.size { done[id] == steps_done(before, id) }
 }
 
-spec fn steps_done(before: [Line], id: Int) -> Int { before.count(line => line.procedure == id) }
+pub spec fn steps_done(before: [Line], id: Int) -> Int {
+  before.count(line => line.procedure == id)
+}
 
 // How far a procedure has come after these lines. It's 0 unless the procedure is under way.
-spec fn progress(procedures: [Procedure], before: [Line], id: Int) -> Int {
+pub spec fn progress(procedures: [Procedure], before: [Line], id: Int) -> Int {
   procedure = procedures.get(id) else return 0
   steps_done(before, id) % procedure.steps.size
 }
