@@ -22,6 +22,8 @@ pub fn Checklist.step(self, line: Line) -> read Step {
 pub type Breach = out_of_order | need_not_met | rival_under_way | hold_broken | incomplete
 
 pub fn check(procedures: [Procedure], tasks: [ProcedureId], lines: [Line]) -> Checklist {
+  from procedures
+
   var done = List.filled(procedures.size, 0)
   for at, line in lines {
     invariant tallies(procedures, done, lines[..at])

@@ -1,0 +1,135 @@
+// A slow planner that tries every step in every situation, and random visits to try it on. It's
+// written from the rules in NOTES.md, and calls none of the program's functions.
+import random
+import ./catalog { Height, Level, Metres, Need, Procedure, ProcedureId, Step }
+
+pub data Sample { procedures: List<Procedure>, tasks: List<ProcedureId> }
+
+// One level is below the boarding height, and two have the same height.
+const heights: [Height] = [0, 100, 100, 40, -5]
+
+pub fn random_visit(seed: Int, states: Size, tasks: Size) -> Sample {
+  var rng = random.new(seed), procedures = List<Procedure>()
+  for id in 0..states {
+    // Most states depend only on earlier ones, so that most visits are possible.
+    known = if rng.chance(0.1) { states } else { id }
+    entering = random_steps(edit rng, 2, known, 0.2)
+    procedures.push(Procedure {
+      name: "state {id}",
+      kind: :state(entering.size, "not state {id}"),
+      holds: random_needs(edit rng, known, 0.3),
+      steps: entering + random_steps(edit rng, 2, known, 0.1),
+    })
+  }
+
+  for number in 0..tasks {
+    holds = random_needs(edit rng, states, 0.35)
+    procedures.push(Procedure {
+      name: "task {number}",
+      kind: :task,
+      holds,
+      steps: random_steps(edit rng, 3, states, 0.25),
+    })
+  }
+
+  Sample { procedures, tasks: List.filled_by(tasks, number => states + number) }
+}
+
+fn random_steps(edit rng: random.Rng, most: Int, states: Size, chance: F64) -> List<Step> {
+  var steps = List<Step>(), level = rng.below(heights.size)
+  for _ in 0..rng.between(1, most) {
+    if rng.chance(0.5) { level = rng.below(heights.size) }
+    steps.push(Step {
+      text: "step",
+      level: Level { name: "level {level}", height: heights[level] },
+      needs: random_needs(edit rng, states, chance),
+    })
+  }
+
+  steps
+}
+
+fn random_needs(edit rng: random.Rng, states: Size, chance: F64) -> List<Need> {
+  var needs = List<Need>()
+  for _ in 0..2 {
+    if states > 0 and rng.chance(chance) {
+      needs.push(Need { state: rng.below(states), is_entered: rng.chance(0.7) })
+    }
+  }
+
+  needs
+}
+
+data Position { height: Height, done: List<Int> }
+
+// Returns the fewest metres climbed, and for those the fewest steps that change a state.
+pub fn least_cost(sample: Sample) -> (Metres, Int)? {
+  start = Position { height: 0, done: List.filled(sample.procedures.size, 0) }
+  var costs = Map<Position, (Metres, Int)>()
+  var changed = Deque<Position>()
+  var totals = List<(Metres, Int)>()
+  costs[start] = (0, 0)
+  changed.push_back(start)
+  while changed.pop_front() is some(here) {
+    (metres, changes) = copy costs[here]
+    if is_all_done(sample.procedures, here.done) {
+      totals.push((metres + max(-here.height, 0), changes))
+    }
+
+    for id, procedure in sample.procedures {
+      if not is_allowed(sample.procedures, here.done, id) { continue }
+      var next = Position { height: procedure.steps[here.done[id]].level.height, done: here.done }
+      next.done[id] += 1
+      is_state = procedure.kind is not :task
+      if is_state and next.done[id] == procedure.steps.size { next.done[id] = 0 }
+      cost = (metres + max(next.height - here.height, 0), changes + if is_state { 1 } else { 0 })
+      if costs.get(next) is some(known) and known <= cost { continue }
+      costs[next] = cost
+      changed.push_back(next)
+    }
+  }
+
+  totals.min()
+}
+
+fn is_all_done(procedures: [Procedure], done: [Int]) -> Bool {
+  done == procedures.map(each_one => if each_one.kind is :task { each_one.steps.size } else { 0 })
+}
+
+fn is_allowed(procedures: [Procedure], done: [Int], id: Size) -> Bool {
+  procedure = procedures[id]
+  step = procedure.steps.get(done[id]) else return false
+  for need in procedure.holds + step.needs {
+    :state(entering, _) = procedures[need.state].kind else return false
+    if done[need.state] != (if need.is_entered { entering } else { 0 }) { return false }
+  }
+
+  for other_id, other in procedures {
+    if other_id == id or done[other_id] == 0 or done[other_id] == other.steps.size { continue }
+    if other.holds.any(need => need.state == id) { return false }
+    if procedure.kind is :task and other.kind is :task {
+      theirs = everything_needed(procedures, other)
+      for (state, is_entered) in everything_needed(procedures, procedure) {
+        if theirs.has((state, not is_entered)) { return false }
+      }
+    }
+  }
+
+  true
+}
+
+fn everything_needed(procedures: [Procedure], task: Procedure) -> Set<(Int, Bool)> {
+  var needed = Set<(Int, Bool)>()
+  for need in task.holds + task.steps.flat_map(step => step.needs) {
+    needed.add((need.state, need.is_entered))
+  }
+
+  for _ in procedures {
+    for id, state in procedures {
+      if not needed.has((id, true)) { continue }
+      for need in state.holds { needed.add((need.state, need.is_entered)) }
+    }
+  }
+
+  needed
+}

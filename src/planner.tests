@@ -1,0 +1,95 @@
+import ./helpers { described }
+import ./model
+
+const states = """
+  state stopped
+    at Base
+    enter stop
+    undo start
+  state braked
+    at Top
+    enter brake
+    undo release
+  state locked
+    at Top
+    needs stopped
+    enter lock
+      needs braked
+    undo unlock
+  """
+
+// Plans a visit for all of these tasks, and returns its steps and its climb.
+fn planned(tasks: Str) -> Text {
+  procedures = described("{tasks}\n{states}").procedures
+  due = List.filled_by(
+    procedures.count(procedure => procedure.kind is :task),
+    id => ProcedureId(id),
+  )
+  found = plan(procedures, due)
+  words = found.checklist.lines.map(line => found.checklist.step(line).text)
+  "{words.join(" ")}, {found.climbed.to_int(:down)} m"
+}
+
+test "tasks share their preparation and their climb" {
+  expect planned("""
+    task A
+      at Top
+      needs stopped
+      step a1
+        at Base
+      step a2
+    task B
+      at Top
+      needs stopped
+      step b1
+        at Yaw
+      step b2
+      step b3
+        at Base
+    """)
+    == "stop a1 b1 a2 b2 b3 start, 100 m"
+}
+
+test "rivals don't interleave, even though that would save a climb" {
+  expect planned("""
+    task A
+      at Top
+      step a1
+        at Base
+        needs not stopped
+      step a2
+    task B
+      at Top
+      step b1
+        at Base
+        needs stopped
+      step b2
+    """)
+    .ends_with(", 200 m")
+}
+
+test "a state that's only needed to enter another can be undone again" {
+  expect planned("task A\n at Top\n needs locked\n needs not braked\n step pads")
+    == "stop brake lock release pads unlock start, 100 m"
+}
+
+test "a task whose needs contradict each other is named" {
+  expect planned(
+    "task A\n at Top\n step a\ntask B\n at Top\n needs locked\n step b\n  needs not stopped"
+  ) fails :impossible("B")
+}
+
+fn expect_same_as_model(sample: model.Sample) {
+  least = model.least_cost(sample)
+  found = plan(sample.procedures, sample.tasks) catch :impossible(_) {
+    expect least is none
+    return
+  }
+
+  changes = found.checklist.lines.count(line => not sample.tasks.has(line.procedure))
+  expect least == (found.climbed, changes)
+}
+
+test "climbs and prepares as little as trying every order does" (seed: u32) {
+  expect_same_as_model(model.random_visit(seed, states: 1 + seed % 4, tasks: 1 + seed / 4 % 4))
+}

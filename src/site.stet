@@ -1,0 +1,157 @@
+// One visit as a puzzle: the situations that the crew can be in, and the steps between them.
+import ./catalog { Height, Level, Metres, Need, Procedure, ProcedureId }
+import ./checklist { Line }
+
+// A position in a Site's jobs. Within a Site, a Need names its state by this too.
+pub type JobId = Size
+
+// A position in a Site's heights.
+pub type LevelId = Size
+const boarding: LevelId = 0
+
+// A step's level, and its needs together with what its job holds.
+pub data Action { level: LevelId, needs: List<Need> }
+
+// A task that's due, or a state that one may depend on.
+pub data Job {
+  procedure: ProcedureId,
+  entered_at: Size?,  // A state's progress when it's entered. A task has none.
+  holds: List<Need>,
+  actions: List<Action>,
+  rivals: List<JobId>,
+}
+
+// The first `task_count` jobs are the tasks, and the rest are states.
+pub data Site { jobs: List<Job>, task_count: Size, heights: List<Height> }
+
+// `progress` counts the steps done of each job. A state's returns to 0 when it has been undone.
+pub data Situation { level: LevelId, progress: List<Size> }
+
+// Costs are compared field by field, so nothing makes up for more climbing.
+pub data Cost { climbed: Metres = 0, state_steps: Int = 0, level_changes: Int = 0 }
+pub Cost is Ordered
+
+pub fn Site.new(procedures: [Procedure], tasks: [ProcedureId]) -> Site {
+  ids = involved(procedures, tasks)
+  var levels: List<Level> = [Level { name: "", height: catalog.boarding_height }]
+  for id in ids {
+    for step in procedures[id].steps { levels.push_unique(step.level) }
+  }
+
+  jobs = ids.map(id => {
+    procedure = procedures[id]
+    Job {
+      procedure: id,
+      entered_at: if procedure.kind is :state(entering_steps, _) { entering_steps } else { none },
+      holds: renumbered(procedure.holds, ids),
+      actions: procedure.steps.map(step => Action {
+        level: levels.find(step.level) else panic("every step's level was listed"),
+        needs: renumbered(procedure.holds + step.needs, ids),
+      }),
+      rivals: rivals_of(procedures, tasks, id),
+    }
+  })
+
+  Site { jobs, task_count: tasks.size, heights: levels.map(level => level.height) }
+}
+
+// Returns the tasks, and after them every state that they lead to.
+fn involved(procedures: [Procedure], tasks: [ProcedureId]) -> List<ProcedureId> {
+  var ids = copy tasks, next = 0
+  while next < ids.size {
+    for need in procedures[ids[next]].all_needs() { ids.push_unique(need.state) }
+    next += 1
+  }
+
+  ids
+}
+
+fn renumbered(needs: [Need], ids: [ProcedureId]) -> List<Need> {
+  needs.map(need => Need {
+    ..need,
+    state: ids.find(need.state) else panic("a needed state is involved"),
+  })
+}
+
+fn rivals_of(procedures: [Procedure], tasks: [ProcedureId], id: ProcedureId) -> List<JobId> {
+  var rivals = List<JobId>()
+  for job, task in tasks {
+    if catalog.are_rivals(procedures, id, task) { rivals.push(job) }
+  }
+
+  rivals
+}
+
+pub fn Site.arrival(self) -> Situation {
+  Situation { level: boarding, progress: List.filled(@jobs.size, 0) }
+}
+
+pub fn Site.is_task(self, job: JobId) -> Bool { job < @task_count }
+
+pub fn Site.is_under_way(self, now: Situation, job: JobId) -> Bool {
+  0 < now.progress[job] < @jobs[job].actions.size
+}
+
+// Whether the job has steps left that have to be done before the crew leaves.
+pub fn Site.is_unfinished(self, now: Situation, job: JobId) -> Bool {
+  @is_under_way(now, job) or (@is_task(job) and now.progress[job] == 0)
+}
+
+pub fn Site.is_finished(self, now: Situation) -> Bool {
+  for job in 0..@jobs.size {
+    if @is_unfinished(now, job) { return false }
+  }
+
+  true
+}
+
+// The progress of the need's state at which the need is in force.
+pub fn Site.progress_for(self, need: Need) -> Size {
+  if not need.is_entered { return 0 }
+  @jobs[need.state].entered_at else panic("a need names a state")
+}
+
+pub fn Site.is_in_force(self, now: Situation, need: Need) -> Bool {
+  now.progress[need.state] == @progress_for(need)
+}
+
+// Whether the rules allow the job's next step, once the crew has gone to its level.
+pub fn Site.can_advance(self, now: Situation, job: JobId) -> Bool {
+  action = @jobs[job].actions.get(now.progress[job]) else return false
+  if not action.needs.all(need => @is_in_force(now, need)) { return false }
+  if @is_task(job) {
+    return not @jobs[job].rivals.any(rival => @is_under_way(now, rival))
+  }
+
+  for id, other in @jobs {
+    if @is_under_way(now, id) and other.holds.any(need => need.state == job) { return false }
+  }
+
+  true
+}
+
+pub fn Site.rise(self, from: LevelId, to: LevelId) -> Metres {
+  max(@heights[to] - @heights[from], 0)
+}
+
+// Leaving takes a climb if the crew is below the level where it boarded.
+pub fn Site.rise_to_leave(self, from: LevelId) -> Metres { @rise(from, boarding) }
+
+// A stretch of work: its lines, the situation after them, and the visit's whole cost until then.
+pub data Leg { lines: List<Line> = [], end: Situation, cost: Cost = Cost {} }
+
+pub fn Site.advance(self, edit leg: Leg, job: JobId) {
+  actions = @jobs[job].actions
+  step = leg.end.progress[job]
+  level = actions[step].level
+  leg.lines.push(Line { procedure: @jobs[job].procedure, step })
+  leg.cost.climbed += @rise(leg.end.level, level)
+  if level != leg.end.level { leg.cost.level_changes += 1 }
+  leg.end.level = level
+  if @is_task(job) {
+    leg.end.progress[job] = step + 1
+  } else {
+    leg.end.progress[job] = (step + 1) % actions.size
+    leg.cost.state_steps += 1
+  }
+}
