@@ -46,7 +46,7 @@ pub fn Site.new(procedures: [Procedure], tasks: [ProcedureId]) -> Site {
       holds: renumbered(procedure.holds, ids),
       actions: procedure.steps.map(step => Action {
         level: levels.find(step.level) else panic("every step's level was listed"),
-        needs: renumbered(procedure.holds + step.needs, ids),
+        needs: renumbered(procedure.holds, ids) + renumbered(step.needs, ids),
       }),
       rivals: rivals_of(procedures, tasks, id),
     }

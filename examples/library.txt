@@ -1,0 +1,182 @@
+# A sample library. It shows the format, and isn't a real turbine's service manual.
+
+level Airtight deck: -6 m
+level Platform: 0 m
+level Tower base: 4 m
+level Mid flange: 48 m
+level Yaw deck: 92 m
+level Nacelle: 96 m
+level Hub: 97.5 m
+level Roof: 101 m
+
+tool padlock
+tool torque wrench
+tool grease gun
+tool hydraulic tensioner
+tool inspection lamp
+tool multimeter
+tool vibration sensor
+
+consumable bearing grease: kg
+consumable gear oil: l
+consumable rag
+consumable oil filter
+consumable brake pad
+consumable sample bottle
+
+state turbine stopped
+  opposite turbine running
+  at Tower base
+  keeps padlock
+  enter Stop the turbine and switch to local control
+  enter Padlock the control switch
+  undo Remove the padlock and restart the turbine
+
+state brake applied
+  opposite brake released
+  at Nacelle
+  needs turbine stopped
+  enter Apply the rotor brake
+  undo Release the rotor brake
+
+state rotor locked
+  opposite rotor free
+  at Nacelle
+  needs turbine stopped
+  keeps padlock
+  enter Insert the rotor lock pin and padlock it
+    needs brake applied
+  undo Withdraw the rotor lock pin
+    needs brake applied
+
+state yaw locked
+  opposite yaw free
+  at Yaw deck
+  needs turbine stopped
+  keeps padlock
+  enter Isolate the yaw drives and padlock the breaker
+  undo Reconnect the yaw drives
+
+state oil pump isolated
+  needs turbine stopped
+  at Tower base
+  keeps padlock
+  enter Open the oil pump's breaker and padlock it
+  enter Test that the pump is dead
+    at Nacelle
+    uses multimeter
+  undo Close the oil pump's breaker
+
+state hub hatch open
+  opposite hub hatch closed
+  at Nacelle
+  needs rotor locked
+  enter Open the hub hatch and latch it
+  undo Check that the hub is clear, and close its hatch
+
+state roof hatch open
+  opposite roof hatch closed
+  at Nacelle
+  needs rotor locked
+  needs yaw locked
+  enter Clip on and open the roof hatch
+  undo Close the roof hatch
+
+task Grease the pitch bearings
+  at Hub
+  needs hub hatch open
+  step Wipe the seals and empty the grease collectors
+    uses rag: 6
+  step Grease all three bearings
+    uses grease gun: 2
+    uses bearing grease: 1.8 kg
+
+task Grease the main bearing
+  at Nacelle
+  needs turbine stopped
+  needs rotor free
+  needs brake released
+  step Grease the bearing while the rotor idles
+    uses grease gun
+    uses bearing grease: 2.4 kg
+    uses rag: 2
+
+task Check the blade bolts
+  at Hub
+  needs hub hatch open
+  uses inspection lamp
+  step Check the tension of every tenth bolt
+    uses hydraulic tensioner
+
+task Replace the brake pads
+  at Nacelle
+  needs rotor locked
+  needs brake released
+  step Remove the worn pads
+  step Fit the new pads and torque the holders
+    uses brake pad: 4
+    uses torque wrench
+
+task Change the oil filter
+  at Nacelle
+  needs oil pump isolated
+  step Replace the filter element
+    uses oil filter
+    uses rag: 4
+  step Top up the gearbox
+    uses gear oil: 5 l
+
+task Sample the gear oil
+  at Nacelle
+  needs turbine stopped
+  step Draw a sample and label it
+    uses sample bottle
+
+task Measure drivetrain vibration
+  at Nacelle
+  needs turbine stopped
+  keeps vibration sensor: 3
+  step Mount the sensors
+    needs rotor locked
+  step Record five minutes of idling
+    needs rotor free
+    needs brake released
+  step Remove the sensors
+    needs rotor locked
+
+task Inspect the wind sensors
+  needs turbine stopped
+  step Clean and align the wind sensors
+    at Roof
+    needs roof hatch open
+    uses rag
+  step Compare both readings on the controller
+    at Tower base
+
+task Grease the yaw ring
+  at Yaw deck
+  needs turbine stopped
+  step Grease the teeth
+    needs yaw locked
+    uses grease gun
+    uses bearing grease: 0.75 kg
+  step Yaw one full turn to spread the grease
+    needs yaw free
+
+task Check the tower bolts
+  needs turbine stopped
+  uses torque wrench: 2
+  step Check the bottom flange
+    at Tower base
+  step Check the middle flange
+    at Mid flange
+  step Check the top flange
+    at Yaw deck
+    needs yaw locked
+
+task Inspect the foundation
+  step Look for water and corrosion
+    at Airtight deck
+    uses inspection lamp: 2
+  step Check the davit crane's mounting
+    at Platform

@@ -1,0 +1,3 @@
+visit HT-03
+  task Grease the pitch bearings
+  task Grease the main bearing
