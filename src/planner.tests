@@ -93,3 +93,17 @@ fn expect_same_as_model(sample: model.Sample) {
 test "climbs and prepares as little as trying every order does" (seed: u32) {
   expect_same_as_model(model.random_visit(seed, states: 1 + seed % 4, tasks: 1 + seed / 4 % 4))
 }
+
+// A wrong shortcut may show in only one visit of a thousand.
+test "the search's shortcuts lose nothing, on thousands of visits" {
+  set_time_limit(120s)
+  for seed in 0..3000 {
+    expect_same_as_model(model.random_visit(seed, states: 2 + seed % 3, tasks: 3))
+  }
+}
+
+test "a state may say that undoing it needs it to be in force" {
+  expect planned(
+    "task A\n at Top\n step a\n  needs lit\nstate lit\n at Top\n enter on\n undo off\n  needs lit"
+  ) == "on a off, 100 m"
+}

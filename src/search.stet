@@ -1,6 +1,7 @@
 // Finds the cheapest way through a visit, by always extending the cheapest route so far.
 import ./catalog { Metres }
 import ./checklist { Line }
+import ./choices
 import ./site { Leg, Site, Situation }
 
 pub data Route { lines: List<Line>, climbed: Metres }
@@ -19,11 +20,8 @@ pub fn cheapest_route(visit: Site) -> Route? {
       continue
     }
 
-    for job in 0..visit.jobs.size {
-      if not visit.can_advance(leg.end, job) { continue }
-      var longer = leg
-      visit.advance(edit longer, job)
-      waiting.push(longer, is_cheaper)
+    for next in choices.next_legs(visit, leg.end, leg.cost) {
+      waiting.push(Leg { ..next, lines: copy leg.lines + next.lines }, is_cheaper)
     }
   }
 

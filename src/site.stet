@@ -19,6 +19,7 @@ pub data Job {
   holds: List<Need>,
   actions: List<Action>,
   rivals: List<JobId>,
+  implied: List<Need>,  // All that a task needs at any step, or that a state keeps in force.
 }
 
 // The first `task_count` jobs are the tasks, and the rest are states.
@@ -49,6 +50,7 @@ pub fn Site.new(procedures: [Procedure], tasks: [ProcedureId]) -> Site {
         needs: renumbered(procedure.holds, ids) + renumbered(step.needs, ids),
       }),
       rivals: rivals_of(procedures, tasks, id),
+      implied: renumbered(implied_by(procedures, id), ids),
     }
   })
 
@@ -71,6 +73,13 @@ fn renumbered(needs: [Need], ids: [ProcedureId]) -> List<Need> {
     ..need,
     state: ids.find(need.state) else panic("a needed state is involved"),
   })
+}
+
+fn implied_by(procedures: [Procedure], id: ProcedureId) -> List<Need> {
+  match procedures[id].kind {
+    :task => catalog.implied_needs(procedures, procedures[id].all_needs())
+    :state(_, _) => catalog.implied_needs(procedures, [Need { state: id, is_entered: true }])
+  }
 }
 
 fn rivals_of(procedures: [Procedure], tasks: [ProcedureId], id: ProcedureId) -> List<JobId> {

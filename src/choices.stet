@@ -1,0 +1,109 @@
+// Narrows a search to the choices that matter. A step is taken without a choice only if some
+// cheapest route takes it next, and is left out only if no cheapest route does.
+import ./outlook { Needs }
+import ./site { Cost, JobId, Leg, Site, Situation }
+
+// Returns a leg for each step that's worth trying, carried on until there's another choice to make.
+pub fn next_legs(visit: Site, now: Situation, cost: Cost) -> List<Leg> {
+  ahead = Ahead(visit, now)
+  var legs = List<Leg>()
+  for job in 0..visit.jobs.size {
+    if is_pointless(visit, now, ahead, job) or not visit.can_advance(now, job) { continue }
+    var leg = Leg { end: copy now, cost }
+    work_on(visit, edit leg, job)
+    take_free_steps(visit, edit leg)
+    legs.push(leg)
+  }
+
+  legs
+}
+
+type Ahead { certain: Needs, possible: Needs }
+
+fn Ahead.new(visit: Site, now: Situation) -> Ahead {
+  Ahead { certain: outlook.certain_needs(visit, now), possible: outlook.possible_needs(visit, now) }
+}
+
+// Whether the job could get in the way of anything by being under way.
+fn Ahead.is_contested(self, visit: Site, job: JobId) -> Bool {
+  visit.jobs[job].implied.any(need => @possible.has(need.opposite()))
+}
+
+fn Ahead.is_best_entered(self, visit: Site, state: JobId) -> Bool {
+  @certain.has_entered(state) and not @is_contested(visit, state)
+}
+
+fn is_pointless(visit: Site, now: Situation, ahead: Ahead, job: JobId) -> Bool {
+  match phase(visit, now, job) {
+    :undone => not ahead.possible.has_entered(job)
+    :entered => {
+      // If the first step of undoing the state needs it, that may be the only need that's left.
+      undoing = visit.jobs[job].actions[now.progress[job]]
+      ahead.is_best_entered(visit, job) and not undoing.needs.any(need => need.state == job)
+    }
+    :unbegun | :partway => false
+    :finished => true
+  }
+}
+
+// Takes the steps on the crew's level that nothing is gained by putting off.
+fn take_free_steps(visit: Site, edit leg: Leg) {
+  loop {
+    // This goes stale as steps are taken, but safely: possible needs only get fewer, and a state
+    // that's certain to be entered stays so until it is.
+    ahead = Ahead(visit, leg.end)
+    lines_before = leg.lines.size
+    for job in 0..visit.jobs.size {
+      if is_next_here(visit, leg.end, job)
+          and is_free(visit, leg.end, ahead, job)
+          and visit.can_advance(leg.end, job) {
+        work_on(visit, edit leg, job)
+      }
+    }
+
+    if leg.lines.size == lines_before { return }
+  }
+}
+
+fn is_free(visit: Site, now: Situation, ahead: Ahead, job: JobId) -> Bool {
+  match phase(visit, now, job) {
+    :undone => ahead.is_best_entered(visit, job)
+    :entered => not ahead.possible.has_entered(job)
+    :unbegun => not ahead.is_contested(visit, job) or can_finish_here(visit, now, job)
+    :partway => true
+    :finished => false
+  }
+}
+
+fn can_finish_here(visit: Site, now: Situation, task: JobId) -> Bool {
+  visit.jobs[task].actions.all(action => {
+    action.level == now.level and action.needs.all(need => visit.is_in_force(now, need))
+  })
+}
+
+// Takes the job's next step, and goes on while it's partway and can continue on that level.
+fn work_on(visit: Site, edit leg: Leg, job: JobId) {
+  visit.advance(edit leg, job)
+  while phase(visit, leg.end, job) is :partway
+      and is_next_here(visit, leg.end, job)
+      and visit.can_advance(leg.end, job) {
+    visit.advance(edit leg, job)
+  }
+}
+
+fn is_next_here(visit: Site, now: Situation, job: JobId) -> Bool {
+  visit.jobs[job].actions.get(now.progress[job])?.level == now.level
+}
+
+// A task goes from unbegun to finished, and a state between undone and entered.
+type Phase = unbegun | finished | undone | entered | partway
+
+fn phase(visit: Site, now: Situation, job: JobId) -> Phase {
+  progress = now.progress[job]
+  if progress == 0 {
+    return if visit.is_task(job) { :unbegun } else { :undone }
+  }
+
+  if progress == visit.jobs[job].actions.size { return :finished }
+  if visit.jobs[job].entered_at == progress { :entered } else { :partway }
+}
