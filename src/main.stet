@@ -42,6 +42,7 @@ fn run(options: Options) {
 fn explain(reason: Unplannable) -> Text {
   match reason {
     :impossible(task) => "'{task}' can't be done: no order of preparation and restoration meets all that it and its states need"
+    :too_tangled(task) => "no way to prepare for '{task}' was found in a long search: see whether its states' needs contradict each other"
   }
 }
 

@@ -8,7 +8,7 @@ const greasing = "visit HT-03\n  task Grease the pitch bearings\n  task Grease t
 const looking = "task Look\n  at Platform\n  step Look around\nvisit Ø1\n  task Look\n"
 const looking_pack = """
   WORK PACK: Ø1
-  1 step, with 0 m of climbing
+  1 step, with 0 m of climbing (the least possible)
     - Look
 
   LIFTING BAGS

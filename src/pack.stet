@@ -7,9 +7,10 @@ import ./planner { Plan }
 
 pub fn text(turbine: Str, plan: Plan) -> Text {
   list = plan.checklist
+  verdict = if plan.is_least_climb { "the least possible" } else { "the least that was found" }
   var out = "WORK PACK: {turbine}\n"
   out.add(
-    "{list.lines.size.with_noun("step", "steps")}, with {metres_text(plan.climbed)} of climbing\n"
+    "{list.lines.size.with_noun("step", "steps")}, with {metres_text(plan.climbed)} of climbing ({verdict})\n"
   )
   for task in list.tasks { out.add("  - {list.procedures[task].name}\n") }
 

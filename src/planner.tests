@@ -87,7 +87,7 @@ fn expect_same_as_model(sample: model.Sample) {
   }
 
   changes = found.checklist.lines.count(line => not sample.tasks.has(line.procedure))
-  expect least == (found.climbed, changes)
+  expect least == (found.climbed, changes) and found.is_least_climb
 }
 
 test "climbs and prepares as little as trying every order does" (seed: u32) {
@@ -106,4 +106,26 @@ test "a state may say that undoing it needs it to be in force" {
   expect planned(
     "task A\n at Top\n step a\n  needs lit\nstate lit\n at Top\n enter on\n undo off\n  needs lit"
   ) == "on a off, 100 m"
+}
+
+test "a search that's cut short is still safe, and only calls its climb the least if it is" {
+  set_time_limit(120s)
+  var longer_climbs = 0
+  for seed in 0..600 {
+    sample = model.random_visit(seed, states: 3, tasks: 4)
+    (least_climb, _) = model.least_cost(sample) else continue
+    for budget in [300, 1000, 3000] {
+      found = plan(sample.procedures, sample.tasks, budget) catch :too_tangled(_) { continue }
+      if found.climbed == least_climb { continue }
+      expect found.climbed > least_climb and not found.is_least_climb
+      longer_climbs += 1
+    }
+  }
+
+  expect longer_climbs > 0
+}
+
+test "giving up on a task isn't reported as its being impossible" {
+  procedures = described("task A\n at Top\n needs locked\n step a\n{states}").procedures
+  expect plan(procedures, [0], budget: 10) fails :too_tangled("A")
 }

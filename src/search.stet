@@ -1,30 +1,113 @@
-// Finds the cheapest way through a visit, by always extending the cheapest route so far.
-import ./catalog { Metres }
+// Finds the cheapest way through a visit, or the cheapest that it can within a budget.
+//
+// Unfinished routes wait in one queue for each stage of the visit. The search sweeps through the
+// stages again and again, and extends the most promising route of each. So it soon has a whole
+// route, and then improves on it until no waiting route could be cheaper.
+import sorted { SortedMap }
 import ./checklist { Line }
 import ./choices
-import ./site { Leg, Site, Situation }
+import ./estimate { Stage }
+import ./site { Cost, Leg, Site, Situation }
 
-pub data Route { lines: List<Line>, climbed: Metres }
+pub data Route { lines: List<Line>, is_least_climb: Bool }
 
-fn is_cheaper(one: Leg, other: Leg) -> Bool { one.cost < other.cost }
+pub type Outcome = found(Route) | impossible | gave_up
 
-pub fn cheapest_route(visit: Site) -> Route? {
-  var waiting = Heap.of([Leg { end: visit.arrival() }], is_cheaper)
-  var seen = Set<Situation>(), finished = List<Leg>()
-  while waiting.pop(is_cheaper) is some(leg) {
-    if not seen.add(leg.end) { continue }
-    if visit.is_finished(leg.end) {
-      var whole = leg
-      whole.cost.climbed += visit.rise_to_leave(leg.end.level)
-      finished.push(whole)
-      continue
-    }
+type NodeId = Size
+type Node { parent: NodeId?, leg: Leg }
 
-    for next in choices.next_legs(visit, leg.end, leg.cost) {
-      waiting.push(Leg { ..next, lines: copy leg.lines + next.lines }, is_cheaper)
-    }
+type Candidate { least_total: Cost, node: NodeId }
+Candidate is Ordered
+
+fn is_more_promising(one: Candidate, other: Candidate) -> Bool { one < other }
+
+type Search {
+  visit: read Site,
+  nodes: List<Node> = [],
+  cheapest: Map<Situation, Cost> = Map(),
+  waiting: SortedMap<Stage, Heap<Candidate>> = SortedMap.new(),
+  best: Candidate? = none,
+  legs_tried: Int = 0,
+}
+
+// The budget counts the steps that are looked at, and not time, so that the same files always give
+// the same checklist.
+pub fn cheapest_route(visit: Site, budget: Int) -> Outcome {
+  most_legs = budget / visit.jobs.sum(job => job.actions.size)
+  var search = Search { visit }, last_stage: Stage? = none
+  search.offer(none, Leg { end: visit.arrival() })
+  while search.legs_tried < most_legs {
+    stage = search.stage_after(last_stage) else break
+    search.extend_best_of(stage)
+    last_stage = stage
   }
 
-  best = try finished.min_by(leg => leg.cost)
-  Route { lines: best.lines, climbed: best.cost.climbed }
+  best = search.best else return if search.waiting.is_empty() { :impossible } else { :gave_up }
+  climbed = best.least_total.climbed
+  could_climb_less = search.waiting.iter().any((_, queue) => {
+    queue.peek() is some(candidate) and candidate.least_total.climbed < climbed
+  })
+
+  :found(Route { lines: search.lines_to(best.node), is_least_climb: not could_climb_less })
+}
+
+fn Search.stage_after(self, last_stage: Stage?) -> Stage? {
+  if last_stage is some(last) {
+    for entry in @waiting.iter().less_than(last).descending() { return entry.key }
+  }
+
+  @waiting.last()?.key
+}
+
+fn Search.extend_best_of(edit self, stage: Stage) {
+  id = @take_best_of(stage) else {
+    _ = @waiting.remove(stage)
+    return
+  }
+
+  legs = choices.next_legs(@visit, @nodes[id].leg.end, @nodes[id].leg.cost)
+  for leg in take legs { @offer(id, leg) }
+}
+
+fn Search.take_best_of(edit self, stage: Stage) -> NodeId? {
+  loop {
+    edit queue = try @waiting.get(stage)
+    candidate = try queue.pop(is_more_promising)
+    if not @could_improve(candidate.least_total) { return none }
+    leg = @nodes[candidate.node].leg
+    if @cheapest.get(leg.end) == leg.cost { return candidate.node }
+  }
+}
+
+fn Search.offer(edit self, parent: NodeId?, take leg: Leg) {
+  @legs_tried += 1
+  if @cheapest.get(leg.end) is some(known) and known <= leg.cost { return }
+  candidate = Candidate {
+    least_total: estimate.least_total(@visit, leg.end, leg.cost),
+    node: @nodes.size,
+  }
+
+  if not @could_improve(candidate.least_total) { return }
+
+  @cheapest[leg.end] = leg.cost
+  if @visit.is_finished(leg.end) {
+    @best = candidate
+  } else {
+    stage = estimate.stage(@visit, leg.end)
+    @waiting.get_or_insert(stage, Heap()).push(candidate, is_more_promising)
+  }
+
+  @nodes.push(Node { parent, leg })
+}
+
+// Changes of level only break ties. It isn't worth searching on to save one.
+fn Search.could_improve(self, cost: Cost) -> Bool {
+  best = @best?.least_total else return true
+  (cost.climbed, cost.state_steps) < (best.climbed, best.state_steps)
+}
+
+fn Search.lines_to(self, last: NodeId) -> List<Line> {
+  var path: List<NodeId> = [last]
+  while @nodes[path[path.size - 1]].parent is some(parent) { path.push(parent) }
+  path.reversed().flat_map(id => @nodes[id].leg.lines)
 }

@@ -101,6 +101,10 @@ pub fn Site.is_under_way(self, now: Situation, job: JobId) -> Bool {
   0 < now.progress[job] < @jobs[job].actions.size
 }
 
+pub fn Site.has_rival_under_way(self, now: Situation, task: JobId) -> Bool {
+  @jobs[task].rivals.any(rival => @is_under_way(now, rival))
+}
+
 // Whether the job has steps left that have to be done before the crew leaves.
 pub fn Site.is_unfinished(self, now: Situation, job: JobId) -> Bool {
   @is_under_way(now, job) or (@is_task(job) and now.progress[job] == 0)
@@ -128,10 +132,7 @@ pub fn Site.is_in_force(self, now: Situation, need: Need) -> Bool {
 pub fn Site.can_advance(self, now: Situation, job: JobId) -> Bool {
   action = @jobs[job].actions.get(now.progress[job]) else return false
   if not action.needs.all(need => @is_in_force(now, need)) { return false }
-  if @is_task(job) {
-    return not @jobs[job].rivals.any(rival => @is_under_way(now, rival))
-  }
-
+  if @is_task(job) { return not @has_rival_under_way(now, job) }
   for id, other in @jobs {
     if @is_under_way(now, id) and other.holds.any(need => need.state == job) { return false }
   }

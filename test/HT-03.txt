@@ -1,5 +1,5 @@
 WORK PACK: HT-03
-12 steps, with 97.5 m of climbing
+12 steps, with 97.5 m of climbing (the least possible)
   - Grease the pitch bearings
   - Grease the main bearing
 
