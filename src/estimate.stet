@@ -88,9 +88,7 @@ pub fn stage(visit: Site, now: Situation) -> Stage {
   for id, task in visit.jobs[..visit.task_count] {
     action = task.actions.get(now.progress[id]) else continue
     task_steps_left += task.actions.size - now.progress[id]
-    if not visit.has_rival_under_way(now, id) {
-      preparations.push(steps_to_prepare(visit, now, action))
-    }
+    if not visit.is_blocked(now, id) { preparations.push(steps_to_prepare(visit, now, action)) }
   }
 
   Stage {

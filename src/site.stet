@@ -16,10 +16,9 @@ pub data Action { level: LevelId, needs: List<Need> }
 pub data Job {
   procedure: ProcedureId,
   entered_at: Size?,  // A state's progress when it's entered. A task has none.
-  holds: List<Need>,
   actions: List<Action>,
-  rivals: List<JobId>,
-  implied: List<Need>,  // All that a task needs at any step, or that a state keeps in force.
+  blockers: List<JobId>,  // The jobs that stop this one for as long as they're under way.
+  implied: List<Need>,    // All that a task needs at any step, or that a state keeps in force.
 }
 
 // The first `task_count` jobs are the tasks, and the rest are states.
@@ -44,12 +43,11 @@ pub fn Site.new(procedures: [Procedure], tasks: [ProcedureId]) -> Site {
     Job {
       procedure: id,
       entered_at: if procedure.kind is :state(entering_steps, _) { entering_steps } else { none },
-      holds: renumbered(procedure.holds, ids),
       actions: procedure.steps.map(step => Action {
         level: levels.find(step.level) else panic("every step's level was listed"),
         needs: renumbered(procedure.holds, ids) + renumbered(step.needs, ids),
       }),
-      rivals: rivals_of(procedures, tasks, id),
+      blockers: blockers_of(procedures, ids, id),
       implied: renumbered(implied_by(procedures, id), ids),
     }
   })
@@ -82,13 +80,15 @@ fn implied_by(procedures: [Procedure], id: ProcedureId) -> List<Need> {
   }
 }
 
-fn rivals_of(procedures: [Procedure], tasks: [ProcedureId], id: ProcedureId) -> List<JobId> {
-  var rivals = List<JobId>()
-  for job, task in tasks {
-    if catalog.are_rivals(procedures, id, task) { rivals.push(job) }
+// A task waits for its rivals, and a state for whatever holds it.
+fn blockers_of(procedures: [Procedure], ids: [ProcedureId], id: ProcedureId) -> List<JobId> {
+  var blockers = List<JobId>()
+  for job, other in ids {
+    is_holder = procedures[other].holds.any(need => need.state == id)
+    if is_holder or catalog.are_rivals(procedures, id, other) { blockers.push(job) }
   }
 
-  rivals
+  blockers
 }
 
 pub fn Site.arrival(self) -> Situation {
@@ -101,8 +101,8 @@ pub fn Site.is_under_way(self, now: Situation, job: JobId) -> Bool {
   0 < now.progress[job] < @jobs[job].actions.size
 }
 
-pub fn Site.has_rival_under_way(self, now: Situation, task: JobId) -> Bool {
-  @jobs[task].rivals.any(rival => @is_under_way(now, rival))
+pub fn Site.is_blocked(self, now: Situation, job: JobId) -> Bool {
+  @jobs[job].blockers.any(blocker => @is_under_way(now, blocker))
 }
 
 // Whether the job has steps left that have to be done before the crew leaves.
@@ -131,13 +131,7 @@ pub fn Site.is_in_force(self, now: Situation, need: Need) -> Bool {
 // Whether the rules allow the job's next step, once the crew has gone to its level.
 pub fn Site.can_advance(self, now: Situation, job: JobId) -> Bool {
   action = @jobs[job].actions.get(now.progress[job]) else return false
-  if not action.needs.all(need => @is_in_force(now, need)) { return false }
-  if @is_task(job) { return not @has_rival_under_way(now, job) }
-  for id, other in @jobs {
-    if @is_under_way(now, id) and other.holds.any(need => need.state == job) { return false }
-  }
-
-  true
+  action.needs.all(need => @is_in_force(now, need)) and not @is_blocked(now, job)
 }
 
 pub fn Site.rise(self, from: LevelId, to: LevelId) -> Metres {
