@@ -129,3 +129,17 @@ test "giving up on a task isn't reported as its being impossible" {
   procedures = described("task A\n at Top\n needs locked\n step a\n{states}").procedures
   expect plan(procedures, [0], budget: 10) fails :too_tangled("A")
 }
+
+test "twenty isolations are all made before the one climb" {
+  tasks = List.filled_by(20, number => """
+    task T{number}
+      step repair
+        at Top
+        needs off {number}
+      step try
+        at Base
+        needs not off {number}
+    """)
+  isolations = List.filled_by(20, number => "state off {number}\n at Base\n enter off\n undo on")
+  expect planned((tasks + isolations).join("\n")).ends_with(", 100 m")
+}

@@ -17,9 +17,12 @@ type NodeId = Size
 type Node { parent: NodeId?, leg: Leg }
 
 type Candidate { least_total: Cost, node: NodeId }
-Candidate is Ordered
 
-fn is_more_promising(one: Candidate, other: Candidate) -> Bool { one < other }
+// Among equals the newest goes first. Otherwise a visit that has many states to enter before a
+// climb would try every subset of them before it tried them all.
+fn is_more_promising(one: Candidate, other: Candidate) -> Bool {
+  (one.least_total, -one.node) < (other.least_total, -other.node)
+}
 
 type Search {
   visit: read Site,
