@@ -3,6 +3,7 @@ import ./catalog { Metres, Procedure, ProcedureId }
 import ./checklist { Checklist, Line }
 import ./search { Route }
 import ./site { Site }
+import ./tidy
 
 // A search with this budget takes a few seconds at most.
 const usual_budget = 40_000_000
@@ -18,13 +19,14 @@ pub fn plan(procedures: [Procedure], tasks: [ProcedureId], budget: Int = usual_b
   for task in tasks { _ = find_route(procedures, [task], budget) }
 
   route = find_route(procedures, tasks, budget)
-  checked = checklist.check(procedures, tasks, route.lines) catch breach {
+  lines = tidy.postpone_openings(procedures, route.lines)
+  checked = checklist.check(procedures, tasks, lines) catch breach {
     panic("the planned order breaks a safety rule: {breach}")
   }
 
   Plan {
     checklist: checked,
-    climbed: metres_climbed(procedures, route.lines),
+    climbed: metres_climbed(procedures, lines),
     is_least_climb: route.is_least_climb,
   }
 }
