@@ -1,4 +1,4 @@
-// workpack FILE...
+// workpack FILE... [--out FOLDER]
 import cli
 import io
 import system
@@ -9,15 +9,18 @@ import ./reader
 
 // Merges the tasks that are due on each turbine into one checklist, with its lifting bag lists.
 data Options {
-  files: Files,  // descriptions of levels, tools, consumables, states, tasks and visits
+  files: Files,    // descriptions of levels, tools, consumables, states, tasks and visits
+  out: cli.File?,  // save each pack in this folder as TURBINE.txt, and print none
 }
 
 type Files = List<cli.File> where it.size > 0
 
-Options is cli.Cli { files as "FILE" }
+Options is cli.Cli { files as "FILE", out as "-o --out FOLDER" }
 
 // The files were read, but no work pack can be made from them.
 data Refusal { message: Text }
+
+data Pack { turbine: Text, text: Text }
 
 fn read_entries(files: [cli.File]) -> List<Entry> {
   files.flat_map(file => outline.parse("{file.path()}", io.read_text(file.path())))
@@ -33,10 +36,28 @@ fn run(options: Options) {
       fail Refusal { message: "{visit.turbine}: {explain(reason)}" }
     }
 
-    pack.text(visit.turbine, plan)
+    Pack { turbine: visit.turbine, text: pack.text(visit.turbine, plan) }
   })
 
-  io.with_stdout(add => add(packs.join("\n\n")))
+  match options.out {
+    some(folder) => save_packs(folder.path(), packs, options.files)
+    none => io.with_stdout(add => add(packs.map(made => made.text).join("\n\n")))
+  }
+}
+
+fn Pack.path_in(self, folder: Path) -> Path { "{folder}/{@turbine}.txt" }
+
+fn save_packs(folder: Path, packs: [Pack], inputs: [cli.File]) {
+  for made in packs {
+    if inputs.any(input => io.is_same_file(input.path(), made.path_in(folder))) {
+      fail Refusal {
+        message: "{made.turbine}: its pack would replace one of the files that were read",
+      }
+    }
+  }
+
+  io.make_folders(folder)
+  for made in packs { io.save(made.path_in(folder), made.text) }
 }
 
 fn explain(reason: Unplannable) -> Text {

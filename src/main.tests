@@ -1,5 +1,5 @@
 // These tests run the real main on a simulated machine.
-import server/scenarios { CommandResult, run_command, write_file }
+import server/scenarios { CommandResult, read_file, run_command, write_file }
 
 const library: Str = embed "../examples/library.txt"
 const greasing_pack: Str = embed "../test/HT-03.txt"
@@ -37,6 +37,32 @@ test "prints a pack for each turbine" with scenarios {
   with_visits(greasing + looking, () => {
     expect run_command("library visits")
       == CommandResult { stdout: "{greasing_pack}\n\n{looking_pack}" }
+  })
+}
+
+test "saves a file for each turbine, and replaces an earlier pack" with scenarios {
+  with_visits(greasing + looking, () => {
+    expect run_command("library visits --out packs") == CommandResult {}
+    write_file("packs/HT-03.txt", "last week's")
+    expect run_command("library visits -o packs") == CommandResult {}
+    expect read_file("packs/HT-03.txt") == greasing_pack
+    expect read_file("packs/Ø1.txt") == looking_pack
+  })
+}
+
+test "a pack never replaces an input" with scenarios {
+  with_visits(greasing, () => {
+    write_file("Ø1.txt", looking)
+    expect run_command("library visits Ø1.txt --out .")
+      == refused(1, "Ø1: its pack would replace one of the files that were read")
+    expect read_file("Ø1.txt") == looking and read_file("HT-03.txt") is none
+  })
+}
+
+test "a turbine's name can't lead out of the folder" with scenarios {
+  with_visits("visit ../A\n task Sample the gear oil", () => {
+    expect run_command("library visits --out packs")
+      == refused(1, "visits:1: a turbine's name can't have a slash, since it names a file")
   })
 }
 

@@ -219,6 +219,10 @@ fn parse_quantity(number: Str) -> StatedQuantity? { StatedQuantity.of(try Quanti
 
 fn Reader.read_visit(self, entry: Entry) -> Visit {
   allow_only(entry, ["task"])
+  if entry.text.has('/') or entry.text.has('\\') {
+    fail entry.mistake("a turbine's name can't have a slash, since it names a file")
+  }
+
   if entry.children.is_empty() { fail entry.mistake("'{entry.text}' has no 'task' line") }
   var tasks = List<ProcedureId>()
   for line in entry.children {

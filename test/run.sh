@@ -9,3 +9,6 @@ head -n "$(wc -l < "$here/HT-03.txt")" packs.txt | diff "$here/HT-03.txt" -
 
 # All eleven tasks take one climb, from the airtight deck at -6 m to the roof at 101 m.
 grep -qx '45 steps, with 107 m of climbing (the least possible)' packs.txt
+
+"$PROGRAM" "$examples/library.txt" "$examples/visits.txt" --out week/packs
+diff "$here/HT-03.txt" week/packs/HT-03.txt
