@@ -58,6 +58,7 @@ state yaw locked
   undo Reconnect the yaw drives
 
 state oil pump isolated
+  opposite oil pump connected
   needs turbine stopped
   at Tower base
   keeps padlock
