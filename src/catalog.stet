@@ -84,6 +84,14 @@ fn held_with(procedures: [Procedure], need: Need) -> [Need] {
 
 // Rivals are two tasks that need opposite states, at any of their steps, directly or not.
 pub fn are_rivals(procedures: [Procedure], one: ProcedureId, other: ProcedureId) -> Bool {
+  claim if one != other and procedures[one].kind is :task and procedures[other].kind is :task {
+    every need in procedures[one].all_needs() {
+      every theirs in procedures[other].all_needs() {
+        if need.state == theirs.state and need.is_entered != theirs.is_entered { result }
+      }
+    }
+  }
+
   if one == other or procedures[one].kind is not :task or procedures[other].kind is not :task {
     return false
   }
