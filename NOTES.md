@@ -14,3 +14,16 @@
 4. Every step of every task that's due is on my checklist once, in its order, and I leave the turbine as I found it.
 5. I never run short: the bags hold the sum of each consumable, and of each tool the most that's needed at once, and no more.
 6. I'm not sent on a climb that a better order would have saved. If the program can't be sure of that, the pack says so.
+
+## Other rules
+- Tasks that don't need opposite states may interleave, and so may the steps that enter or undo a state. A state that's partway counts as neither entered nor undone.
+- Two tasks need opposite states if any of their steps do, even through a state: one that needs the hub hatch open, which needs the rotor locked, is opposite to one that needs the rotor free.
+- States that are declared separately are independent, whatever their names suggest, unless one `needs` the other or `needs not` it.
+- A state that's entered twice uses its consumables twice.
+- Each item is in one bag: that of the only level where it's needed, or else the bag that stays with the crew.
+- A consumable's quantity has to be in its declared unit, and nothing is converted. If a task and its step both use a tool, the larger number counts.
+- Quantities run from 0.001 to 1,000,000, and heights from -1000 to 1000 m in whole centimetres. A decimal comma is refused, since 1,000 could mean two things.
+- Names ignore case, and have to be declared once. A turbine has one visit in a run, and a visit lists a task once. A turbine's name has no slash.
+- A task is only tested for being possible when a visit has it.
+- `--out` replaces a turbine's earlier pack, but never an input, and leaves the folder's other files alone. If a save fails, the packs before it stay saved.
+- The same files always give the same packs.
