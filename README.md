@@ -22,6 +22,7 @@ The files are UTF-8 text, and are read as one, in any order. A line belongs to t
     consumable rag
 
     state turbine stopped
+      opposite turbine running
       at Tower base
       enter Stop the turbine
       undo Restart the turbine
