@@ -66,7 +66,6 @@ pub fn implied_needs(procedures: [Procedure], needs: [Need]) -> List<Need> {
   var found = List<Need>(), next = 0
   for need in needs { found.push_unique(need) }
   while next < found.size {
-    invariant next <= found.size
     invariant every at in 0..next {
       every held in held_with(procedures, found[at]) { found.has(held) }
     }

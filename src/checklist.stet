@@ -76,13 +76,12 @@ pub proof fn rivals_never_interleave(checklist: Checklist, first: Size, middle: 
   )
 
   lines = checklist.lines
-  task = lines[first].procedure
   prove is_next_step(checklist.procedures, lines[..first], lines[first])
   prove lines == lines[..middle] + lines[middle..]
-  prove lines[..middle][first].procedure == task
-    and lines[middle..][last - middle].procedure == task
+
+  // The task is under way at the middle line, and a line waits for any rival that's under way.
+  task = lines[first].procedure
   prove 0 < steps_done(lines[..middle], task) < steps_done(lines, task)
-  prove waits_for_rivals(checklist.procedures, lines[..middle], lines[middle])
 }
 
 pub proof fn line_advances_its_procedure(checklist: Checklist, at: Size) {

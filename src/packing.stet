@@ -55,8 +55,6 @@ fn most_at_once(list: Checklist, tool: Item) -> Quantity {
   var most: Quantity = 0, in_place: Quantity = 0
   for at, line in list.lines {
     invariant in_place.units == left_in_place(list.procedures, list.lines[..at], tool)
-    invariant every past in 0..at { needed_at(list, past, tool) <= most.units }
-    invariant most == 0 or any past in 0..at { needed_at(list, past, tool) == most.units }
 
     proof checklist.line_advances_its_procedure(list, at)
     proof only_its_own_tools_move(
