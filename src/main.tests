@@ -2,6 +2,7 @@
 import server/scenarios { CommandResult, read_file, run_command, write_file }
 
 const library: Str = embed "../examples/library.txt"
+const example_visits: Str = embed "../examples/visits.txt"
 const greasing_pack: Str = embed "../test/HT-03.txt"
 const greasing = "visit HT-03\n  task Grease the pitch bearings\n  task Grease the main bearing\n"
 
@@ -37,6 +38,35 @@ test "prints a pack for each turbine" with scenarios {
   with_visits(greasing + looking, () => {
     expect run_command("library visits")
       == CommandResult { stdout: "{greasing_pack}\n\n{looking_pack}" }
+  })
+}
+
+test "HT-07 sails with all three of its bags" with scenarios {
+  with_visits(example_visits, () => {
+    expect run_command("library visits").stdout.contains("""
+      LIFTING BAGS
+
+      Bag 1: keep with the crew
+        [ ] 2 x inspection lamp     for Airtight deck, Hub
+        [ ] 4 x padlock             for Tower base, Yaw deck, Nacelle
+        [ ] 2 x torque wrench       for Tower base, Mid flange, Yaw deck, Nacelle
+        [ ] 2 x grease gun          for Yaw deck, Nacelle, Hub
+        [ ] 4.95 kg bearing grease  for Yaw deck, Nacelle, Hub
+        [ ] 13 x rag                for Nacelle, Hub, Roof
+
+      Bag 2: lift to Nacelle (96 m)
+        [ ] 1 x sample bottle
+        [ ] 1 x multimeter
+        [ ] 1 x oil filter
+        [ ] 5 l gear oil
+        [ ] 3 x vibration sensor
+        [ ] 4 x brake pad
+
+      Bag 3: lift to Hub (97.5 m)
+        [ ] 1 x hydraulic tensioner
+
+      CHECKLIST
+      """)
   })
 }
 

@@ -1,7 +1,11 @@
-// A slow planner that tries every step in every situation, and random visits to try it on. It's
-// written from the rules in NOTES.md, and calls none of the program's functions.
+// A slow planner that tries every step in every situation, a crew that counts what it uses, and
+// random visits to try them on. They're written from the rules in NOTES.md, and call none of the
+// program's functions.
 import random
-import ./catalog { Height, Level, Metres, Need, Procedure, ProcedureId, Step }
+import ./catalog {
+  Amount, Height, Item, Level, Metres, Need, Procedure, ProcedureId, Quantity, Step,
+}
+import ./checklist { Checklist }
 
 pub data Sample { procedures: List<Procedure>, tasks: List<ProcedureId> }
 
@@ -58,6 +62,62 @@ fn random_needs(edit rng: random.Rng, states: Size, chance: F64) -> List<Need> {
   }
 
   needs
+}
+
+pub const items: List<Item> = [
+  Item { name: "jack", kind: :tool },
+  Item { name: "nøkkel", kind: :tool },
+  Item { name: "torque wrench", kind: :tool },
+  Item { name: "grease", kind: :consumable("kg") },
+  Item { name: "gear oil", kind: :consumable("l") },
+  Item { name: "rag", kind: :consumable(none) },
+]
+
+// A visit whose steps take tools and consumables, and can be told apart by their text.
+pub fn random_visit_with_items(seed: Int) -> Sample {
+  var rng = random.new(seed), sample = random_visit(seed, states: 3, tasks: 3)
+  for edit procedure in sample.procedures {
+    procedure.keeps = random_amounts(edit rng).filter(amount => amount.item.kind is :tool)
+    for index in 0..procedure.steps.size {
+      procedure.steps[index].text = "step {index} of {procedure.name}"
+      procedure.steps[index].uses = random_amounts(edit rng)
+    }
+  }
+
+  sample
+}
+
+fn random_amounts(edit rng: random.Rng) -> List<Amount> {
+  var amounts = List<Amount>()
+  for item in items {
+    // The common items overlap and add up, and the rare ones get bags of their own.
+    if not rng.chance(if item.name is "jack" | "grease" { 0.3 } else { 0.08 }) { continue }
+    portion: Quantity = if item.kind is :tool or rng.chance(0.5) { 1 } else { 0.125 }
+    amounts.push(Amount { item, quantity: portion * rng.between(1, 10) })
+  }
+
+  amounts
+}
+
+// Follows a crew that fetches more of an item whenever it runs short.
+pub fn fetched(list: Checklist, item: Item) -> Quantity {
+  var total: Quantity = 0, spare: Quantity = 0
+  for line in list.lines {
+    procedure = list.procedures[line.procedure]
+    var taken = copy procedure.steps[line.step].uses
+    var returned = taken.filter(amount => amount.item.kind is :tool)
+    if line.step == 0 { taken.extend(procedure.keeps) }
+    if line.step + 1 == procedure.steps.size { returned.extend(procedure.keeps) }
+    for amount in taken.filter(amount => amount.item == item) { spare -= amount.quantity }
+    if spare < 0 {
+      total -= spare
+      spare = 0
+    }
+
+    for amount in returned.filter(amount => amount.item == item) { spare += amount.quantity }
+  }
+
+  total
 }
 
 data Position { height: Height, done: List<Int> }

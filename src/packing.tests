@@ -1,4 +1,3 @@
-import random
 import ./helpers { described, lines_of }
 import ./model
 import ./planner
@@ -70,53 +69,13 @@ test "a tool that's kept in place can't be used, and a state uses consumables at
   expect bags_for("prime drain fill vent wet tighten") == "crew: wrench 3; Top: oil 1.3"
 }
 
-const jack = Item { name: "jack", kind: :tool }
-const grease = Item { name: "grease", kind: :consumable("kg") }
-
-fn random_amounts(edit rng: random.Rng, items: [Item]) -> List<Amount> {
-  var amounts = List<Amount>()
-  for item in items {
-    if rng.chance(0.3) {
-      amounts.push(Amount { item, quantity: Quantity(rng.between(1, 5)) })
-    }
-  }
-
-  amounts
-}
-
-// Follows a crew that fetches one more of an item whenever it has none to spare.
-fn fetched(list: Checklist, item: Item) -> Quantity {
-  var total: Quantity = 0, spare: Quantity = 0
-  for line in list.lines {
-    procedure = list.procedures[line.procedure]
-    var taken = copy procedure.steps[line.step].uses
-    var returned = taken.filter(amount => amount.item.kind is :tool)
-    if line.step == 0 { taken.extend(procedure.keeps) }
-    if line.step + 1 == procedure.steps.size { returned.extend(procedure.keeps) }
-    for amount in taken.filter(amount => amount.item == item) { spare -= amount.quantity }
-    while spare < 0 {
-      spare += 1
-      total += 1
-    }
-
-    for amount in returned.filter(amount => amount.item == item) { spare += amount.quantity }
-  }
-
-  total
-}
-
 test "the bags hold just what a crew would have had to fetch" (seed: u32) {
-  var rng = random.new(seed), sample = model.random_visit(seed, states: 3, tasks: 3)
-  for edit procedure in sample.procedures {
-    procedure.keeps = random_amounts(edit rng, [jack])
-    for edit step in procedure.steps { step.uses = random_amounts(edit rng, [jack, grease]) }
-  }
-
+  sample = model.random_visit_with_items(seed)
   plan = planner.plan(sample.procedures, sample.tasks) catch :impossible(_) { return }
   contents = lifting_bags(plan.checklist).flat_map(bag => bag.contents)
-  for item in [jack, grease] {
+  for item in model.items {
     entries = contents.filter(packed => packed.item == item)
     expect entries.size <= 1
-    expect entries.sum(packed => packed.quantity) == fetched(plan.checklist, item)
+    expect entries.sum(packed => packed.quantity) == model.fetched(plan.checklist, item)
   }
 }
