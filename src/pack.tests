@@ -81,3 +81,108 @@ test "the printed bags have each item once, where it's needed, and as much as is
     == expected.sorted_by(row => row.amount.item.name)
   expect rows.map(row => row.destination?.height else -1000).is_sorted()
 }
+
+// A numbered step, with the place and the heading that it's printed under.
+data Instruction {
+  text: Text,
+  level: Level,
+  heading: Text,
+  needs: Set<Text> = Set(),
+  uses: List<Amount> = [],
+  ties_up: List<Amount> = [],
+  frees: List<Amount> = [],
+}
+
+fn Instruction.read_detail(edit self, line: Str) {
+  (label, rest) = split_at(line.trim(), ": ")
+  parts = rest.split_text(", ").map(part => Text(part))
+  match label {
+    "Needs" => @needs.extend(parts)
+    "Uses" => @uses += parts.map(part => read_amount(part))
+    "Ties up" => @ties_up += parts.map(part => read_amount(part))
+    "Frees" => @frees += parts.map(part => read_amount(part))
+    else => panic("a step has no '{label}'")
+  }
+}
+
+data Crew { level: Level, climbed: Metres = 0, done: List<Instruction> = [] }
+
+fn Crew.travel(edit self, line: Str) {
+  (movement, place) = split_at(line, " to ")
+  (verb, distance) = movement.cut(' ')
+  metres = read_metres(distance?.trim_suffix(" m") else "0")
+  expect if verb == "Go" { metres == 0 } else { verb is "Climb" | "Descend" and metres > 0 }
+  reached = @level.height + if verb == "Climb" { metres } else { -metres }
+  if verb == "Climb" { @climbed += metres }
+  @level = read_level(place)
+  expect @level.height == reached
+}
+
+fn follow_checklist(printed: Str) -> Crew {
+  var crew = Crew { level: Level { name: "the boat", height: 0 } }, heading = ""
+  for line in split_at(printed, "\nCHECKLIST\n").1.lines() {
+    if line.is_empty() { continue }
+    if not line.starts_with(" ") {
+      crew.travel(line)
+      heading = ""
+    } else if not line.starts_with("   ") {
+      heading = line.trim()
+    } else if line.cut_text(". [ ] ") is (number, some(step)) {
+      crew.done.push(Instruction { text: step, level: crew.level, heading })
+      expect number.trim().to_int() == crew.done.size
+    } else {
+      crew.done[crew.done.size - 1].read_detail(line)
+    }
+  }
+
+  expect printed.ends_with(" to the boarding level (0 m) and leave\n")
+  crew
+}
+
+fn expected_instruction(procedure: Procedure, index: Size) -> Instruction {
+  step = procedure.steps[index]
+  Instruction {
+    text: step.text,
+    level: step.level,
+    heading: match procedure.kind {
+      :task => "Task: {procedure.name}"
+      :state(entering, _) if index >= entering => "Restore: not {procedure.name}"
+      :state(_, _) => "Prepare: {procedure.name}"
+    },
+    needs: Set.of((step.needs + procedure.holds).map(need => {
+      if need.is_entered { "state {need.state}" } else { "not state {need.state}" }
+    })),
+    uses: step.uses,
+    ties_up: if index == 0 { procedure.keeps } else { [] },
+    frees: if index + 1 == procedure.steps.size { procedure.keeps } else { [] },
+  }
+}
+
+test "a crew that follows the pack does the checked steps, and climbs what it says" (seed: u32) {
+  sample = model.random_visit_with_items(seed)
+  plan = planner.plan(sample.procedures, sample.tasks) catch :impossible(_) { return }
+  printed = text("A1", plan)
+  crew = follow_checklist(printed)
+  expect crew.done == plan.checklist.lines.map(line => {
+    expected_instruction(sample.procedures[line.procedure], line.step)
+  })
+
+  expect between(printed, "WORK PACK: A1\n", " steps").to_int() == crew.done.size
+  expect read_metres(between(printed, ", with ", " m of climbing")) == crew.climbed
+  expect between(printed, ")\n", "\nLIFTING BAGS") == "  - task 0\n  - task 1\n  - task 2\n"
+}
+
+test "a pack doesn't call its climb the least possible if a shorter one exists" {
+  var longer_climbs = 0
+  for seed in 0..100 {
+    sample = model.random_visit(seed, states: 3, tasks: 4)
+    (least_climb, _) = model.least_cost(sample) else continue
+    plan = planner.plan(sample.procedures, sample.tasks, 300) catch :too_tangled(_) { continue }
+    printed = text("A1", plan)
+    if follow_checklist(printed).climbed == least_climb { continue }
+    expect between(printed, " of climbing (", ")") == "the least that was found"
+    longer_climbs += 1
+  }
+
+  expect longer_climbs > 0
+}
