@@ -1,5 +1,9 @@
 // These tests run the real main on a simulated machine.
+import random
 import server/scenarios { CommandResult, read_file, run_command, write_file }
+import ./catalog { Catalog, Visit }
+import ./model
+import ./writer
 
 const library: Str = embed "../examples/library.txt"
 const example_visits: Str = embed "../examples/visits.txt"
@@ -70,13 +74,48 @@ test "HT-07 sails with all three of its bags" with scenarios {
   })
 }
 
+test "each turbine gets its own pack, however the files are ordered" (seed: u32) with scenarios {
+  sample = model.random_visit_with_items(seed)
+  visits: List<Visit> = [
+    Visit { turbine: "A1", tasks: sample.tasks },
+    Visit { turbine: "A2", tasks: sample.tasks[1..] },
+  ]
+
+  expected = visits.map(visit => {
+    pack.text(visit.turbine, planner.plan(sample.procedures, visit.tasks))
+  }) catch :impossible(_) {
+    return
+  }
+
+  var rng = random.new(seed)
+  var declarations =
+    writer.declarations(edit rng, Catalog { procedures: sample.procedures, visits })
+  rng.shuffle(edit declarations)
+  cut = rng.below(declarations.size)
+  with_visits(declarations[..cut].join("\n"), () => {
+    write_file("library", declarations[cut..].join("\n"))
+    expect run_command("library visits --out packs") == CommandResult {}
+    expect read_file("packs/A1.txt") == expected[0] and read_file("packs/A2.txt") == expected[1]
+  })
+}
+
 test "saves a file for each turbine, and replaces an earlier pack" with scenarios {
   with_visits(greasing + looking, () => {
     expect run_command("library visits --out packs") == CommandResult {}
     write_file("packs/HT-03.txt", "last week's")
+    write_file("packs/HT-04.txt", "not due")
     expect run_command("library visits -o packs") == CommandResult {}
+    expect read_file("packs/HT-04.txt") == "not due"
     expect read_file("packs/HT-03.txt") == greasing_pack
     expect read_file("packs/Ø1.txt") == looking_pack
+  })
+}
+
+test "a save that fails is reported, and the packs before it stay saved" with scenarios {
+  with_visits(greasing + looking, () => {
+    write_file("packs/Ø1.txt/in the way", "")
+    expect run_command("library visits --out packs").exit_code == 2
+    expect read_file("packs/HT-03.txt") == greasing_pack
   })
 }
 
@@ -104,6 +143,8 @@ test "an impossible task stops every pack" with scenarios {
       1,
       "B: 'Spin' can't be done: no order of preparation and restoration meets all that it and its states need",
     )
+    expect run_command("library visits --out packs").exit_code == 1
+    expect read_file("packs/HT-03.txt") is none
   })
 }
 

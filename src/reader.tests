@@ -1,4 +1,7 @@
+import random
 import ./helpers { described }
+import ./model
+import ./writer
 
 test "reads states, tasks and visits, in any order and any case" {
   found = described("""
@@ -36,6 +39,34 @@ test "reads states, tasks and visits, in any order and any case" {
     kind: :state(1, "free"),
     steps: [Step { text: "Pin", level: top }, Step { text: "Unpin", level: top }],
   }
+}
+
+test "a state's enter lines keep their order, and so do its undo lines" {
+  state = described("""
+    state isolated
+      at Top
+      enter open
+      undo unearth
+      enter lock
+      undo unlock
+      undo close
+    """).procedures[0]
+  expect state.steps.map(step => step.text).join(" ") == "open lock unearth unlock close"
+  expect state.kind == :state(2, "not isolated")
+}
+
+test "a random visit is read back just as it was written" (seed: u32) {
+  var rng = random.new(seed)
+  sample = model.random_visit_with_items(seed)
+  written = Catalog {
+    procedures: sample.procedures,
+    visits: [
+      Visit { turbine: "A1", tasks: sample.tasks },
+      Visit { turbine: "A2", tasks: sample.tasks[1..].reversed() },
+    ],
+  }
+
+  expect described(writer.declarations(edit rng, written).join("\n")) == written
 }
 
 fn mistake_in(text: Str) -> Text {
@@ -104,7 +135,7 @@ test "every step uses its task's tools, and may use more" {
 fn mistake_in_step(lines: Str) -> Text { mistake_in("task t\n at Top\n step s\n{lines}\n{stores}") }
 
 test "a quantity is positive, exact and in range" {
-  number = each("0", "-1", "0,5", "0.0005", "1000001", "99999999999999999999")
+  number = each("0", "-1", "0,5", "1,000", "0.0005", "1000001", "99999999999999999999")
   expect mistake_in_step("  uses grease: {number} kg").starts_with("f:4: expected a number")
 }
 
