@@ -13,13 +13,22 @@ pub fn Entry.mistake(self, message: Str) -> Mistake { Mistake { place: @place, m
 // The deepest lines describe a step, which is under a task or a state.
 const deepest = 3
 
+// An editor may start a new line at any of these. A need that followed one would look like a line
+// of its own, but be read as the end of a comment or of a step's text.
+const other_line_breaks: List<Text> = ["\r", "\u{b}", "\u{c}", "\u{85}", "\u{2028}", "\u{2029}"]
+
 pub fn parse(file_name: Str, text: Str) -> List<Entry> {
   var entries = List<Entry>()
   var indents: List<Str> = [""]  // Those of the last line and the lines that it's under.
   for index, line in text.lines() {
     content = unicode.trim(line)
+    place = "{file_name}:{index + 1}"
+    if other_line_breaks.any(line_break => content.contains(line_break)) {
+      fail Mistake { place, message: "the line has a line break that isn't LF or CR LF" }
+    }
+
     if content.is_empty() or content.starts_with("#") { continue }
-    entry = parse_line("{file_name}:{index + 1}", content)
+    entry = parse_line(place, content)
 
     // Indentation decides whether a need is a step's or a whole task's, so none is guessed at.
     indent = line[..line.size - line.trim_start().size]

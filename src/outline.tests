@@ -23,6 +23,12 @@ test "indentation that could mean two things is refused" {
   expect parse("f", text) fails Mistake { place: "f:4", .. }
 }
 
+test "a need isn't lost behind something that an editor may show as a line break" {
+  first = each("  step b", "  # note")
+  line_break = each("\r", "\u{b}", "\u{c}", "\u{85}", "\u{2028}", "\u{2029}")
+  expect parse("f", "task a\n{first}{line_break}  needs c") fails Mistake { place: "f:2", .. }
+}
+
 expect parse("f", "task") fails Mistake { message: "expected some text after 'task'", .. }
 
 expect parse("f", "task \u{1b}[2J") fails Mistake {
