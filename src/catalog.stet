@@ -1,4 +1,5 @@
 // What the planners have described: tasks, states, and the visits that are due.
+part proofs/catalog
 
 pub type Metres = Decimal(2)
 pub type Height = Metres where -1000 <= it <= 1000
@@ -48,10 +49,7 @@ pub data Visit { turbine: Text, tasks: List<ProcedureId> }
 pub data Catalog { procedures: List<Procedure>, visits: List<Visit> }
 
 pub fn Procedure.all_needs(self) -> List<Need> {
-  claim every need in @holds { result.has(need) }
-  claim every step in @steps {
-    every need in step.needs { result.has(need) }
-  }
+  claim every need: Need { result.has(need) == names(self, need) }
 
   @holds + @steps.flat_map(step => step.needs)
 }
@@ -60,17 +58,39 @@ pub fn Procedure.all_needs(self) -> List<Need> {
 pub fn implied_needs(procedures: [Procedure], needs: [Need]) -> List<Need> {
   claim every need in needs { result.has(need) }
   claim every need in result {
-    every held in held_with(procedures, need) { result.has(held) }
+    every held: Need {
+      if brings(procedures, need, held) { result.has(held) }
+    }
+  }
+
+  claim every at, need in result {
+    needs.has(need) or any earlier in 0..at { brings(procedures, result[earlier], need) }
   }
 
   var found = List<Need>(), next = 0
-  for need in needs { found.push_unique(need) }
+  for need in needs {
+    invariant every known in found { needs.has(known) }
+
+    found.push_unique(need)
+  }
+
   while next < found.size {
     invariant every at in 0..next {
       every held in held_with(procedures, found[at]) { found.has(held) }
     }
 
-    for held in held_with(procedures, found[next]) { found.push_unique(held) }
+    invariant every at, need in found {
+      needs.has(need) or any earlier in 0..at { brings(procedures, found[earlier], need) }
+    }
+
+    for held in held_with(procedures, found[next]) {
+      invariant every at, need in found {
+        needs.has(need) or any earlier in 0..at { brings(procedures, found[earlier], need) }
+      }
+
+      found.push_unique(held)
+    }
+
     next += 1
   }
 
@@ -83,19 +103,72 @@ fn held_with(procedures: [Procedure], need: Need) -> [Need] {
 
 // Rivals are two tasks that need opposite states, at any of their steps, directly or not.
 pub fn are_rivals(procedures: [Procedure], one: ProcedureId, other: ProcedureId) -> Bool {
-  claim if one != other and procedures[one].kind is :task and procedures[other].kind is :task {
-    every need in procedures[one].all_needs() {
-      every theirs in procedures[other].all_needs() {
-        if need.state == theirs.state and need.is_entered != theirs.is_entered { result }
-      }
-    }
-  }
+  claim result == need_opposite_states(procedures, one, other)
 
   if one == other or procedures[one].kind is not :task or procedures[other].kind is not :task {
     return false
   }
 
-  others_needs = implied_needs(procedures, procedures[other].all_needs())
-  implied_needs(procedures, procedures[one].all_needs())
-    .any(need => others_needs.has(need.opposite()))
+  own_needs = relied_on_by(procedures, procedures[one])
+  others_needs = relied_on_by(procedures, procedures[other])
+  own_needs.any(need => others_needs.has(need.opposite()))
+}
+
+fn relied_on_by(procedures: [Procedure], task: Procedure) -> List<Need> {
+  claim every need: Need { result.has(need) == relies_on(procedures, task, need) }
+
+  named = task.all_needs()
+  found = implied_needs(procedures, named)
+  prove every need: Need {
+    if relies_on(procedures, task, need) { found.has(need) }
+  } by {
+    prove every links: Size {
+      if relies_within(procedures, task, need, links) { found.has(need) }
+    } by {
+      nothing_is_missed(procedures, task, found, need, links)
+    }
+  }
+
+  prove every at, need in found { relies_within(procedures, task, need, at) } by {
+    nothing_is_added(procedures, task, found, at, at)
+  }
+
+  found
+}
+
+pub spec fn need_opposite_states(procedures: [Procedure], one: Int, other: Int) -> Bool {
+  first = procedures.get(one) else return false
+  second = procedures.get(other) else return false
+  one != other and first.kind is :task and second.kind is :task and any need: Need {
+    relies_on(procedures, first, need)
+      and relies_on(procedures, second, Need { ..need, is_entered: not need.is_entered })
+  }
+}
+
+// The procedure names the need, or a state that brings it along, through any number of others.
+pub spec fn relies_on(procedures: [Procedure], procedure: Procedure, need: Need) -> Bool {
+  any links: Size { relies_within(procedures, procedure, need, links) }
+}
+
+spec fn relies_within(
+  procedures: [Procedure],
+  procedure: Procedure,
+  need: Need,
+  links: Int,
+) -> Bool {
+  decreases links
+
+  names(procedure, need)
+    or (links > 0 and any nearer: Need {
+      brings(procedures, nearer, need) and relies_within(procedures, procedure, nearer, links - 1)
+    })
+}
+
+spec fn names(procedure: Procedure, need: Need) -> Bool {
+  procedure.holds.has(need) or any step in procedure.steps { step.needs.has(need) }
+}
+
+// Needing the hub hatch open brings needing the rotor locked. Needing it closed brings nothing.
+pub spec fn brings(procedures: [Procedure], need: Need, held: Need) -> Bool {
+  need.is_entered and procedures.get(need.state) is some(state) and state.holds.has(held)
 }

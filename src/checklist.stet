@@ -1,6 +1,6 @@
 // The safety rules. A planner may propose any order of steps, but it only becomes a Checklist, and
 // can be printed, by passing `check`.
-import ./catalog { Need, Procedure, ProcedureId, Step, are_rivals }
+import ./catalog { Need, Procedure, ProcedureId, Step, are_rivals, need_opposite_states }
 
 pub data Line { procedure: ProcedureId, step: Size }
 
@@ -69,7 +69,7 @@ fn are_met(procedures: [Procedure], done: [Int], needs: [Need]) -> Bool {
 pub proof fn rivals_never_interleave(checklist: Checklist, first: Size, middle: Size, last: Size) {
   require first < middle < last < checklist.lines.size
   require checklist.lines[first].procedure == checklist.lines[last].procedure
-  claim not are_rivals(
+  claim not need_opposite_states(
     checklist.procedures,
     checklist.lines[first].procedure,
     checklist.lines[middle].procedure,
@@ -127,7 +127,9 @@ spec fn has_its_needs(procedures: [Procedure], before: [Line], line: Line) -> Bo
 
 spec fn waits_for_rivals(procedures: [Procedure], before: [Line], line: Line) -> Bool {
   every id in 0..procedures.size {
-    if progress(procedures, before, id) != 0 { not are_rivals(procedures, id, line.procedure) }
+    if progress(procedures, before, id) != 0 {
+      not need_opposite_states(procedures, id, line.procedure)
+    }
   }
 }
 
