@@ -42,7 +42,7 @@ pub data Procedure {
   holds: List<Need> = [],
   keeps: List<Amount> = [],
   steps: Steps,
-}
+} where kind is not :state(entering_steps, _) or 0 < entering_steps < steps.size
 
 pub data Visit { turbine: Text, tasks: List<ProcedureId> }
 

@@ -1,6 +1,6 @@
 // The safety rules. A planner may propose any order of steps, but it only becomes a Checklist, and
 // can be printed, by passing `check`.
-import ./catalog { Need, Procedure, ProcedureId, Step, are_rivals, need_opposite_states }
+import ./catalog { Need, Procedure, ProcedureId, Step, are_rivals, brings, need_opposite_states }
 
 pub data Line { procedure: ProcedureId, step: Size }
 
@@ -23,6 +23,9 @@ pub type Breach = out_of_order | need_not_met | rival_under_way | hold_broken | 
 
 pub fn check(procedures: [Procedure], tasks: [ProcedureId], lines: [Line]) -> Checklist {
   from procedures
+  claim if succeeds {
+    result.procedures == procedures and result.tasks == tasks and result.lines == lines
+  }
 
   var done = List.filled(procedures.size, 0)
   for at, line in lines {
@@ -82,6 +85,43 @@ pub proof fn rivals_never_interleave(checklist: Checklist, first: Size, middle: 
   // The task is under way at the middle line, and a line waits for any rival that's under way.
   task = lines[first].procedure
   prove 0 < steps_done(lines[..middle], task) < steps_done(lines, task)
+}
+
+// The hub hatch is never open unless the rotor is locked, and so on down any chain of states.
+pub proof fn entered_states_keep_their_needs(
+  checklist: Checklist,
+  at: Size,
+  need: Need,
+  held: Need,
+) {
+  require at <= checklist.lines.size
+  require brings(checklist.procedures, need, held)
+  require is_in_force(checklist.procedures, checklist.lines[..at], need)
+  claim is_in_force(checklist.procedures, checklist.lines[..at], held)
+}
+
+// Nobody is told to touch a state while something that holds it is under way.
+pub proof fn held_states_are_left_alone(
+  checklist: Checklist,
+  at: Size,
+  holder: ProcedureId,
+  need: Need,
+) {
+  require at < checklist.lines.size, holder < checklist.procedures.size
+  require holder != checklist.lines[at].procedure
+  require progress(checklist.procedures, checklist.lines[..at], holder) != 0
+  require checklist.procedures[holder].holds.has(need)
+  claim checklist.lines[at].procedure != need.state
+
+  lines = checklist.lines
+  line_advances_its_procedure(checklist, at)
+  prove lines[..at + 1] == lines[..at] + [lines[at]]
+  prove progress(checklist.procedures, lines[..at + 1], holder) != 0
+  prove progress(checklist.procedures, lines, holder) == 0
+  prove at + 1 < lines.size
+  prove is_in_force(checklist.procedures, lines[..at], need)
+  prove holds_are_kept(checklist.procedures, lines[..at + 1])
+  prove is_in_force(checklist.procedures, lines[..at + 1], need)
 }
 
 pub proof fn line_advances_its_procedure(checklist: Checklist, at: Size) {

@@ -8,12 +8,20 @@ import ./tidy
 // A search with this budget takes a few seconds at most.
 const usual_budget = 40_000_000
 
-pub data Plan { checklist: Checklist, climbed: Metres, is_least_climb: Bool }
+pub type Plan {
+  pub readonly checklist: Checklist,
+  pub readonly climbed: Metres,
+  pub readonly is_least_climb: Bool,
+}
+  claim @climbed.units == whole_climb(@checklist.procedures, @checklist.lines)
 
 pub type Unplannable = impossible(task: Text) | too_tangled(task: Text)
 
 pub fn plan(procedures: [Procedure], tasks: [ProcedureId], budget: Int = usual_budget) -> Plan {
   require not tasks.is_empty()
+  claim if succeeds {
+    result.checklist.procedures == procedures and result.checklist.tasks == tasks
+  }
 
   // Tasks that can each be done alone can be done in turn, so one task is always to blame.
   for task in tasks { _ = find_route(procedures, [task], budget) }
@@ -46,12 +54,34 @@ fn find_route(procedures: [Procedure], tasks: [ProcedureId], budget: Int) -> Rou
 }
 
 fn metres_climbed(procedures: [Procedure], lines: [Line]) -> Metres {
+  claim result.units == whole_climb(procedures, lines)
+
   var climbed: Metres = 0, height = catalog.boarding_height
-  for line in lines {
+  for at, line in lines {
+    invariant height.units == height_at(procedures, lines, at - 1)
+    invariant climbed.units == range_list(0, at).sum(past => rise_to(procedures, lines, past))
+
     next = procedures[line.procedure].steps[line.step].level.height
     climbed += max(next - height, 0)
     height = next
   }
 
   climbed + max(catalog.boarding_height - height, 0)
+}
+
+// All the centimetres climbed: to each step, and then back to where the crew boarded.
+spec fn whole_climb(procedures: [Procedure], lines: [Line]) -> Int {
+  range_list(0, lines.size + 1).sum(at => rise_to(procedures, lines, at))
+}
+
+spec fn rise_to(procedures: [Procedure], lines: [Line], at: Int) -> Int {
+  max(height_at(procedures, lines, at) - height_at(procedures, lines, at - 1), 0)
+}
+
+// Before the first line and after the last, the crew is at 0 m.
+spec fn height_at(procedures: [Procedure], lines: [Line], at: Int) -> Int {
+  line = lines.get(at) else return 0
+  procedure = procedures.get(line.procedure) else return 0
+  step = procedure.steps.get(line.step) else return 0
+  step.level.height.units
 }
