@@ -42,7 +42,9 @@ pub data Procedure {
   holds: List<Need> = [],
   keeps: List<Amount> = [],
   steps: Steps,
-} where kind is not :state(entering_steps, _) or 0 < entering_steps < steps.size
+}
+  where kind is not :state(entering_steps, _) or 0 < entering_steps < steps.size,
+    keeps.all(amount => amount.item.kind is :tool)
 
 pub data Visit { turbine: Text, tasks: List<ProcedureId> }
 
