@@ -6,64 +6,124 @@ import ./packing { Bag, Packed }
 import ./planner { Plan }
 
 pub fn text(turbine: Str, plan: Plan) -> Text {
+  claim result.starts_with("WORK PACK: {turbine}\n")
+  claim result.contains(climb_text(plan))
+  claim result.contains(bags_text(packing.lifting_bags(plan.checklist)))
+  claim result.ends_with(checklist_text(plan.checklist))
+
   list = plan.checklist
+  size = list.lines.size.with_noun("step", "steps")
+  tasks = list.tasks.map(task => "  - {list.procedures[task].name}\n").join("")
+  heading = "WORK PACK: {turbine}\n{size}, with {climb_text(plan)}\n{tasks}"
+  bags = bags_text(packing.lifting_bags(list))
+  prove bags == bags_text(packing.lifting_bags(plan.checklist))
+  front = "{heading}\nLIFTING BAGS\n{bags}"
+  prove front.contains(bags)
+  "{front}\nCHECKLIST\n{checklist_text(list)}"
+}
+
+fn climb_text(plan: Plan) -> Text {
+  claim result.starts_with(metres_text(plan.climbed))
+  claim plan.is_least_climb or result.ends_with("(the least that was found)")
+
   verdict = if plan.is_least_climb { "the least possible" } else { "the least that was found" }
-  var out = "WORK PACK: {turbine}\n"
-  out.add(
-    "{list.lines.size.with_noun("step", "steps")}, with {metres_text(plan.climbed)} of climbing ({verdict})\n"
-  )
-  for task in list.tasks { out.add("  - {list.procedures[task].name}\n") }
+  "{metres_text(plan.climbed)} of climbing ({verdict})"
+}
 
-  out.add("\nLIFTING BAGS\n")
-  bags = packing.lifting_bags(list)
-  if bags.is_empty() { out.add("\nNothing to pack\n") }
-  for index, bag in bags { out.add("\n{bag_text(index + 1, bag)}") }
+fn bags_text(bags: [Bag]) -> Text {
+  claim every index, bag in bags { result.contains(bag_text(index + 1, bag)) }
 
-  out + "\nCHECKLIST\n" + checklist_text(list)
+  if bags.is_empty() { return "\nNothing to pack\n" }
+  var out = ""
+  for index, bag in bags {
+    invariant every past in 0..index { out.contains(bag_text(past + 1, bags[past])) }
+
+    out.add("\n{bag_text(index + 1, bag)}")
+  }
+
+  out
 }
 
 fn bag_text(number: Int, bag: Bag) -> Text {
+  claim match bag.destination {
+    some(level) => result.starts_with("Bag {number}: lift to {level_text(level)}\n")
+    none => result.starts_with("Bag {number}: keep with the crew\n")
+  }
+
+  claim every packed in bag.contents {
+    result.contains(quantity_text(packed.item, packed.quantity))
+  }
+
   title = if bag.destination is some(level) {
     "lift to {level_text(level)}"
   } else {
     "keep with the crew"
   }
 
-  "Bag {number}: {title}\n" + unicode.format_table(bag.contents.map(bag_row), [])
-}
+  amounts = bag.contents.map(packed => quantity_text(packed.item, packed.quantity))
+  widest = amounts.map(amount => unicode.display_width(amount)).max() else 0
+  var out = "Bag {number}: {title}\n"
+  for index, amount in amounts {
+    invariant out.starts_with("Bag {number}: {title}\n")
+    invariant every past in 0..index { out.contains(amounts[past]) }
 
-fn bag_row(packed: Packed) -> List<Text> {
-  var row: List<Text> = ["  [ ] {quantity_text(packed.item, packed.quantity)}"]
-  if packed.levels.size > 1 {
-    row.push("for " + packed.levels.map(level => level.name).join(", "))
+    padding = " ".repeat(widest - unicode.display_width(amount))
+    levels = bag.contents[index].levels.map(level => level.name)
+    wanted_at = if levels.size > 1 { "{padding}  for {levels.join(", ")}" } else { "" }
+    out.add("  [ ] {amount}{wanted_at}\n")
   }
 
-  row
+  out
 }
 
 fn checklist_text(list: Checklist) -> Text {
-  var out = "", level: Level? = none, heading = ""
-  width = "{list.lines.size}".size
-  for index, line in list.lines {
-    step = list.step(line)
-    has_moved = level != step.level
-    if has_moved {
-      out.add("\n{travel_text(level?.height else catalog.boarding_height, step.level)}\n")
-    }
+  // The lines' entries follow each other in order, with none left out and nothing between them.
+  claim result.bytes
+    == range_list(0, list.lines.size).flat_map(at => entry_text(list, at).bytes)
+      + leaving_text(list).bytes
 
-    level = step.level
+  var out = ""
+  for at in 0..list.lines.size {
+    invariant out.bytes == range_list(0, at).flat_map(past => entry_text(list, past).bytes)
 
-    purpose = purpose_text(list.procedures[line.procedure], line.step)
-    if has_moved or purpose != heading { out.add("  {purpose}\n") }
-    heading = purpose
-
-    label = "    {"{index + 1}".pad_start(width)}. [ ] "
-    out.add("{label}{step.text}\n")
-    for detail in details(list, line) { out.add("{" ".repeat(label.size)}{detail}\n") }
+    out.add(entry_text(list, at))
   }
 
+  out + leaving_text(list)
+}
+
+// A numbered step, with any travel and heading that come before it, and its details.
+fn entry_text(list: Checklist, at: Size) -> Text {
+  require at < list.lines.size
+
+  spec words = list.procedures[list.lines[at].procedure].steps[list.lines[at].step].text
+  claim result.contains("{at + 1}. [ ] {words}\n")
+
+  line = list.lines[at]
+  step = list.step(line)
+  previous = list.lines.get(at - 1)
+  level = previous.map(earlier => list.step(earlier).level)
+  has_moved = level != step.level
+  var out = ""
+  if has_moved {
+    out.add("\n{travel_text(level?.height else catalog.boarding_height, step.level)}\n")
+  }
+
+  purpose = purpose_text(list, line)
+  if has_moved or purpose != previous.map(earlier => purpose_text(list, earlier)) {
+    out.add("  {purpose}\n")
+  }
+
+  margin = " ".repeat(4 + "{list.lines.size}".size - "{at + 1}".size)
+  label = "{margin}{at + 1}. [ ] "
+  indented = details(list, line).map(detail => "{" ".repeat(label.size)}{detail}\n")
+  "{out}{label}{step.text}\n{indented.join("")}"
+}
+
+fn leaving_text(list: Checklist) -> Text {
   exit = Level { name: "the boarding level", height: catalog.boarding_height }
-  out + "\n{travel_text(level?.height else exit.height, exit)} and leave\n"
+  height = list.lines.last().map(line => list.step(line).level.height) else exit.height
+  "\n{travel_text(height, exit)} and leave\n"
 }
 
 fn travel_text(from: Height, to: Level) -> Text {
@@ -78,10 +138,11 @@ fn travel_text(from: Height, to: Level) -> Text {
   "{verb} to {level_text(to)}"
 }
 
-fn purpose_text(procedure: Procedure, step: Size) -> Text {
+fn purpose_text(list: Checklist, line: Line) -> Text {
+  procedure = list.procedures[line.procedure]
   match procedure.kind {
     :task => "Task: {procedure.name}"
-    :state(entering_steps, _) if step < entering_steps => "Prepare: {procedure.name}"
+    :state(entering_steps, _) if line.step < entering_steps => "Prepare: {procedure.name}"
     :state(_, opposite_name) => "Restore: {opposite_name}"
   }
 }
