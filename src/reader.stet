@@ -32,8 +32,28 @@ type Reader {
 }
 
 pub fn read_catalog(entries: [Entry]) -> Catalog {
+  spec declared = entries.filter(entry => entry.keyword == "task" or entry.keyword == "state")
+  claim if succeeds {
+    result.procedures.size == declared.size
+      and every id, entry in declared { is_read_from(result.procedures[id], entry) }
+  }
+
+  spec due = entries.filter(entry => entry.keyword == "visit")
+  claim if succeeds {
+    result.visits.size == due.size and every at, entry in due {
+      result.visits[at].turbine == entry.text
+        and result.visits[at].tasks.size == entry.children.size
+    }
+  }
+
   var reader = Reader {}, procedures = List<Entry>(), visits = List<Entry>()
-  for entry in entries {
+  for at, entry in entries {
+    invariant identical(
+      procedures,
+      entries[..at].filter(past => past.keyword == "task" or past.keyword == "state"),
+    )
+    invariant identical(visits, entries[..at].filter(past => past.keyword == "visit"))
+
     match entry.keyword {
       "level" => {
         level = read_level(entry)
@@ -109,6 +129,8 @@ fn Reader.declare_need(edit self, entry: Entry, need: Need) {
 }
 
 fn Reader.read_state(self, entry: Entry) -> Procedure {
+  claim if succeeds and entry.keyword == "state" { is_read_from(result, entry) }
+
   allow_only(entry, ["opposite", "at", "needs", "uses", "keeps"], steps: ["enter", "undo"])
   entering = @read_steps(entry, "enter")
   opposite_name = only_child(entry, "opposite")?.text else "not {entry.text}"
@@ -122,6 +144,8 @@ fn Reader.read_state(self, entry: Entry) -> Procedure {
 }
 
 fn Reader.read_task(self, entry: Entry) -> Procedure {
+  claim if succeeds and entry.keyword == "task" { is_read_from(result, entry) }
+
   allow_only(entry, ["at", "needs", "uses", "keeps"], steps: ["step"])
   Procedure {
     name: entry.text,
@@ -133,6 +157,8 @@ fn Reader.read_task(self, entry: Entry) -> Procedure {
 }
 
 fn Reader.read_steps(self, procedure: Entry, keyword: Str) -> List<Step> {
+  claim if succeeds { are_read_from(result, lines_under(procedure, keyword)) }
+
   steps = children(procedure, keyword)
   if steps.is_empty() {
     fail procedure.mistake("'{procedure.text}' has no '{keyword}' line")
@@ -142,6 +168,8 @@ fn Reader.read_steps(self, procedure: Entry, keyword: Str) -> List<Step> {
 }
 
 fn Reader.read_step(self, procedure: Entry, entry: Entry) -> Step {
+  claim if succeeds { is_step_of(result, entry) }
+
   allow_only(entry, ["at", "needs", "uses"])
   usual_level = @read_at(procedure)
   level = @read_at(entry) else usual_level
@@ -218,6 +246,10 @@ fn read_quantity(line: Entry, item: Item, measure: Str) -> StatedQuantity {
 fn parse_quantity(number: Str) -> StatedQuantity? { StatedQuantity.of(try Quantity.read(number)) }
 
 fn Reader.read_visit(self, entry: Entry) -> Visit {
+  claim if succeeds {
+    result.turbine == entry.text and result.tasks.size == entry.children.size
+  }
+
   allow_only(entry, ["task"])
   if entry.text.has('/') or entry.text.has('\\') {
     fail entry.mistake("a turbine's name can't have a slash, since it names a file")
@@ -255,4 +287,30 @@ fn only_child(entry: Entry, keyword: Str) -> Entry? {
   lines = children(entry, keyword)
   if lines.get(1) is some(second) { fail second.mistake("there's already an '{keyword}' line") }
   lines.first()
+}
+
+// The procedure has the entry's steps in their order, and a need for each of its `needs` lines.
+spec fn is_read_from(procedure: Procedure, entry: Entry) -> Bool {
+  entering = lines_under(entry, "enter")
+  procedure.name == entry.text
+    and procedure.holds.size == lines_under(entry, "needs").size
+    and match procedure.kind {
+      :task =>
+        entry.keyword == "task" and are_read_from(procedure.steps, lines_under(entry, "step"))
+      :state(entering_steps, _) => entry.keyword == "state"
+        and entering_steps == entering.size
+        and are_read_from(procedure.steps, entering + lines_under(entry, "undo"))
+    }
+}
+
+spec fn are_read_from(steps: [Step], lines: [Entry]) -> Bool {
+  steps.size == lines.size and every at, line in lines { is_step_of(steps[at], line) }
+}
+
+spec fn is_step_of(step: Step, line: Entry) -> Bool {
+  step.text == line.text and step.needs.size == lines_under(line, "needs").size
+}
+
+spec fn lines_under(entry: Entry, keyword: Str) -> [Entry] {
+  entry.children.filter(line => line.keyword == keyword)
 }
