@@ -27,10 +27,14 @@ fn read_entries(files: [cli.File]) -> List<Entry> {
 }
 
 fn run(options: Options) {
+  // Every visit is planned before anything is saved, so a refusal leaves no partial set of packs.
+  claim before planner.plan(_, _, _) { io.save never called }
+  claim before io.save(_, _, _) { planner.plan never failed }
+  claim if succeeds { planner.plan never failed and io.save never failed }
+
   described = reader.read_catalog(read_entries(options.files))
   if described.visits.is_empty() { fail Refusal { message: "the files describe no visit" } }
 
-  // Every visit is planned before anything is written, so a refusal leaves no partial set of packs.
   packs = described.visits.map(visit => {
     plan = planner.plan(described.procedures, visit.tasks) catch reason {
       fail Refusal { message: "{visit.turbine}: {explain(reason)}" }
