@@ -1,5 +1,7 @@
 import ./helpers { described }
 import ./model
+import ./outline
+import ./reader
 
 const states = """
   state stopped
@@ -99,6 +101,23 @@ test "the search's shortcuts lose nothing, on thousands of visits" {
   set_time_limit(120s)
   for seed in 0..3000 {
     expect_same_as_model(model.random_visit(seed, states: 2 + seed % 3, tasks: 3))
+  }
+}
+
+const library: Str = embed "../examples/library.txt"
+
+// The library has more states, and longer chains of them, than the random visits do.
+test "any two of the library's tasks climb and prepare as little as trying every order does" {
+  set_time_limit(120s)
+  procedures = reader.read_catalog(outline.parse("library", library)).procedures
+  first_task = procedures.count(procedure => procedure.kind is not :task)  // States come first.
+  for one in first_task..procedures.size {
+    for other in first_task..one {
+      expect_same_as_model(model.Sample {
+        procedures: procedures[..first_task] + [procedures[one], procedures[other]],
+        tasks: [first_task, first_task + 1],
+      })
+    }
   }
 }
 
