@@ -94,6 +94,32 @@ test "no line is passed over" {
     == "f:6: the visit already has 't'"
 }
 
+test "every keyword is refused wherever it wouldn't be read" {
+  (above, parent, allowed) = each(
+    ("task t\n", "task", "at needs uses keeps step"),
+    ("state a\n", "state", "opposite at needs uses keeps enter undo"),
+    ("task t\n step s\n ", "step", "at needs uses"),
+    ("state a\n enter e\n ", "enter", "at needs uses"),
+    ("state a\n at Top\n enter e\n undo u\n ", "undo", "at needs uses"),
+    ("visit a\n", "visit", "task"),
+    ("visit a\n task t\n ", "task", ""),
+    ("task t\n needs a\n ", "needs", ""),
+    ("level L: 1 m\n", "level", ""),
+    ("tool jack\n", "tool", ""),
+    ("consumable rag\n", "consumable", ""),
+  )
+  keywords = "level tool consumable state task visit opposite at needs uses keeps step enter undo"
+  for keyword in keywords.words() {
+    mistake = mistake_in("{above} {keyword} x")
+    expect mistake.ends_with("'{keyword}' doesn't belong under '{parent}'")
+      != allowed.words().has(keyword)
+  }
+}
+
+test "a turbine's name has neither kind of slash" {
+  expect mistake_in(each("visit a/b", `visit a\b`)).starts_with("f:1: a turbine's name can't")
+}
+
 test "nothing may be left out" {
   expect mistake_in("task t") == "f:1: 't' has no 'step' line"
   expect mistake_in("visit a") == "f:1: 'a' has no 'task' line"
@@ -132,11 +158,21 @@ test "every step uses its task's tools, and may use more" {
   expect listed(task.steps[1].uses) == "jack 3.000, lamp 2.000, grease 0.250, rag 4.000"
 }
 
+test "a state's tools are in hand both to enter it and to undo it" {
+  state = described("state a\n at Top\n uses jack: 2\n enter e\n undo u\n{stores}").procedures[0]
+  expect state.steps.map(step => listed(step.uses)) == ["jack 2.000", "jack 2.000"]
+}
+
 fn mistake_in_step(lines: Str) -> Text { mistake_in("task t\n at Top\n step s\n{lines}\n{stores}") }
 
 test "a quantity is positive, exact and in range" {
   number = each("0", "-1", "0,5", "1,000", "0.0005", "1000001", "99999999999999999999")
   expect mistake_in_step("  uses grease: {number} kg").starts_with("f:4: expected a number")
+}
+
+test "the ends of the ranges are accepted" {
+  expect mistake_in_step("  uses grease: 0.001 kg\n  uses rag: 1000000") == "none"
+  expect mistake_in("level Low: -1000 m\nlevel High: 1000 m") == "none"
 }
 
 test "units have to match, so that sums mean something" {
