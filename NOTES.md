@@ -17,10 +17,10 @@
 
 ## Other rules
 - Tasks that don't need opposite states may interleave, and so may the steps that enter or undo a state. A state that's partway counts as neither entered nor undone.
-- Two tasks need opposite states if any of their steps do, even through a state: one that needs the hub hatch open, which needs the rotor locked, is opposite to one that needs the rotor free.
+- Two tasks need opposite states if any of their steps do, even through a state: one that needs the hub hatch open, which needs the rotor locked, is opposite to one that needs the rotor free. What only a state's `enter` or `undo` step needs doesn't count.
 - States that are declared separately are independent, whatever their names suggest, unless one `needs` the other or `needs not` it.
 - A state that's entered twice uses its consumables twice.
-- Each item is in one bag: that of the only level where it's needed, or else the bag that stays with the crew.
+- Each item is in one bag: that of the only level where it's needed, or else the bag that stays with the crew. A tool that a task or a state keeps is needed on every level where that has a step.
 - A consumable's quantity has to be in its declared unit, and nothing is converted. If a task and its step both use a tool, the larger number counts.
 - Quantities run from 0.001 to 1,000,000, and heights from -1000 to 1000 m in whole centimetres. A decimal comma is refused, since 1,000 could mean two things.
 - Lines end with LF or CR LF. Any other line break inside a line or a comment is refused, since a need could be hidden after it.

@@ -62,13 +62,26 @@ A state's last step is its last `undo`. To need a state to be undone, write `nee
 
 ## What's proved, and what's tested
 
+A proof here covers every run that gives an answer. None says that the program gives one, and doesn't refuse or panic: that valid files are accepted, and that a possible visit gets a pack, is only tested.
+
 **Checked on every run.** The search isn't proved, but no checklist is written unless it passes a check, and it's proved that in one that passes:
-- Every step has its required states in force, and no state changes under a task or a state that needs it throughout.
-- Two tasks that name opposite states never interleave. That this also goes for tasks which only clash through their states' own needs is tested.
-- Each step of the due tasks occurs once and in order, and every state is undone by the end.
+- Every step has its required states in force, and no state changes under a task or another state that needs it throughout. So the hub hatch is never open unless the rotor is locked.
+- Two tasks that need opposite states never interleave, even if they only clash through a chain of states that need others.
+- Each step of the due tasks occurs once and in order, no other task's does, and every state is undone by the end.
 
-**Proved.** The quantity worked out for a consumable is its sum over the checklist's steps. The number worked out for a tool is enough at every step, and is all needed at some step. Finding the items and sorting them into bags is only tested.
+It's also checked, as the files are read, that only tools are kept, and that a state has steps both to enter and to undo it.
 
-**Only tested.** Reading the files, the printed text, and that the climb is the least possible, which is compared with an exhaustive search on thousands of small visits.
+**Proved, and where each proof stops.**
+
+| Part | Proved | Only tested |
+|-|-|-|
+| Reading | Every task and state has its `step`, `enter` and `undo` lines in their order, and as many needs as it has `needs` lines, as does each step. Every visit has its turbine's name, and as many tasks as it lists. | Splitting a file into nested lines, refusing a misplaced line, which state or task a name stands for, and all levels, tools and consumables |
+| Opposite tasks | Two tasks count as opposite exactly when one relies on a state being entered and the other on its being undone, directly or through other states' needs. | That other tasks do interleave where it saves a climb |
+| The plan | Its checklist is for the descriptions and the tasks that it was given. Its climb is that checklist's, from 0 m and back. | That the climb is the least possible when it's called so, and that a task which is called impossible is |
+| The bags | They have each item that the checklist needs once, and nothing else. It's in the bag for the only level where it's needed, or else with the crew. No bag is empty, and no two go to the same place. A consumable's quantity is its sum over the steps. A tool's is enough at every step, and is all needed at some step. | The order of the bags, and of what's in them |
+| The printed pack | It begins with the turbine's name, and has the plan's climb, with "the least that was found" unless the search ruled out a shorter one. It has every bag under its destination, with each of its items. It ends with the checklist's steps, numbered, once each and in order, and then the way out. | How quantities, items and heights are written, the list of tasks, the lines about travel, the headings, the details under a step, and that nothing extra is printed |
+| The command | Nothing is saved until every visit has been planned, and a plan or a save that fails makes the run fail. | That each turbine gets its own pack, that no input is replaced, and the exit codes |
+
+**How the rest is tested.** The least climb is compared with an exhaustive search, on thousands of small visits and on every pair of the example's tasks. Random visits are written as files and read back. Their printed packs are read as a crew would read them, and compared with the checklist and with a separate count of what the crew needs.
 
 The search has a fixed budget. A pack says "the least possible" if every shorter climb was ruled out, as it is for the example's eleven tasks in under a tenth of a second. From a dozen or two conflicting tasks upward it may say "the least that was found". Such a pack passes the same check, but it can have needless climbs, and with a hundred tasks it usually does.
