@@ -85,7 +85,12 @@ pub fn implied_needs(procedures: [Procedure], needs: [Need]) -> List<Need> {
       needs.has(need) or any earlier in 0..at { brings(procedures, found[earlier], need) }
     }
 
-    for held in held_with(procedures, found[next]) {
+    spec earlier_found = found
+    brought = held_with(procedures, found[next])
+    for index, held in brought {
+      invariant earlier_found.is_prefix_of(found)
+      invariant every known in earlier_found { found.has(known) }
+      invariant every past in brought[..index] { found.has(past) }
       invariant every at, need in found {
         needs.has(need) or any earlier in 0..at { brings(procedures, found[earlier], need) }
       }
