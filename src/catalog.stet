@@ -70,26 +70,15 @@ pub fn implied_needs(procedures: [Procedure], needs: [Need]) -> List<Need> {
   }
 
   var found = List<Need>(), next = 0
-  for need in needs {
-    invariant every known in found { needs.has(known) }
-
-    found.push_unique(need)
-  }
+  for need in needs { found.push_unique(need) }
 
   while next < found.size {
     invariant every at in 0..next {
       every held in held_with(procedures, found[at]) { found.has(held) }
     }
 
-    invariant every at, need in found {
-      needs.has(need) or any earlier in 0..at { brings(procedures, found[earlier], need) }
-    }
-
-    spec earlier_found = found
     brought = held_with(procedures, found[next])
     for index, held in brought {
-      invariant earlier_found.is_prefix_of(found)
-      invariant every known in earlier_found { found.has(known) }
       invariant every past in brought[..index] { found.has(past) }
       invariant every at, need in found {
         needs.has(need) or any earlier in 0..at { brings(procedures, found[earlier], need) }

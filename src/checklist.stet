@@ -79,8 +79,6 @@ pub proof fn rivals_never_interleave(checklist: Checklist, first: Size, middle: 
   )
 
   lines = checklist.lines
-  prove is_next_step(checklist.procedures, lines[..first], lines[first])
-  prove lines == lines[..middle] + lines[middle..]
 
   // The task is under way at the middle line, and a line waits for any rival that's under way.
   task = lines[first].procedure
@@ -114,13 +112,10 @@ pub proof fn held_states_are_left_alone(
   claim checklist.lines[at].procedure != need.state
 
   lines = checklist.lines
-  line_advances_its_procedure(checklist, at)
-  prove lines[..at + 1] == lines[..at] + [lines[at]]
+
+  // The holder is still under way after the line, so the state stands just where it did before.
   prove progress(checklist.procedures, lines[..at + 1], holder) != 0
-  prove progress(checklist.procedures, lines, holder) == 0
-  prove at + 1 < lines.size
   prove is_in_force(checklist.procedures, lines[..at], need)
-  prove holds_are_kept(checklist.procedures, lines[..at + 1])
   prove is_in_force(checklist.procedures, lines[..at + 1], need)
 }
 

@@ -101,7 +101,6 @@ fn levels_by_item(list: Checklist) -> Map<Item, List<Level>> {
 
   var found = Map<Item, List<Level>>()
   for at, line in list.lines {
-    invariant every _, levels in found { levels.size > 0 and has_no_repeats(levels) }
     invariant every item: Item {
       every level: Level {
         is_listed(found, item, level)
@@ -164,7 +163,6 @@ fn most_at_once(list: Checklist, tool: Item) -> Quantity {
       tool,
       list.procedures.size,
     )
-    prove list.lines[..at + 1] == list.lines[..at] + [line]
     procedure = list.procedures[line.procedure]
     kept = quantity_in(procedure.keeps, tool)
     if line.step == 0 { in_place += kept }

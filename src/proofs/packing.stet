@@ -26,11 +26,7 @@ proof fn destination_is_right(list: Checklist, packed: Packed) {
   require has_right_levels(list, packed)
   claim is_right_bag(list, packed.item, packed.destination())
 
-  if packed.levels.size > 1 {
-    prove packed.levels[0] != packed.levels[1]
-    prove is_needed_on(list, packed.item, packed.levels[0])
-    prove is_needed_on(list, packed.item, packed.levels[1])
-  }
+  if packed.levels.size > 1 { prove packed.levels[0] != packed.levels[1] }
 }
 
 proof fn distinct_items_count_once(contents: [Packed], item: Item) {
