@@ -79,8 +79,8 @@ It's also checked, as the files are read, that only tools are kept, and that a s
 | Opposite tasks | Two tasks count as opposite exactly when one relies on a state being entered and the other on its being undone, directly or through other states' needs. | That other tasks do interleave where it saves a climb |
 | The plan | Its checklist is for the descriptions and the tasks that it was given. Its climb is that checklist's, from 0 m and back. | That the climb is the least possible when it's called so, and that a task which is called impossible is |
 | The bags | They have each item that the checklist needs once, and nothing else. It's in the bag for the only level where it's needed, or else with the crew. No bag is empty, and no two go to the same place. A consumable's quantity is its sum over the steps. A tool's is enough at every step, and is all needed at some step. | The order of the bags, and of what's in them |
-| The printed pack | It begins with the turbine's name, and has the plan's climb, with "the least that was found" unless the search ruled out a shorter one. It has every bag under its destination, with each of its items. It ends with the checklist's steps, numbered, once each and in order, and then the way out. | How quantities, items and heights are written, the list of tasks, the lines about travel, the headings, the details under a step, and that nothing extra is printed |
-| The command | Nothing is saved until every visit has been planned, and a plan or a save that fails makes the run fail. | That each turbine gets its own pack, that no input is replaced, and the exit codes |
+| The printed pack | It begins with the turbine's name, and has the plan's climb, with "the least that was found" unless the plan is marked as the least possible. It has every bag under its destination, with each of its items. It ends with the checklist's steps, numbered, once each and in order, and then the way out. | How quantities, items and heights are written, the list of tasks, the lines about travel, the heading above a step and the details under it, and that nothing extra is printed |
+| The command | No pack is saved until planning is over, or if a visit couldn't be planned. A plan or a save that fails makes the run fail. | That each turbine gets its own pack, that no input is replaced, and the exit codes |
 
 **How the rest is tested.** The least climb is compared with an exhaustive search, on thousands of small visits and on every pair of the example's tasks. Random visits are written as files and read back. Their printed packs are read as a crew would read them, and compared with the checklist and with a separate count of what the crew needs.
 

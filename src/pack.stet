@@ -7,7 +7,7 @@ import ./planner { Plan }
 
 pub fn text(turbine: Str, plan: Plan) -> Text {
   claim result.starts_with("WORK PACK: {turbine}\n")
-  claim result.contains(climb_text(plan))
+  claim result.contains(", with {climb_text(plan)}\n")
   claim result.contains(bags_text(packing.lifting_bags(plan.checklist)))
   claim result.ends_with(checklist_text(plan.checklist))
 
@@ -51,7 +51,7 @@ fn bag_text(number: Int, bag: Bag) -> Text {
   }
 
   claim every packed in bag.contents {
-    result.contains(quantity_text(packed.item, packed.quantity))
+    result.contains("  [ ] {quantity_text(packed.item, packed.quantity)}")
   }
 
   title = if bag.destination is some(level) {
@@ -64,7 +64,7 @@ fn bag_text(number: Int, bag: Bag) -> Text {
   widest = amounts.map(amount => unicode.display_width(amount)).max() else 0
   var out = "Bag {number}: {title}\n"
   for index, amount in amounts {
-    invariant every past in 0..index { out.contains(amounts[past]) }
+    invariant every past in 0..index { out.contains("  [ ] {amounts[past]}") }
 
     padding = " ".repeat(widest - unicode.display_width(amount))
     levels = bag.contents[index].levels.map(level => level.name)
@@ -96,7 +96,7 @@ fn entry_text(list: Checklist, at: Size) -> Text {
   require at < list.lines.size
 
   spec words = list.procedures[list.lines[at].procedure].steps[list.lines[at].step].text
-  claim result.contains("{at + 1}. [ ] {words}\n")
+  claim result.contains("    {at + 1}. [ ] {words}\n")
 
   line = list.lines[at]
   step = list.step(line)
@@ -113,8 +113,8 @@ fn entry_text(list: Checklist, at: Size) -> Text {
     out.add("  {purpose}\n")
   }
 
-  margin = " ".repeat(4 + "{list.lines.size}".size - "{at + 1}".size)
-  label = "{margin}{at + 1}. [ ] "
+  padding = " ".repeat("{list.lines.size}".size - "{at + 1}".size)
+  label = "{padding}    {at + 1}. [ ] "
   indented = details(list, line).map(detail => "{" ".repeat(label.size)}{detail}\n")
   "{out}{label}{step.text}\n{indented.join("")}"
 }
