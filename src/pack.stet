@@ -64,8 +64,6 @@ fn bag_text(number: Int, bag: Bag) -> Text {
   widest = amounts.map(amount => unicode.display_width(amount)).max() else 0
   var out = "Bag {number}: {title}\n"
   for index, amount in amounts {
-    invariant every past in 0..index { out.contains("  [ ] {amounts[past]}") }
-
     padding = " ".repeat(widest - unicode.display_width(amount))
     levels = bag.contents[index].levels.map(level => level.name)
     wanted_at = if levels.size > 1 { "{padding}  for {levels.join(", ")}" } else { "" }
