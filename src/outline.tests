@@ -29,6 +29,10 @@ test "a need isn't lost behind something that an editor may show as a line break
   expect parse("f", "task a\n{first}{line_break}  needs c") fails Mistake { place: "f:2", .. }
 }
 
+test "a line break in the indentation doesn't turn a task's need into one step's" {
+  expect parse("f", "task a\n  step b\n  step c\n  \r  needs d") fails Mistake { place: "f:4", .. }
+}
+
 expect parse("f", "task") fails Mistake { message: "expected some text after 'task'", .. }
 
 expect parse("f", "task \u{1b}[2J") fails Mistake {
