@@ -33,6 +33,16 @@ test "a line break in the indentation doesn't turn a task's need into one step's
   expect parse("f", "task a\n  step b\n  step c\n  \r  needs d") fails Mistake { place: "f:4", .. }
 }
 
+test "wherever a stray line break is, the file is refused or read as an editor shows it" {
+  text = "task a\n  # note\n  step b\n    at c\n\n  step d\n  needs e\nvisit f\n\ttask a\n"
+  line_break = each("\r", "\u{b}", "\u{c}", "\u{85}", "\u{2028}", "\u{2029}")
+  indent = each("", "  ", "    ", "\t")
+  for at in 0..=text.size {
+    entries = parse("f", "{text[..at]}{line_break}{indent}{text[at..]}") catch _ { continue }
+    expect shape(entries) == shape(parse("f", "{text[..at]}\n{indent}{text[at..]}"))
+  }
+}
+
 expect parse("f", "task") fails Mistake { message: "expected some text after 'task'", .. }
 
 expect parse("f", "task \u{1b}[2J") fails Mistake {
