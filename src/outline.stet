@@ -13,6 +13,8 @@ pub fn Entry.mistake(self, message: Str) -> Mistake { Mistake { place: @place, m
 // The deepest lines describe a step, which is under a task or a state.
 const deepest = 3
 
+const indent_chars = ascii_set(" \t")
+
 // An editor may start a new line at any of these. A need that followed one would look like a line
 // of its own, but be read as the end of a comment or of a step's text.
 const other_line_breaks: List<Text> = ["\r", "\u{b}", "\u{c}", "\u{85}", "\u{2028}", "\u{2029}"]
@@ -31,8 +33,9 @@ pub fn parse(file_name: Str, text: Str) -> List<Entry> {
     entry = parse_line(place, content)
 
     // Indentation decides whether a need is a step's or a whole task's, so none is guessed at.
-    indent = line[..line.size - line.trim_start().size]
-    if not line.trim_start().starts_with(content) {
+    unindented = line.trim_start_chars(indent_chars)
+    indent = line[..line.size - unindented.size]
+    if not unindented.starts_with(content) {
       fail entry.mistake("indent with plain spaces or tabs")
     }
 
