@@ -84,6 +84,11 @@ test "names have to be declared, and only once" {
   expect mistake_in("task t\n at Hub\n step s\n  at Top") == "f:2: there's no level named 'Hub'"
 }
 
+test "a no-break space doesn't let a state be declared twice" {
+  expect mistake_in("state rotor locked\nstate rotor\u{a0}locked")
+    .starts_with("f:2: there's already a state")
+}
+
 test "no line is passed over" {
   expect mistake_in("needs x").starts_with("f:1: expected level, ")
   expect mistake_in("task t\n need x") == "f:2: 'need' doesn't belong under 'task'"
