@@ -89,6 +89,29 @@ test "a no-break space doesn't let a state be declared twice" {
     .starts_with("f:2: there's already a state")
 }
 
+test "names that differ only in what can't be seen are one name" {
+  twin = each(
+    "på\u{a0}lås",
+    "på\u{202f}lås",
+    "på \u{2003}lås",
+    "på lås\u{200b}",
+    "på \u{2060} lås",
+    "på l\u{ad}ås",
+    "\u{feff}på lås",
+    "pa\u{30a} lås",
+  )
+  for declaration in ["level _: 1 m", "tool _", "consumable _", "state _", "task _", "visit _"] {
+    twice = "{declaration.replace("_", "på lås")}\n{declaration.replace("_", twin)}"
+    expect mistake_in(twice).starts_with("f:2: there's already a ")
+  }
+
+  state = "state på lås\n at Top\n enter e\n undo u"
+  expect described("{state}\ntask t\n at Top\n needs not {twin}\n step s").procedures[1].holds
+    == [Need { state: 0, is_entered: false }]
+}
+
+expect mistake_in("tool på lås\ntool pålås\ntool pa las") == "none"
+
 test "no line is passed over" {
   expect mistake_in("needs x").starts_with("f:1: expected level, ")
   expect mistake_in("task t\n need x") == "f:2: 'need' doesn't belong under 'task'"
