@@ -24,7 +24,7 @@
 - A consumable's quantity has to be in its declared unit, and nothing is converted. If a task and its step both use a tool, the larger number counts.
 - Quantities run from 0.001 to 1,000,000, and heights from -1000 to 1000 m in whole centimetres. A decimal comma is refused, since 1,000 could mean two things.
 - Lines end with LF or CR LF. Any other line break inside a line or a comment is refused, since a need could be hidden after it. Only spaces and tabs may indent a line.
-- Names ignore case, and have to be declared once. A turbine has one visit in a run, and a visit lists a task once. A turbine's name has no slash.
+- Names ignore case, the kind of space between words and invisible characters such as a soft hyphen, and have to be declared once. A turbine has one visit in a run, and a visit lists a task once. A turbine's name has no slash.
 - A task is only tested for being possible when a visit has it.
 - `--out` replaces a turbine's earlier pack, but never an input, and leaves the folder's other files alone. If a save fails, the packs before it stay saved.
 - The same files always give the same packs.

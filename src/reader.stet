@@ -10,7 +10,7 @@ import ./outline { Entry }
 type Names<T> { noun: Text, by_key: Map<Text, T> = Map() }
 
 fn Names.declare<T: Copy + Owned>(edit self, entry: Entry, name: Str, take value: T) {
-  key = unicode.name_key(name)
+  key = key_of(name)
   if key.is_empty() { fail entry.mistake("a {@noun} needs a name") }
   if @by_key.has(key) {
     fail entry.mistake("there's already a {@noun} named '{name}'")
@@ -20,7 +20,13 @@ fn Names.declare<T: Copy + Owned>(edit self, entry: Entry, name: Str, take value
 }
 
 fn Names.find<T: Copy + Owned>(self, entry: Entry, name: Str) -> T {
-  @by_key.get(unicode.name_key(name)) else fail entry.mistake("there's no {@noun} named '{name}'")
+  @by_key.get(key_of(name)) else fail entry.mistake("there's no {@noun} named '{name}'")
+}
+
+// Pasted text may have no-break spaces and soft hyphens, which a planner can't see.
+fn key_of(name: Str) -> Text {
+  visible = Text.from_chars(name.char_list().filter(char => not unicode.is_default_ignorable(char)))
+  unicode.name_key(unicode.words(visible).join(" "))
 }
 
 type Reader {
