@@ -144,6 +144,14 @@ test "a search that's cut short is still safe, and only calls its climb the leas
   expect longer_climbs > 0
 }
 
+test "a search that's cut short doesn't restart the turbine just to stop it again" {
+  procedures = reader.read_catalog(outline.parse("library", library)).procedures
+  first_task = procedures.count(procedure => procedure.kind is not :task)
+  due = List.filled_by(procedures.size - first_task, task => ProcedureId(first_task + task))
+  list = plan(procedures, due, budget: 1000).checklist
+  expect list.lines.count(line => list.step(line).text.starts_with("Stop the turbine")) == 1
+}
+
 test "giving up on a task isn't reported as its being impossible" {
   procedures = described("task A\n at Top\n needs locked\n step a\n{states}").procedures
   expect plan(procedures, [0], budget: 10) fails :too_tangled("A")
