@@ -14,6 +14,7 @@
 4. Every step of every task that's due is on my checklist once, in its order, and I leave the turbine as I found it.
 5. I never run short: the bags hold the sum of each consumable, and of each tool the most that's needed at once, and no more.
 6. I'm not sent on a climb that a better order would have saved. If the program can't be sure of that, the pack says so.
+7. I'm never told to enter a state and undo it, or to undo it and enter it again, if it could just have been left alone.
 
 ## Other rules
 - Tasks that don't need opposite states may interleave, and so may the steps that enter or undo a state. A state that's partway counts as neither entered nor undone.

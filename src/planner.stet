@@ -27,7 +27,7 @@ pub fn plan(procedures: [Procedure], tasks: [ProcedureId], budget: Int = usual_b
   for task in tasks { _ = find_route(procedures, [task], budget) }
 
   route = find_route(procedures, tasks, budget)
-  lines = tidy.postpone_openings(procedures, route.lines)
+  lines = tidy.postpone_openings(procedures, tidy.drop_needless_rounds(procedures, route.lines))
   checked = checklist.check(procedures, tasks, lines) catch breach {
     panic("the planned order breaks a safety rule: {breach}")
   }

@@ -1,11 +1,48 @@
-// The search opens things as soon as it can. People would rather not have a hatch open, or a task
-// half done, for longer than they need, so this puts such steps off where that costs no travel.
+// Improves a route that the search found, in ways that never add to its climb.
 import ./catalog { Level, Procedure, ProcedureId }
 import ./checklist { Line }
+
+// A round is all of a state's steps, starting at any one, so it leaves the state as it was. A
+// search that's cut short may undo a state only to enter it again, or enter one for nothing.
+pub fn drop_needless_rounds(procedures: [Procedure], take lines: List<Line>) -> List<Line> {
+  var at = 0
+  while at < lines.size {
+    if needless_round(procedures, lines, at) is some(round) {
+      for position in reverse round { _ = lines.remove(position) }
+      at = 0  // An earlier round may have served only this one.
+    } else {
+      at += 1
+    }
+  }
+
+  lines
+}
+
+// Returns the positions of the round that begins at `first`, if the state could be left alone.
+fn needless_round(procedures: [Procedure], lines: [Line], first: Size) -> List<Size>? {
+  id = lines[first].procedure
+  state = procedures[id]
+  if state.kind is :task { return none }
+  var round = List<Size>()
+  for at in first..lines.size {
+    line = lines[at]
+    if line.procedure == id {
+      round.push(at)
+      if round.size == state.steps.size { return round }
+    } else if has_need_of(procedures, line, id)
+        or state.holds.any(need => need.state == line.procedure) {
+      return none
+    }
+  }
+
+  none
+}
 
 // Consecutive lines of one procedure, on one level.
 type Run { procedure: ProcedureId, level: Level, lines: List<Line> }
 
+// The search opens things as soon as it can. People would rather not have a hatch open, or a task
+// half done, for longer than they need, so this puts such steps off where that costs no travel.
 pub fn postpone_openings(procedures: [Procedure], lines: [Line]) -> List<Line> {
   var runs = split_into_runs(procedures, lines)
   for at in reverse 0..runs.size {
@@ -53,8 +90,12 @@ fn latest_place(procedures: [Procedure], runs: [Run], at: Size) -> Size {
 }
 
 fn involves(procedures: [Procedure], run: Run, other: ProcedureId) -> Bool {
-  procedure = procedures[run.procedure]
-  run.procedure == other
-    or procedure.holds.any(need => need.state == other)
-    or run.lines.any(line => procedure.steps[line.step].needs.any(need => need.state == other))
+  run.procedure == other or run.lines.any(line => has_need_of(procedures, line, other))
+}
+
+// Whether the line needs the state to be entered, or to be undone.
+fn has_need_of(procedures: [Procedure], line: Line, state: ProcedureId) -> Bool {
+  procedure = procedures[line.procedure]
+  procedure.holds.any(need => need.state == state)
+    or procedure.steps[line.step].needs.any(need => need.state == state)
 }
