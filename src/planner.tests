@@ -174,6 +174,22 @@ test "no stretch of a state's steps could be struck out, however short the searc
   }
 }
 
+fn expect_merging_adds_no_climb(sample: model.Sample, budget: Int) {
+  merged = plan(sample.procedures, sample.tasks, budget) catch _ { return }
+  for visit_size in [1, sample.tasks.size / 2] {
+    var apart: Metres = 0
+    for tasks in sample.tasks.chunks(visit_size) {
+      apart += plan(sample.procedures, tasks, budget).climbed
+    }
+
+    expect merged.climbed <= apart
+  }
+}
+
+test "the first route that a short search finds isn't kept if two visits would climb less" {
+  expect_merging_adds_no_climb(model.random_visit(589, states: 4, tasks: 6), budget: 3000)
+}
+
 test "giving up on a task isn't reported as its being impossible" {
   procedures = described("task A\n at Top\n needs locked\n step a\n{states}").procedures
   expect plan(procedures, [0], budget: 10) fails :too_tangled("A")
