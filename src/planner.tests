@@ -190,6 +190,14 @@ test "the first route that a short search finds isn't kept if two visits would c
   expect_merging_adds_no_climb(model.random_visit(589, states: 4, tasks: 6), budget: 3000)
 }
 
+test "a visit never climbs more than its halves, or its tasks, would as visits of their own" {
+  set_time_limit(120s)
+  for seed in 0..400 {
+    sample = model.random_visit(seed, states: 3 + seed % 4, tasks: 4 + seed % 3 * 2)
+    for budget in [1000, 3000, 10_000] { expect_merging_adds_no_climb(sample, budget) }
+  }
+}
+
 test "giving up on a task isn't reported as its being impossible" {
   procedures = described("task A\n at Top\n needs locked\n step a\n{states}").procedures
   expect plan(procedures, [0], budget: 10) fails :too_tangled("A")
