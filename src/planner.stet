@@ -27,30 +27,42 @@ pub fn plan(procedures: [Procedure], tasks: [ProcedureId], budget: Int = usual_b
   for task in tasks { _ = find_route(procedures, [task], budget) }
 
   route = find_route(procedures, tasks, budget)
-  lines = tidy.postpone_openings(procedures, tidy.drop_needless_rounds(procedures, route.lines))
-  checked = checklist.check(procedures, tasks, lines) catch breach {
+  checked = checklist.check(procedures, tasks, route.lines) catch breach {
     panic("the planned order breaks a safety rule: {breach}")
   }
 
   Plan {
     checklist: checked,
-    climbed: metres_climbed(procedures, lines),
+    climbed: metres_climbed(procedures, route.lines),
     is_least_climb: route.is_least_climb,
   }
 }
 
 fn find_route(procedures: [Procedure], tasks: [ProcedureId], budget: Int) -> Route {
   match search.cheapest_route(Site(procedures, tasks), budget) {
-    :found(route) => route
+    :found(route) => {
+      merged = Route { ..route, lines: tidy.improved(procedures, route.lines) }
+      if merged.is_least_climb or tasks.size == 1 { return merged }
+
+      // A search that's cut short may have found only a poor route.
+      in_turn = halves_in_turn(procedures, tasks, budget)
+      if effort(procedures, in_turn) < effort(procedures, merged) { in_turn } else { merged }
+    }
     :impossible if tasks is [task] => fail Unplannable.impossible(procedures[task].name)
     :impossible => panic("tasks that can each be done alone can be done in turn")
     :gave_up if tasks is [task] => fail Unplannable.too_tangled(procedures[task].name)
-    :gave_up => {
-      first = find_route(procedures, tasks[..tasks.size / 2], budget)
-      second = find_route(procedures, tasks[tasks.size / 2..], budget)
-      Route { lines: first.lines + second.lines, is_least_climb: false }
-    }
+    :gave_up => halves_in_turn(procedures, tasks, budget)
   }
+}
+
+fn halves_in_turn(procedures: [Procedure], tasks: [ProcedureId], budget: Int) -> Route {
+  first = find_route(procedures, tasks[..tasks.size / 2], budget)
+  second = find_route(procedures, tasks[tasks.size / 2..], budget)
+  Route { lines: tidy.improved(procedures, first.lines + second.lines), is_least_climb: false }
+}
+
+fn effort(procedures: [Procedure], route: Route) -> (Metres, Int) {
+  (metres_climbed(procedures, route.lines), route.lines.size)
 }
 
 fn metres_climbed(procedures: [Procedure], lines: [Line]) -> Metres {

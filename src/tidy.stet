@@ -2,9 +2,13 @@
 import ./catalog { Level, Procedure, ProcedureId }
 import ./checklist { Line }
 
+pub fn improved(procedures: [Procedure], lines: [Line]) -> List<Line> {
+  postpone_openings(procedures, drop_needless_rounds(procedures, lines))
+}
+
 // A round is all of a state's steps, starting at any one, so it leaves the state as it was. A
 // search that's cut short may undo a state only to enter it again, or enter one for nothing.
-pub fn drop_needless_rounds(procedures: [Procedure], take lines: List<Line>) -> List<Line> {
+fn drop_needless_rounds(procedures: [Procedure], take lines: List<Line>) -> List<Line> {
   var at = 0
   while at < lines.size {
     if needless_round(procedures, lines, at) is some(round) {
@@ -43,7 +47,7 @@ type Run { procedure: ProcedureId, level: Level, lines: List<Line> }
 
 // The search opens things as soon as it can. People would rather not have a hatch open, or a task
 // half done, for longer than they need, so this puts such steps off where that costs no travel.
-pub fn postpone_openings(procedures: [Procedure], lines: [Line]) -> List<Line> {
+fn postpone_openings(procedures: [Procedure], lines: [Line]) -> List<Line> {
   var runs = split_into_runs(procedures, lines)
   for at in reverse 0..runs.size {
     if not is_opening(procedures, runs[at]) { continue }
