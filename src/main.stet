@@ -32,6 +32,9 @@ fn run(options: Options) {
   claim before io.save(_, _, _) { planner.plan never failed }
   claim if succeeds { planner.plan never failed and io.save never failed }
 
+  // A checklist that's cut off has lost its restoration, so it mustn't pass for a whole one.
+  claim if succeeds { io.with_stdout never failed }
+
   described = reader.read_catalog(read_entries(options.files))
   if described.visits.is_empty() { fail Refusal { message: "the files describe no visit" } }
 

@@ -12,3 +12,9 @@ grep -qx '45 steps, with 107 m of climbing (the least possible)' packs.txt
 
 "$PROGRAM" "$examples/library.txt" "$examples/visits.txt" --out week/packs
 diff "$here/HT-03.txt" week/packs/HT-03.txt
+
+# Packs that couldn't be printed don't count as made.
+code=0
+"$PROGRAM" "$examples/library.txt" "$examples/visits.txt" > /dev/full 2> errors.txt || code=$?
+test "$code" = 2
+grep -qF 'the disk is full' errors.txt
