@@ -6,6 +6,12 @@
 - **What divides one lifting bag from another?** The spec gives no weights, so bags go by destination, and nothing checks a bag's safe working load.
 - **Does the work fit in the few hours?** The spec gives no durations, so nothing checks that.
 - **Does the crew split up?** We assume that it stays together and does one step at a time, which is what "at once" means for a tool.
+- **Should being on a level need a state?** Only tasks, states and steps have needs, so a step at the hub that doesn't name the hatch is planned with the hatch closed, and travel needs nothing. The alternative is `needs` under a level.
+- **Does a task's preparation make it opposite to another?** We say no: if only inserting the rotor lock needs the brake, then the brake may be applied for that, and released again, between two steps of a task that each need it released. A `needs` line under that whole task prevents it. The alternative keeps such tasks apart, at the price of more climbs.
+- **Should less be carried?** An item that's needed on two levels stays with the crew, and so may a tool that's only kept in place. The alternative is to divide consumables among the levels' bags, and lift a kept tool to where it's put in place.
+- **Should fewer tools decide between equal orders?** They don't, so two isolations may overlap and take two padlocks where one after the other would take one.
+- **How is an old pack told from a new one?** Packs have no date, and after a refusal or a failed save the folder still has earlier ones.
+- **Should odd quantities be refused?** `1e3` is read as a thousand, `+2` as two and `1.000` as one, and a consumable with no unit may be a fraction, even a brake pad.
 
 ## Rules that must always hold
 1. I'm never told to do a step unless the states that it needs are in force.

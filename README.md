@@ -66,7 +66,7 @@ A proof here covers every run that gives an answer. None says that the program g
 
 **Checked on every run.** The search isn't proved, but no checklist is written unless it passes a check, and it's proved that in one that passes:
 - Every step has its required states in force, and no state changes under a task or another state that needs it throughout. So the hub hatch is never open unless the rotor is locked.
-- Two tasks that need opposite states never interleave, even if they only clash through a chain of states that need others.
+- Two tasks that need opposite states never interleave, even if they only clash through a chain of states that need others throughout. What only an `enter` or `undo` step needs makes no clash.
 - Each step of the due tasks occurs once and in order, no other task's does, and every state is undone by the end.
 
 It's also checked, as the files are read, that only tools are kept, and that a state has steps both to enter and to undo it.
@@ -76,12 +76,14 @@ It's also checked, as the files are read, that only tools are kept, and that a s
 | Part | Proved | Only tested |
 |-|-|-|
 | Reading | Every task and state has its `step`, `enter` and `undo` lines in their order, and as many needs as it has `needs` lines, as does each step. Every visit has its turbine's name, and as many tasks as it lists. | Splitting a file into nested lines, refusing a misplaced line, which state or task a name stands for, and all levels, tools and consumables |
-| Opposite tasks | Two tasks count as opposite exactly when one relies on a state being entered and the other on its being undone, directly or through other states' needs. | That other tasks do interleave where it saves a climb |
-| The plan | Its checklist is for the descriptions and the tasks that it was given. Its climb is that checklist's, from 0 m and back. | That the climb is the least possible when it's called so, and that a task which is called impossible is |
+| Opposite tasks | Two tasks count as opposite exactly when one relies on a state being entered and the other on its being undone, directly or through what entered states need throughout. | That other tasks do interleave where it saves a climb |
+| The plan | Its checklist is for the descriptions and the tasks that it was given. Its climb is that checklist's, from 0 m and back. | That the climb is the least possible when it's called so, that no preparation could be struck out, that merging tasks adds no climbing, and that a task which is called impossible is |
 | The bags | They have each item that the checklist needs once, and nothing else. It's in the bag for the only level where it's needed, or else with the crew. No bag is empty, and no two go to the same place. A consumable's quantity is its sum over the steps. A tool's is enough at every step, and is all needed at some step. | The order of the bags, and of what's in them |
 | The printed pack | It begins with the turbine's name, and has the plan's climb, with "the least that was found" unless the plan is marked as the least possible. It has every bag under its destination, with each of its items. It ends with the checklist's steps, numbered, once each and in order, and then the way out. | How quantities, items and heights are written, the list of tasks, the lines about travel, the heading above a step and the details under it, and that nothing extra is printed |
-| The command | No pack is saved until planning is over, or if a visit couldn't be planned. A plan or a save that fails makes the run fail. | That each turbine gets its own pack, that no input is replaced, and the exit codes |
+| The command | No pack is saved until planning is over, or if a visit couldn't be planned. A plan, a save or a print that fails makes the run fail. | That each turbine gets its own pack, that no input is replaced, and the exit codes |
 
 **How the rest is tested.** The least climb is compared with an exhaustive search, on thousands of small visits and on every pair of the example's tasks. Random visits are written as files and read back. Their printed packs are read as a crew would read them, and compared with the checklist and with a separate count of what the crew needs.
 
-The search has a fixed budget. A pack says "the least possible" if every shorter climb was ruled out, as it is for the example's eleven tasks in under a tenth of a second. From a dozen or two conflicting tasks upward it may say "the least that was found". Such a pack passes the same check, but it can have needless climbs, and with a hundred tasks it usually does.
+Each search has a fixed budget. A pack says "the least possible" if every shorter climb was ruled out, as it is for the example's eleven tasks in under a tenth of a second. Otherwise it says "the least that was found", and takes some seconds. That happens from about thirty tasks like the example's, from five to eight that often change levels and states, or with one that switches sixteen states on and off.
+
+Such a pack passes the same check, and climbs no more than the first and second halves of its task list would as two visits. But it can still have needless climbs, and listing the tasks in another order may give a better one. If the budget runs out on a single task before any way is found, the task is refused although it may be possible. That has been seen with forty states that need each other.
