@@ -1,37 +1,32 @@
 # Notes
 
 ## Open questions
-- **What is a minimum of climbs?** We take it as the fewest metres climbed upward, from 0 m and back. Among equal climbs, the fewest preparation and restoration steps win.
-- **How is a turbine found?** We assume that no state is entered on arrival, and "restored" means that again.
-- **What divides one lifting bag from another?** The spec gives no weights, so bags go by destination, and nothing checks a bag's safe working load.
 - **Does the work fit in the few hours?** The spec gives no durations, so nothing checks that.
-- **Does the crew split up?** We assume that it stays together and does one step at a time, which is what "at once" means for a tool.
-- **Should being on a level need a state?** Only tasks, states and steps have needs, so a step at the hub that doesn't name the hatch is planned with the hatch closed, and travel needs nothing. The alternative is `needs` under a level.
-- **Does a task's preparation make it opposite to another?** We say no: if only inserting the rotor lock needs the brake, then the brake may be applied for that, and released again, between two steps of a task that each need it released. A `needs` line under that whole task prevents it. The alternative keeps such tasks apart, at the price of more climbs.
-- **Should less be carried?** An item that's needed on two levels stays with the crew, and so may a tool that's only kept in place. The alternative is to divide consumables among the levels' bags, and lift a kept tool to where it's put in place.
-- **Should fewer tools decide between equal orders?** They don't, so two isolations may overlap and take two padlocks where one after the other would take one.
-- **How is an old pack told from a new one?** Packs have no date, and after a refusal or a failed save the folder still has earlier ones.
-- **Should odd quantities be refused?** `1e3` is read as a thousand, `+2` as two and `1.000` as one, and a consumable with no unit may be a fraction, even a brake pad.
 
 ## Rules that must always hold
 1. I'm never told to do a step unless the states that it needs are in force.
 2. A state is never changed under a task, or another state, that still relies on it.
-3. Of two tasks that need opposite states, one is finished before the other begins.
+3. Of two tasks that need opposite states, even if only through a level, one is finished before the other begins.
 4. Every step of every task that's due is on my checklist once, in its order, and I leave the turbine as I found it.
 5. I never run short: the bags hold the sum of each consumable, and of each tool the most that's needed at once, and no more.
 6. I'm not sent on a climb that a better order would have saved. If the program can't be sure of that, the pack says so.
 7. I'm never told to enter a state and undo it, or to undo it and enter it again, if it could just have been left alone.
+8. I'm never told to do any step on a level unless that level's needs are in force, both when the step begins and when it's done.
+9. I'm never told to pack or use a fraction of an item that has no unit.
 
 ## Other rules
+- The order with the fewest metres upward wins, from 0 m and back, and then the one with the fewest preparation and restoration steps. Tools break no ties.
+- No state is entered on arrival, and "restored" means that again.
+- One crew does one step at a time, which is what "at once" means for a tool.
 - Tasks that don't need opposite states may interleave, and so may the steps that enter or undo a state. A state that's partway counts as neither entered nor undone.
-- Two tasks need opposite states if any of their steps do, even through a state: one that needs the hub hatch open, which needs the rotor locked, is opposite to one that needs the rotor free. What only a state's `enter` or `undo` step needs doesn't count.
+- Two tasks need opposite states if any of their steps do, even through a state: one that needs the hub hatch open, which needs the rotor locked, is opposite to one that needs the rotor free. What only a state's `enter` or `undo` step needs doesn't count, and nor does what that step's level needs.
 - States that are declared separately are independent, whatever their names suggest, unless one `needs` the other or `needs not` it.
 - A state that's entered twice uses its consumables twice.
-- Each item is in one bag: that of the only level where it's needed, or else the bag that stays with the crew. A tool that a task or a state keeps is needed on every level where that has a step.
+- Bags go by destination, with no weights. Each item is in one bag: that of the only level where it's needed, or else the bag that stays with the crew. A tool that a task or a state keeps is needed on every level where that has a step.
 - A consumable's quantity has to be in its declared unit, and nothing is converted. If a task and its step both use a tool, the larger number counts.
-- Quantities run from 0.001 to 1,000,000, and heights from -1000 to 1000 m in whole centimetres. A decimal comma is refused, since 1,000 could mean two things.
+- Quantities run from 0.001 to 1,000,000, and heights from -1000 to 1000 m in whole centimetres. A decimal comma is refused, since 1,000 could mean two things. `1e3` is a thousand, `+2` is two and `1.000` is one.
 - Lines end with LF or CR LF. Any other line break inside a line or a comment is refused, since a need could be hidden after it. Only spaces and tabs may indent a line.
 - Names ignore case, the kind of space between words and invisible characters such as a soft hyphen, and have to be declared once. A turbine has one visit in a run, and a visit lists a task once. A turbine's name has no slash.
 - A task is only tested for being possible when a visit has it.
-- `--out` replaces a turbine's earlier pack, but never an input, and leaves the folder's other files alone. If a save fails, the packs before it stay saved.
-- The same files always give the same packs.
+- `--out` replaces a turbine's earlier pack, but never an input, and leaves the folder's other files alone. If a save fails, the packs before it stay saved. After that or a refusal, the folder may still have packs from an earlier run.
+- Packs have no date, so that the same files always give the same packs.
