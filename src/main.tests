@@ -148,6 +148,14 @@ test "an impossible task stops every pack" with scenarios {
   })
 }
 
+test "half a brake pad is refused" with scenarios {
+  pads = "task Pads\n at Nacelle\n step Fit the pads\n  uses brake pad: 0.5\nvisit H\n task Pads"
+  with_visits(pads, () => {
+    expect run_command("library visits")
+      == refused(1, "visits:4: 'brake pad' has no unit, so it takes a whole number")
+  })
+}
+
 test "says what's wrong with the files" with scenarios {
   with_visits(greasing, () => {
     expect run_command("library") == refused(1, "the files describe no visit")
