@@ -16,7 +16,12 @@ pub type Quantity = Decimal(3)
 
 // The range leaves room to add up far more lines than fit in memory.
 pub type StatedQuantity = Quantity where 0 < it <= 1_000_000
-pub data Amount { item: Item, quantity: StatedQuantity }
+pub data Amount { item: Item, quantity: StatedQuantity } where can_issue(item, quantity)
+
+// The store can only measure out a fraction of something that has a unit.
+pub fn can_issue(item: Item, quantity: Quantity) -> Bool {
+  item.kind is :consumable(some(_)) or quantity % 1 == 0
+}
 
 // A position in a list of procedures.
 pub type ProcedureId = Size

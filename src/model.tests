@@ -92,7 +92,8 @@ fn random_amounts(edit rng: random.Rng) -> List<Amount> {
   for item in items {
     // The common items overlap and add up, and the rare ones get bags of their own.
     if not rng.chance(if item.name is "jack" | "grease" { 0.3 } else { 0.08 }) { continue }
-    portion: Quantity = if item.kind is :tool or rng.chance(0.5) { 1 } else { 0.125 }
+    has_unit = item.kind is :consumable(some(_))
+    portion: Quantity = if not has_unit or rng.chance(0.5) { 1 } else { 0.125 }
     amounts.push(Amount { item, quantity: portion * rng.between(1, 10) })
   }
 

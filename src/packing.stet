@@ -6,6 +6,7 @@ import ./checklist { Checklist, Line, progress }
 
 // `levels` are where the item is needed, in the order that the crew reaches them.
 pub data Packed { item: Item, quantity: Quantity, levels: List<Level> }
+  where catalog.can_issue(item, quantity)
 
 // A bag is lifted to its destination. One that has none travels with the crew.
 pub data Bag { destination: Level?, contents: List<Packed> }

@@ -213,6 +213,30 @@ test "units have to match, so that sums mean something" {
   expect mistake_in("consumable oil:") == "f:1: expected a unit after the colon"
 }
 
+test "only an item that has a unit may be a fraction, wherever it's named" {
+  (line, unit) = each(
+    ("task t\n at Top\n step s\n  uses rag", ""),
+    ("task t\n at Top\n step s\n  uses jack", ""),
+    ("task t\n at Top\n step s\n  uses grease", " kg"),
+    ("task t\n at Top\n step s\n uses jack", ""),
+    ("task t\n at Top\n step s\n keeps jack", ""),
+    ("state a\n at Top\n undo u\n enter e\n  uses rag", ""),
+    ("state a\n at Top\n enter e\n undo u\n  uses rag", ""),
+  )
+  for whole in ["2", "2.0", "+2", "1.000", "1e3", "1.5e1"] {
+    expect mistake_in("{line}: {whole}{unit}\n{stores}") == "none"
+  }
+
+  for fraction in ["0.5", "0.001", "1.001", "999999.999", "5e-1"] {
+    mistake = mistake_in("{line}: {fraction}{unit}\n{stores}")
+    if unit.is_empty() {
+      expect mistake.starts_with("f:{line.lines().size}: ") and mistake.contains("a whole number")
+    } else {
+      expect mistake == "none"
+    }
+  }
+}
+
 test "an amount that could be counted in two ways is refused" {
   expect mistake_in_step("  uses rag\n  uses rag") == "f:5: 'rag' is listed twice"
   expect mistake_in_step(each(" uses rag", " keeps rag"))
