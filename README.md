@@ -58,7 +58,7 @@ A task has `step` lines, and a state has `enter` and `undo` lines, which are ste
 | `uses ITEM: N` | A tool in hand, or a consumable that's used up | A tool in hand at each of its steps |
 | `keeps TOOL: N` | | A tool that's tied up from its first step to its last, on top of any in hand |
 
-A state's last step is its last `undo`. To need a state to be undone, write `needs not STATE`, or use its `opposite` name. `: N` may be left out for one of something that has no unit.
+A state's last step is its last `undo`. To need a state to be undone, write `needs not STATE`, or use its `opposite` name. A tool, or a consumable with no unit, takes a whole number, and `: N` may be left out for one.
 
 ## What's proved, and what's tested
 
@@ -69,7 +69,7 @@ A proof here covers every run that gives an answer. None says that the program g
 - Two tasks that need opposite states never interleave, even if they only clash through a chain of states that need others throughout. What only an `enter` or `undo` step needs makes no clash.
 - Each step of the due tasks occurs once and in order, no other task's does, and every state is undone by the end.
 
-It's also checked, as the files are read, that only tools are kept, and that a state has steps both to enter and to undo it.
+It's also checked, as the files are read, that only tools are kept, and that a state has steps both to enter and to undo it. That an item with no unit comes in whole numbers is checked then, and again as the bags are packed.
 
 **Proved, and where each proof stops.**
 

@@ -240,7 +240,12 @@ fn read_quantity(line: Entry, item: Item, measure: Str) -> StatedQuantity {
     :tool => if unit is not none or quantity % 1 != 0 {
       fail line.mistake("'{item.name}' is a tool, so it takes a whole number and no unit")
     }
-    :consumable(none) => if unit is not none { fail line.mistake("'{item.name}' has no unit") }
+    :consumable(none) => {
+      if unit is not none { fail line.mistake("'{item.name}' has no unit") }
+      if quantity % 1 != 0 {
+        fail line.mistake("'{item.name}' has no unit, so it takes a whole number")
+      }
+    }
     :consumable(some(declared)) => if unit != declared {
       fail line.mistake("'{item.name}' takes a quantity in {declared}")
     }
