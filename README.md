@@ -60,6 +60,13 @@ A task has `step` lines, and a state has `enter` and `undo` lines, which are ste
 
 A state's last step is its last `undo`. To need a state to be undone, write `needs not STATE`, or use its `opposite` name. A tool, or a consumable with no unit, takes a whole number, and `: N` may be left out for one.
 
+A level may have any number of `needs` lines, and nothing else:
+
+    level Hub: 97.5 m
+      needs hub hatch open
+
+Every step on that level has those needs, as if they were written under the step, after its own. That goes for `enter` and `undo` steps too. Passing a level's height on the way to another needs nothing.
+
 ## What's proved, and what's tested
 
 A proof here covers every run that gives an answer. None says that the program gives one, and doesn't refuse or panic: that valid files are accepted, and that a possible visit gets a pack, is only tested.

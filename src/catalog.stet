@@ -7,7 +7,8 @@ pub type Height = Metres where -1000 <= it <= 1000
 // The crew boards and leaves the turbine at this height.
 pub const boarding_height: Height = 0
 
-pub data Level { name: Text, height: Height }
+// Every step on a level has its `needs`. Passing it on the way to another needs nothing.
+pub data Level { name: Text, height: Height, needs: List<Need> = [] }
 
 pub type ItemKind = tool | consumable(unit: Text?)
 pub data Item { name: Text, kind: ItemKind }
@@ -32,6 +33,8 @@ pub data Need { state: ProcedureId, is_entered: Bool }
 pub fn Need.opposite(self) -> Need { Need { state: @state, is_entered: not @is_entered } }
 
 pub data Step { text: Text, level: Level, needs: List<Need> = [], uses: List<Amount> = [] }
+
+pub fn Step.all_needs(self) -> List<Need> { @needs + @level.needs }
 
 pub type Steps = List<Step> where it.size > 0
 
@@ -58,7 +61,7 @@ pub data Catalog { procedures: List<Procedure>, visits: List<Visit> }
 pub fn Procedure.all_needs(self) -> List<Need> {
   claim every need: Need { result.has(need) == names(self, need) }
 
-  @holds + @steps.flat_map(step => step.needs)
+  @holds + @steps.flat_map(step => step.all_needs())
 }
 
 // Returns these needs and all that's in force with them, since an entered state holds others.
@@ -166,7 +169,8 @@ spec fn relies_within(
 }
 
 spec fn names(procedure: Procedure, need: Need) -> Bool {
-  procedure.holds.has(need) or any step in procedure.steps { step.needs.has(need) }
+  procedure.holds.has(need)
+    or any step in procedure.steps { step.needs.has(need) or step.level.needs.has(need) }
 }
 
 // Needing the hub hatch open brings needing the rotor locked. Needing it closed brings nothing.

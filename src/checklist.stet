@@ -19,7 +19,13 @@ pub fn Checklist.step(self, line: Line) -> read Step {
   @procedures[line.procedure].steps[line.step]
 }
 
-pub type Breach = out_of_order | need_not_met | rival_under_way | hold_broken | incomplete
+pub type Breach =
+  | out_of_order
+  | need_not_met
+  | level_unprepared
+  | rival_under_way
+  | hold_broken
+  | incomplete
 
 pub fn check(procedures: [Procedure], tasks: [ProcedureId], lines: [Line]) -> Checklist {
   from procedures
@@ -37,8 +43,10 @@ pub fn check(procedures: [Procedure], tasks: [ProcedureId], lines: [Line]) -> Ch
 
     procedure = procedures[line.procedure]
     if line.step != done[line.procedure] % procedure.steps.size { fail Breach.out_of_order }
+    step = procedure.steps[line.step]
     if not are_met(procedures, done, procedure.holds) { fail Breach.need_not_met }
-    if not are_met(procedures, done, procedure.steps[line.step].needs) { fail Breach.need_not_met }
+    if not are_met(procedures, done, step.needs) { fail Breach.need_not_met }
+    if not are_met(procedures, done, step.level.needs) { fail Breach.level_unprepared }
     for id, other in procedures {
       if done[id] % other.steps.size == 0 { continue }
       if not are_met(procedures, done, other.holds) { fail Breach.hold_broken }

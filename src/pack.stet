@@ -147,7 +147,7 @@ fn purpose_text(list: Checklist, line: Line) -> Text {
 fn details(list: Checklist, line: Line) -> List<Text> {
   procedure = list.procedures[line.procedure]
   step = list.step(line)
-  needs = Set.of(procedure.holds + step.needs).keys()
+  needs = Set.of(procedure.holds + step.all_needs()).keys()
   var found = List<Text>()
   if not needs.is_empty() {
     found.push("Needs: " + needs.map(need => need_text(list.procedures, need)).join(", "))

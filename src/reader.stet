@@ -30,7 +30,8 @@ fn key_of(name: Str) -> Text {
 }
 
 type Reader {
-  levels: Names<Level> = Names { noun: "level" },
+  levels: List<Level> = [],
+  level_ids: Names<Size> = Names { noun: "level" },  // Positions in `levels`.
   items: Names<Item> = Names { noun: "tool or consumable" },
   needs: Names<Need> = Names { noun: "state" },
   tasks: Names<ProcedureId> = Names { noun: "task" },
@@ -52,7 +53,7 @@ pub fn read_catalog(entries: [Entry]) -> Catalog {
     }
   }
 
-  var reader = Reader {}, procedures = List<Entry>(), visits = List<Entry>()
+  var reader = Reader {}, levels = List<Entry>(), procedures = List<Entry>(), visits = List<Entry>()
   for at, entry in entries {
     invariant identical(
       procedures,
@@ -62,8 +63,8 @@ pub fn read_catalog(entries: [Entry]) -> Catalog {
 
     match entry.keyword {
       "level" => {
-        level = read_level(entry)
-        reader.levels.declare(entry, level.name, level)
+        reader.level_ids.declare(entry, read_level(entry).name, levels.size)
+        levels.push(entry)
       }
       "tool" | "consumable" => {
         item = read_item(entry)
@@ -85,6 +86,9 @@ pub fn read_catalog(entries: [Entry]) -> Catalog {
     }
   }
 
+  // A level's needs can't be read until every state has been declared.
+  reader.levels =
+    levels.map(entry => Level { ..read_level(entry), needs: reader.read_needs(entry) })
   Catalog {
     procedures: procedures.map(entry => {
       if entry.keyword == "task" { reader.read_task(entry) } else { reader.read_state(entry) }
@@ -94,7 +98,7 @@ pub fn read_catalog(entries: [Entry]) -> Catalog {
 }
 
 fn read_level(entry: Entry) -> Level {
-  allow_only(entry, [])
+  allow_only(entry, ["needs"])
   (name, measure) = entry.text.cut_last(':')
   height = parse_height(measure) else fail entry.mistake(
     "expected a name and a height from -1000 to 1000 m, as in 'level Nacelle: 105.5 m'"
@@ -190,7 +194,7 @@ fn Reader.read_step(self, procedure: Entry, entry: Entry) -> Step {
 
 fn Reader.read_at(self, entry: Entry) -> Level? {
   line = try only_child(entry, "at")
-  @levels.find(line, line.text)
+  @levels[@level_ids.find(line, line.text)]
 }
 
 fn Reader.read_needs(self, entry: Entry) -> List<Need> {

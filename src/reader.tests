@@ -55,6 +55,31 @@ test "a state's enter lines keep their order, and so do its undo lines" {
   expect state.kind == :state(2, "not isolated")
 }
 
+test "a level's needs are written as anywhere else, and may come after the steps on it" {
+  step = described("""
+    state locked
+      opposite free
+      at Top
+      enter Pin
+      undo Unpin
+    task Look
+      at Hub
+      step Look
+    level Hub: 97.5 m
+      needs LIT
+      needs free
+      needs not lit
+      needs not free
+    state lit
+      at Top
+      enter On
+      undo Off
+    """).procedures[1].steps[0]
+  locked = Need { state: 0, is_entered: true }
+  lit = Need { state: 2, is_entered: true }
+  expect step.level.needs == [lit, locked.opposite(), lit.opposite(), locked]
+}
+
 test "a random visit is read back just as it was written" (seed: u32) {
   var rng = random.new(seed)
   sample = model.random_visit_with_items(seed)
@@ -81,6 +106,7 @@ test "names have to be declared, and only once" {
   expect mistake_in("visit a\nvisit A") == "f:2: there's already a visit named 'A'"
   expect mistake_in("visit a\n task t") == "f:2: there's no task named 't'"
   expect mistake_in("task t\n needs x") == "f:2: there's no state named 'x'"
+  expect mistake_in("level Unused: 3 m\n needs x") == "f:2: there's no state named 'x'"
   expect mistake_in("task t\n at Hub\n step s\n  at Top") == "f:2: there's no level named 'Hub'"
 }
 
@@ -132,7 +158,8 @@ test "every keyword is refused wherever it wouldn't be read" {
     ("visit a\n", "visit", "task"),
     ("visit a\n task t\n ", "task", ""),
     ("task t\n needs a\n ", "needs", ""),
-    ("level L: 1 m\n", "level", ""),
+    ("level L: 1 m\n", "level", "needs"),
+    ("level L: 1 m\n needs a\n ", "needs", ""),
     ("tool jack\n", "tool", ""),
     ("consumable rag\n", "consumable", ""),
   )

@@ -9,7 +9,7 @@ pub type JobId = Size
 pub type LevelId = Size
 const boarding: LevelId = 0
 
-// A step's level, and its needs together with what its job holds.
+// A step's level, and its needs together with its level's and what its job holds.
 pub data Action { level: LevelId, needs: List<Need> }
 
 // A task that's due, or a state that one may depend on.
@@ -45,7 +45,7 @@ pub fn Site.new(procedures: [Procedure], tasks: [ProcedureId]) -> Site {
       entered_at: if procedure.kind is :state(entering_steps, _) { entering_steps } else { none },
       actions: procedure.steps.map(step => Action {
         level: levels.find(step.level) else panic("every step's level was listed"),
-        needs: renumbered(procedure.holds, ids) + renumbered(step.needs, ids),
+        needs: renumbered(procedure.holds, ids) + renumbered(step.all_needs(), ids),
       }),
       blockers: blockers_of(procedures, ids, id),
       implied: renumbered(implied_by(procedures, id), ids),

@@ -100,6 +100,8 @@ fn involves(procedures: [Procedure], run: Run, other: ProcedureId) -> Bool {
 // Whether the line needs the state to be entered, or to be undone.
 fn has_need_of(procedures: [Procedure], line: Line, state: ProcedureId) -> Bool {
   procedure = procedures[line.procedure]
+  step = procedure.steps[line.step]
   procedure.holds.any(need => need.state == state)
-    or procedure.steps[line.step].needs.any(need => need.state == state)
+    or step.needs.any(need => need.state == state)
+    or step.level.needs.any(need => need.state == state)
 }
