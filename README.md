@@ -67,6 +67,8 @@ A level may have any number of `needs` lines, and nothing else:
 
 Every step on that level has those needs, as if they were written under the step, after its own. That goes for `enter` and `undo` steps too. Passing a level's height on the way to another needs nothing.
 
+A state may not have a step on a level whose `needs` lines name that state, either way round, since the crew would be closing the hatch from inside. That's a mistake in the files, even if no visit uses the state.
+
 ## What's proved, and what's tested
 
 A proof here covers every run that gives an answer. None says that the program gives one, and doesn't refuse or panic: that valid files are accepted, and that a possible visit gets a pack, is only tested.

@@ -54,6 +54,9 @@ pub fn check(procedures: [Procedure], tasks: [ProcedureId], lines: [Line]) -> Ch
     }
 
     done[line.procedure] += 1
+
+    // The crew is still on the level when the step is done.
+    if not are_met(procedures, done, step.level.needs) { fail Breach.level_unprepared }
   }
 
   for id, procedure in procedures {

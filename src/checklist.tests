@@ -1,3 +1,4 @@
+import ./catalog { Catalog }
 import ./helpers { described, lines_of }
 
 const rotor_work = """
@@ -29,8 +30,9 @@ const rotor_work = """
     task Listen
   """
 
-fn breach_in(words: Str) -> Breach? {
-  sample = described(rotor_work)
+fn breach_in(words: Str) -> Breach? { breach_of(described(rotor_work), words) }
+
+fn breach_of(sample: Catalog, words: Str) -> Breach? {
   _ = check(sample.procedures, sample.visits[0].tasks, lines_of(sample, words)) catch breach {
     return breach
   }
@@ -68,4 +70,29 @@ test "just the tasks that are due are done, once, and all is restored" {
     each("unlock", "unlock spin", "unlock spin listen paint", "unlock spin listen spin listen")
   expect breach_in("{hub} {ending}") == :incomplete
   expect breach_in("spin listen {hub}") == :incomplete
+}
+
+const hub_work = """
+  level Hub: 101 m
+    needs hatch open
+  state hatch open
+    at Top
+    enter unbolt
+    enter open
+    undo close
+  task Labels
+    at Hub
+    step read
+  visit A1
+    task Labels
+  """
+
+test "a level's needs are in force when a step on it begins, and when it's done" {
+  var sample = described(hub_work)
+  expect breach_of(sample, "unbolt open read close") is none
+  expect breach_of(sample, each("read", "unbolt read")) == :level_unprepared
+
+  // The reader would refuse a hatch that's opened or closed from inside.
+  sample.procedures[0].steps[each(1, 2)].level = sample.procedures[1].steps[0].level
+  expect breach_of(sample, "unbolt open read close") == :level_unprepared
 }

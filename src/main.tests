@@ -507,3 +507,25 @@ test "a task that contradicts its level can't be done" with scenarios {
     ),
   )
 }
+
+test "a hatch that's closed from inside is a mistake, even if no visit uses it" with scenarios {
+  site = """
+    level Nacelle: 96 m
+    level Hub: 97.5 m
+      needs hatch open
+    state hatch open
+      at Nacelle
+      enter Open the hatch
+      undo Close the hatch
+        at Hub
+    task Look
+      at Nacelle
+      step Look round
+    visit G
+      task Look
+    """
+  expect_result(
+    site,
+    refused(1, "site.txt:7: 'hatch open' can't be changed at 'Hub', whose needs name it"),
+  )
+}

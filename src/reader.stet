@@ -144,13 +144,24 @@ fn Reader.read_state(self, entry: Entry) -> Procedure {
   allow_only(entry, ["opposite", "at", "needs", "uses", "keeps"], steps: ["enter", "undo"])
   entering = @read_steps(entry, "enter")
   opposite_name = only_child(entry, "opposite")?.text else "not {entry.text}"
-  Procedure {
+  state = Procedure {
     name: entry.text,
     kind: :state(entering_steps: entering.size, opposite_name),
     holds: @read_needs(entry),
     keeps: @read_amounts(entry, "keeps", are_tools: true),
     steps: entering + @read_steps(entry, "undo"),
   }
+
+  // The crew mustn't be told to close the hub hatch from inside.
+  id = @needs.find(entry, entry.text).state
+  for at, line in children(entry, "enter") + children(entry, "undo") {
+    level = state.steps[at].level
+    if level.needs.any(need => need.state == id) {
+      fail line.mistake("'{state.name}' can't be changed at '{level.name}', whose needs name it")
+    }
+  }
+
+  state
 }
 
 fn Reader.read_task(self, entry: Entry) -> Procedure {

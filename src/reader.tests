@@ -171,6 +171,21 @@ test "every keyword is refused wherever it wouldn't be read" {
   }
 }
 
+test "a state has no step on a level that names it, either way round" {
+  need = each("open", "not open", "shut", "not shut", "OPEN")
+  (steps, line) = each(
+    (" at Hub\n enter e\n undo u", 4),
+    (" at Top\n enter e\n undo u\n  at Hub", 5),
+    (" at Top\n undo u\n  at Hub\n enter e", 4),
+    (" at Top\n enter e\n undo u\n enter f\n  at Hub\n enter g", 6),
+  )
+  site = "state open\n opposite shut\n{steps}\nstate lit\n at Top\n enter e\n undo u"
+  hub = "level Hub: 1 m\n needs lit"
+  expect mistake_in("{site}\n{hub}") == "none"
+  expect mistake_in("{site}\n{hub}\n needs {need}")
+    == "f:{line}: 'open' can't be changed at 'Hub', whose needs name it"
+}
+
 test "a turbine's name has neither kind of slash" {
   expect mistake_in(each("visit a/b", `visit a\b`)).starts_with("f:1: a turbine's name can't")
 }
