@@ -64,6 +64,26 @@ fn random_needs(edit rng: random.Rng, states: Size, chance: F64) -> List<Need> {
   needs
 }
 
+// Gives some levels needs, though never of a state that has a step there, as the reader refuses
+// that.
+pub fn random_visit_with_level_needs(seed: Int, states: Size, tasks: Size) -> Sample {
+  var rng = random.new(seed + 1), sample = random_visit(seed, states, tasks)
+  for level in 0..heights.size {
+    name = "level {level}"
+    needs = random_needs(edit rng, states, 0.3).filter(need => {
+      sample.procedures[need.state].steps.all(step => step.level.name != name)
+    })
+
+    for edit procedure in sample.procedures {
+      for edit step in procedure.steps {
+        if step.level.name == name { step.level.needs = needs }
+      }
+    }
+  }
+
+  sample
+}
+
 pub const items: List<Item> = [
   Item { name: "jack", kind: :tool },
   Item { name: "nøkkel", kind: :tool },
@@ -73,9 +93,11 @@ pub const items: List<Item> = [
   Item { name: "rag", kind: :consumable(none) },
 ]
 
-// A visit whose steps take tools and consumables, and can be told apart by their text.
+// A visit whose steps take tools and consumables, and can be told apart by their text. Its
+// levels have needs unless that would make it impossible, and so leave no pack to test.
 pub fn random_visit_with_items(seed: Int) -> Sample {
-  var rng = random.new(seed), sample = random_visit(seed, states: 3, tasks: 3)
+  var rng = random.new(seed), sample = random_visit_with_level_needs(seed, states: 3, tasks: 3)
+  if least_cost(sample) is none { sample = random_visit(seed, states: 3, tasks: 3) }
   for edit procedure in sample.procedures {
     procedure.keeps = random_amounts(edit rng).filter(amount => amount.item.kind is :tool)
     for index in 0..procedure.steps.size {
@@ -160,7 +182,7 @@ fn is_all_done(procedures: [Procedure], done: [Int]) -> Bool {
 fn is_allowed(procedures: [Procedure], done: [Int], id: Size) -> Bool {
   procedure = procedures[id]
   step = procedure.steps.get(done[id]) else return false
-  for need in procedure.holds + step.needs {
+  for need in procedure.holds + step.needs + step.level.needs {
     :state(entering, _) = procedures[need.state].kind else return false
     if done[need.state] != (if need.is_entered { entering } else { 0 }) { return false }
   }
@@ -181,7 +203,7 @@ fn is_allowed(procedures: [Procedure], done: [Int], id: Size) -> Bool {
 
 fn everything_needed(procedures: [Procedure], task: Procedure) -> Set<(Int, Bool)> {
   var needed = Set<(Int, Bool)>()
-  for need in task.holds + task.steps.flat_map(step => step.needs) {
+  for need in task.holds + task.steps.flat_map(step => step.needs + step.level.needs) {
     needed.add((need.state, need.is_entered))
   }
 

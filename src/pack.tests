@@ -28,6 +28,9 @@ fn read_level(printed: Str) -> Level {
   Level { name: split_at(printed, " (").0, height: read_metres(between(printed, " (", " m)")) }
 }
 
+// A level's needs are printed with its steps, and not with its name.
+fn as_printed(level: Level) -> Level { Level { name: level.name, height: level.height } }
+
 data BagRow { destination: Level?, amount: Amount, wanted_at: Text? }
 
 fn read_bags(printed: Str) -> List<BagRow> {
@@ -60,7 +63,7 @@ fn expected_row(list: Checklist, item: Item) -> BagRow? {
     procedure = list.procedures[line.procedure]
     step = procedure.steps[line.step]
     if (procedure.keeps + step.uses).any(amount => amount.item == item) {
-      levels.push_unique(step.level)
+      levels.push_unique(as_printed(step.level))
     }
   }
 
@@ -143,13 +146,13 @@ fn expected_instruction(procedure: Procedure, index: Size) -> Instruction {
   step = procedure.steps[index]
   Instruction {
     text: step.text,
-    level: step.level,
+    level: as_printed(step.level),
     heading: match procedure.kind {
       :task => "Task: {procedure.name}"
       :state(entering, _) if index >= entering => "Restore: not {procedure.name}"
       :state(_, _) => "Prepare: {procedure.name}"
     },
-    needs: Set.of((step.needs + procedure.holds).map(need => {
+    needs: Set.of((step.needs + procedure.holds + step.level.needs).map(need => {
       if need.is_entered { "state {need.state}" } else { "not state {need.state}" }
     })),
     uses: step.uses,

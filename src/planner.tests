@@ -1,6 +1,7 @@
 import ./helpers { described }
 import ./model
 import ./outline
+import ./pack
 import ./reader
 
 const states = """
@@ -101,6 +102,36 @@ test "the search's shortcuts lose nothing, on thousands of visits" {
   set_time_limit(120s)
   for seed in 0..3000 {
     expect_same_as_model(model.random_visit(seed, states: 2 + seed % 3, tasks: 3))
+  }
+}
+
+// Only about one in fifteen of these visits is possible and costs more for its levels' needs.
+test "visits whose levels have needs climb and prepare as little as trying every order does" {
+  set_time_limit(120s)
+  for seed in 0..8000 {
+    expect_same_as_model(model.random_visit_with_level_needs(seed, states: 2 + seed % 3, tasks: 3))
+  }
+}
+
+fn outcome(sample: model.Sample, budget: Int) -> Text {
+  pack.text("A1", plan(sample.procedures, sample.tasks, budget)) catch reason { "{reason}" }
+}
+
+test "a level's needs give the same pack as writing them under each step, however short the search" {
+  set_time_limit(120s)
+  for seed in 0..2000 {
+    sample = model.random_visit_with_level_needs(seed, states: 3 + seed % 4, tasks: 4)
+    var written_out = copy sample
+    for edit procedure in written_out.procedures {
+      for edit step in procedure.steps {
+        step.needs += step.level.needs
+        step.level.needs = []
+      }
+    }
+
+    for budget in [1000, 100_000] {
+      expect outcome(sample, budget) == outcome(written_out, budget)
+    }
   }
 }
 

@@ -19,7 +19,12 @@ pub fn declarations(edit rng: random.Rng, written: Catalog) -> List<Text> {
     }
   }
 
-  found + levels.map(level => "level {level.name}: {level.height} m") + items.map(item_text)
+  for level in levels {
+    needs = need_lines(edit rng, written.procedures, level.needs).map(line => "\n  {line}")
+    found.push("level {level.name}: {level.height} m" + needs.join(""))
+  }
+
+  found + items.map(item_text)
 }
 
 fn item_text(item: Item) -> Text {
