@@ -7,7 +7,9 @@ level Mid flange: 48 m
 level Yaw deck: 92 m
 level Nacelle: 96 m
 level Hub: 97.5 m
+  needs hub hatch open
 level Roof: 101 m
+  needs roof hatch open
 
 tool padlock
 tool torque wrench

@@ -529,3 +529,23 @@ test "a hatch that's closed from inside is a mistake, even if no visit uses it" 
     refused(1, "site.txt:7: 'hatch open' can't be changed at 'Hub', whose needs name it"),
   )
 }
+
+test "the library opens a hatch for a task that forgets to name it" with scenarios {
+  (level, hatch) = each(("Hub", "hub hatch"), ("Roof", "roof hatch"))
+  visits = """
+    task Labels
+      at {level}
+      step Read the labels
+    visit A
+      task Grease the main bearing
+      task Labels
+      task Replace the brake pads
+    """
+  with_visits(visits, () => {
+    (earlier, some(later)) = run_command("library visits").stdout.cut_text("Read the labels\n")
+      else panic("the step is missing")
+    expect earlier.contains("Prepare: rotor locked") and earlier.contains("Prepare: {hatch} open")
+    expect later.trim_start().starts_with("Needs: {hatch} open\n")
+    expect later.contains("Restore: {hatch} closed") and later.contains("Restore: rotor free")
+  })
+}
