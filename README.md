@@ -75,7 +75,8 @@ A proof here covers every run that gives an answer. None says that the program g
 
 **Checked on every run.** The search isn't proved, but no checklist is written unless it passes a check, and it's proved that in one that passes:
 - Every step has its required states in force, and no state changes under a task or another state that needs it throughout. So the hub hatch is never open unless the rotor is locked.
-- Two tasks that need opposite states never interleave, even if they only clash through a chain of states that need others throughout. What only an `enter` or `undo` step needs makes no clash.
+- A level's needs are in force when each step on it begins, and when that step is done.
+- Two tasks that need opposite states never interleave, even if they only clash through a level, or a chain of states that need others throughout. What only an `enter` or `undo` step or its level needs makes no clash.
 - Each step of the due tasks occurs once and in order, no other task's does, and every state is undone by the end.
 
 It's also checked, as the files are read, that only tools are kept, and that a state has steps both to enter and to undo it. That an item with no unit comes in whole numbers is checked then, and again as the bags are packed.
@@ -84,8 +85,8 @@ It's also checked, as the files are read, that only tools are kept, and that a s
 
 | Part | Proved | Only tested |
 |-|-|-|
-| Reading | Every task and state has its `step`, `enter` and `undo` lines in their order, and as many needs as it has `needs` lines, as does each step. Every visit has its turbine's name, and as many tasks as it lists. | Splitting a file into nested lines, refusing a misplaced line, which state or task a name stands for, and all levels, tools and consumables |
-| Opposite tasks | Two tasks count as opposite exactly when one relies on a state being entered and the other on its being undone, directly or through what entered states need throughout. | That other tasks do interleave where it saves a climb |
+| Reading | Every task and state has its `step`, `enter` and `undo` lines in their order, and as many needs as it has `needs` lines, as does each step. Each step's level is a declared one, with as many needs as it has `needs` lines. Every visit has its turbine's name, and as many tasks as it lists. | Splitting a file into nested lines, refusing a misplaced line or a state's step on a level that names it, which level a step is on, which state or task a name stands for, and all heights, tools and consumables |
+| Opposite tasks | Two tasks count as opposite exactly when one relies on a state being entered and the other on its being undone, directly, through its steps' levels or through what entered states need throughout. | That other tasks do interleave where it saves a climb |
 | The plan | Its checklist is for the descriptions and the tasks that it was given. Its climb is that checklist's, from 0 m and back. | That the climb is the least possible when it's called so, that no preparation could be struck out, that merging tasks adds no climbing, and that a task which is called impossible is |
 | The bags | They have each item that the checklist needs once, and nothing else. It's in the bag for the only level where it's needed, or else with the crew. No bag is empty, and no two go to the same place. A consumable's quantity is its sum over the steps. A tool's is enough at every step, and is all needed at some step. | The order of the bags, and of what's in them |
 | The printed pack | It begins with the turbine's name, and has the plan's climb, with "the least that was found" unless the plan is marked as the least possible. It has every bag under its destination, with each of its items. It ends with the checklist's steps, numbered, once each and in order, and then the way out. | How quantities, items and heights are written, the list of tasks, the lines about travel, the heading above a step and the details under it, and that nothing extra is printed |

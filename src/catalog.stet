@@ -149,7 +149,8 @@ pub spec fn need_opposite_states(procedures: [Procedure], one: Int, other: Int) 
   }
 }
 
-// The procedure names the need, or a state that brings it along, through any number of others.
+// The procedure or one of its steps' levels names the need, or a state that brings it along,
+// through any number of others.
 pub spec fn relies_on(procedures: [Procedure], procedure: Procedure, need: Need) -> Bool {
   any links: Size { relies_within(procedures, procedure, need, links) }
 }

@@ -11,6 +11,7 @@ pub type Checklist {
 }
   claim every at in 0..@lines.size { is_next_step(@procedures, @lines[..at], @lines[at]) }
   claim every at in 0..@lines.size { has_its_needs(@procedures, @lines[..at], @lines[at]) }
+  claim every at in 0..@lines.size { is_on_prepared_level(@procedures, @lines[..at], @lines[at]) }
   claim every at in 0..@lines.size { waits_for_rivals(@procedures, @lines[..at], @lines[at]) }
   claim every at in 0..@lines.size { holds_are_kept(@procedures, @lines[..at]) }
   claim is_complete(@procedures, @tasks, @lines)
@@ -38,6 +39,7 @@ pub fn check(procedures: [Procedure], tasks: [ProcedureId], lines: [Line]) -> Ch
     invariant tallies(procedures, done, lines[..at])
     invariant every past in 0..at { is_next_step(procedures, lines[..past], lines[past]) }
     invariant every past in 0..at { has_its_needs(procedures, lines[..past], lines[past]) }
+    invariant every past in 0..at { is_on_prepared_level(procedures, lines[..past], lines[past]) }
     invariant every past in 0..at { waits_for_rivals(procedures, lines[..past], lines[past]) }
     invariant every past in 0..at { holds_are_kept(procedures, lines[..past]) }
 
@@ -169,6 +171,15 @@ spec fn has_its_needs(procedures: [Procedure], before: [Line], line: Line) -> Bo
   step = procedure.steps.get(line.step) else return false
   (every need in procedure.holds { is_in_force(procedures, before, need) })
     and every need in step.needs { is_in_force(procedures, before, need) }
+}
+
+// The level's needs are in force both when the step begins and when it's done.
+spec fn is_on_prepared_level(procedures: [Procedure], before: [Line], line: Line) -> Bool {
+  procedure = procedures.get(line.procedure) else return false
+  step = procedure.steps.get(line.step) else return false
+  every need in step.level.needs {
+    is_in_force(procedures, before, need) and is_in_force(procedures, before + [line], need)
+  }
 }
 
 spec fn waits_for_rivals(procedures: [Procedure], before: [Line], line: Line) -> Bool {

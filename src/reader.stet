@@ -45,6 +45,15 @@ pub fn read_catalog(entries: [Entry]) -> Catalog {
       and every id, entry in declared { is_read_from(result.procedures[id], entry) }
   }
 
+  // No step is left with a level that has lost a need.
+  claim if succeeds {
+    every procedure in result.procedures {
+      every step in procedure.steps {
+        any entry in entries { entry.keyword == "level" and is_level_of(step.level, entry) }
+      }
+    }
+  }
+
   spec due = entries.filter(entry => entry.keyword == "visit")
   claim if succeeds {
     result.visits.size == due.size and every at, entry in due {
@@ -60,6 +69,7 @@ pub fn read_catalog(entries: [Entry]) -> Catalog {
       entries[..at].filter(past => past.keyword == "task" or past.keyword == "state"),
     )
     invariant identical(visits, entries[..at].filter(past => past.keyword == "visit"))
+    invariant identical(levels, entries[..at].filter(past => past.keyword == "level"))
 
     match entry.keyword {
       "level" => {
@@ -87,17 +97,24 @@ pub fn read_catalog(entries: [Entry]) -> Catalog {
   }
 
   // A level's needs can't be read until every state has been declared.
-  reader.levels =
-    levels.map(entry => Level { ..read_level(entry), needs: reader.read_needs(entry) })
+  reader.levels = reader.read_levels(levels)
   Catalog {
-    procedures: procedures.map(entry => {
-      if entry.keyword == "task" { reader.read_task(entry) } else { reader.read_state(entry) }
-    }),
+    procedures: reader.read_procedures(procedures),
     visits: visits.map(entry => reader.read_visit(entry)),
   }
 }
 
+fn Reader.read_levels(self, entries: [Entry]) -> List<Level> {
+  claim if succeeds {
+    result.size == entries.size and every at, level in result { is_level_of(level, entries[at]) }
+  }
+
+  entries.map(entry => Level { ..read_level(entry), needs: @read_needs(entry) })
+}
+
 fn read_level(entry: Entry) -> Level {
+  claim if succeeds { result.name == entry.text.cut_last(':').0.trim() }
+
   allow_only(entry, ["needs"])
   (name, measure) = entry.text.cut_last(':')
   height = parse_height(measure) else fail entry.mistake(
@@ -138,8 +155,23 @@ fn Reader.declare_need(edit self, entry: Entry, need: Need) {
   @needs.declare(entry, "not {entry.text}", need.opposite())
 }
 
+fn Reader.read_procedures(self, entries: [Entry]) -> List<Procedure> {
+  claim if succeeds {
+    result.size == entries.size and every id, entry in entries {
+      if entry.keyword == "task" or entry.keyword == "state" { is_read_from(result[id], entry) }
+    }
+  }
+
+  claim if succeeds {
+    every procedure in result { are_on(procedure.steps, @levels) }
+  }
+
+  entries.map(entry => if entry.keyword == "task" { @read_task(entry) } else { @read_state(entry) })
+}
+
 fn Reader.read_state(self, entry: Entry) -> Procedure {
   claim if succeeds and entry.keyword == "state" { is_read_from(result, entry) }
+  claim if succeeds { are_on(result.steps, @levels) }
 
   allow_only(entry, ["opposite", "at", "needs", "uses", "keeps"], steps: ["enter", "undo"])
   entering = @read_steps(entry, "enter")
@@ -166,6 +198,7 @@ fn Reader.read_state(self, entry: Entry) -> Procedure {
 
 fn Reader.read_task(self, entry: Entry) -> Procedure {
   claim if succeeds and entry.keyword == "task" { is_read_from(result, entry) }
+  claim if succeeds { are_on(result.steps, @levels) }
 
   allow_only(entry, ["at", "needs", "uses", "keeps"], steps: ["step"])
   Procedure {
@@ -179,6 +212,7 @@ fn Reader.read_task(self, entry: Entry) -> Procedure {
 
 fn Reader.read_steps(self, procedure: Entry, keyword: Str) -> List<Step> {
   claim if succeeds { are_read_from(result, lines_under(procedure, keyword)) }
+  claim if succeeds { are_on(result, @levels) }
 
   steps = children(procedure, keyword)
   if steps.is_empty() {
@@ -189,7 +223,7 @@ fn Reader.read_steps(self, procedure: Entry, keyword: Str) -> List<Step> {
 }
 
 fn Reader.read_step(self, procedure: Entry, entry: Entry) -> Step {
-  claim if succeeds { is_step_of(result, entry) }
+  claim if succeeds { is_step_of(result, entry) and @levels.has(result.level) }
 
   allow_only(entry, ["at", "needs", "uses"])
   usual_level = @read_at(procedure)
@@ -335,6 +369,15 @@ spec fn are_read_from(steps: [Step], lines: [Entry]) -> Bool {
 
 spec fn is_step_of(step: Step, line: Entry) -> Bool {
   step.text == line.text and step.needs.size == lines_under(line, "needs").size
+}
+
+spec fn is_level_of(level: Level, entry: Entry) -> Bool {
+  level.name == entry.text.cut_last(':').0.trim()
+    and level.needs.size == lines_under(entry, "needs").size
+}
+
+spec fn are_on(steps: [Step], levels: [Level]) -> Bool {
+  every step in steps { levels.has(step.level) }
 }
 
 spec fn lines_under(entry: Entry, keyword: Str) -> [Entry] {
