@@ -55,6 +55,8 @@ pub fn check(procedures: [Procedure], tasks: [ProcedureId], lines: [Line]) -> Ch
       if are_rivals(procedures, id, line.procedure) { fail Breach.rival_under_way }
     }
 
+    prove waits_for_rivals(procedures, lines[..at], line)
+    prove holds_are_kept(procedures, lines[..at])
     done[line.procedure] += 1
 
     // The crew is still on the level when the step is done.

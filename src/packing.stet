@@ -46,12 +46,7 @@ pub fn lifting_bags(list: Checklist) -> List<Bag> {
   prove every item: Item {
     bags.sum(bag => entries_for(bag.contents, item)) == entries_for(all_packed, item)
   } by {
-    sum_by_groups(
-      all_packed,
-      packed => packed.destination(),
-      groups,
-      packed => Int(packed.item == item),
-    )
+    bags_hold_what_is_sent(bags, all_packed, item)
   }
 
   bags.sorted_by(bag => (bag.destination is not none, bag.destination?.height else 0))

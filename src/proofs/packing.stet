@@ -40,3 +40,34 @@ proof fn distinct_items_count_once(contents: [Packed], item: Item) {
     distinct_items_count_once(contents[..contents.size - 1], item)
   }
 }
+
+// Bags with different destinations hold, once each, the entries that go to any of them.
+proof fn bags_hold_what_is_sent(bags: [Bag], all_packed: [Packed], item: Item) {
+  require every at, bag in bags {
+    every earlier in 0..at { bags[earlier].destination != bag.destination }
+  }
+
+  require every bag in bags {
+    identical(bag.contents, all_packed.filter(packed => packed.destination() == bag.destination))
+  }
+
+  claim bags.sum(bag => entries_for(bag.contents, item))
+    == all_packed.sum(packed => Int(packed.item == item and has_bag_for(bags, packed)))
+
+  if bags.size > 0 {
+    bags_hold_what_is_sent(bags[..bags.size - 1], all_packed, item)
+    last = bags[bags.size - 1]
+    prove entries_for(last.contents, item) == all_packed.sum(
+      packed => Int(packed.item == item and packed.destination() == last.destination)
+    )
+    prove every packed in all_packed {
+      Int(has_bag_for(bags, packed))
+        == Int(has_bag_for(bags[..bags.size - 1], packed))
+          + Int(packed.destination() == last.destination)
+    }
+  }
+}
+
+spec fn has_bag_for(bags: [Bag], packed: Packed) -> Bool {
+  any bag in bags { bag.destination == packed.destination() }
+}
