@@ -37,6 +37,8 @@ pub fn check(procedures: [Procedure], tasks: [ProcedureId], lines: [Line]) -> Ch
   var done = List.filled(procedures.size, 0)
   for at, line in lines {
     invariant tallies(procedures, done, lines[..at])
+
+    // Each of Checklist's claims about a line holds for the lines so far.
     invariant every past in 0..at { is_next_step(procedures, lines[..past], lines[past]) }
     invariant every past in 0..at { has_its_needs(procedures, lines[..past], lines[past]) }
     invariant every past in 0..at { is_on_prepared_level(procedures, lines[..past], lines[past]) }

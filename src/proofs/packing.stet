@@ -56,15 +56,6 @@ proof fn bags_hold_what_is_sent(bags: [Bag], all_packed: [Packed], item: Item) {
 
   if bags.size > 0 {
     bags_hold_what_is_sent(bags[..bags.size - 1], all_packed, item)
-    last = bags[bags.size - 1]
-    prove entries_for(last.contents, item) == all_packed.sum(
-      packed => Int(packed.item == item and packed.destination() == last.destination)
-    )
-    prove every packed in all_packed {
-      Int(has_bag_for(bags, packed))
-        == Int(has_bag_for(bags[..bags.size - 1], packed))
-          + Int(packed.destination() == last.destination)
-    }
   }
 }
 
