@@ -1,21 +1,29 @@
 # Notes
 
 ## Open questions
-- **Does the work fit in the few hours?** The spec gives no durations, so nothing checks that.
+- **Should an extra climb be allowed if it would save a task?** The fewest metres win even with a window, so a task is deferred, or a `must` refused, although an order that climbs more and prepares less might have fitted.
 
 ## Rules that must always hold
 1. I'm never told to do a step unless the states that it needs are in force.
 2. A state is never changed under a task, or another state, that still relies on it.
 3. Of two tasks that need opposite states, even if only through a level, one is finished before the other begins.
-4. Every step of every task that's due is on my checklist once, in its order, and I leave the turbine as I found it.
+4. Every step of every task that's due, and isn't deferred, is on my checklist once, in its order, and I leave the turbine as I found it.
 5. I never run short: the bags hold the sum of each consumable, and of each tool the most that's needed at once, and no more.
 6. I'm not sent on a climb that a better order would have saved. If the program can't be sure of that, the pack says so.
 7. I'm never told to enter a state and undo it, or to undo it and enter it again, if it could just have been left alone.
 8. I'm never told to do any step on a level unless that level's needs are in force, both when the step begins and when it's done.
 9. I'm never told to pack or use a fraction of an item that has no unit.
+10. By my pack's times, I'm back at 0 m by the window's end, with every `must` task done and everything restored.
+11. Each listed task is wholly on my checklist, or else is named as deferred, doesn't fit with the rest, and has nothing prepared or packed for it.
+12. If my visit has no window, then `takes`, the paces and `must` make no difference to my pack.
 
 ## Other rules
-- The order with the fewest metres upward wins, from 0 m and back, and then the one with the fewest preparation and restoration steps. Tools break no ties.
+- The order with the fewest metres upward wins, from 0 m and back, then the one with the fewest minutes if the visit has a window, and then the one with the fewest preparation and restoration steps. Tools break no ties.
+- Tasks fit if the best order that's found for them leaves by the window's end. They're always planned in the visit's order, whichever was taken first, so a window that's longer by a deferred task's minutes fits a visit of just that task and the checklist's.
+- Each printed time is the exact one rounded up, and so is "N min over". A step's start, its minutes and the travel after it may therefore add up to under a minute more than the next printed time.
+- Minutes and paces are plain digits, a space and the unit, so `15min`, `15.0 min` and `+15 min` are refused. A window has two digits in each place, a plain hyphen and no spaces.
+- A `takes` or a pace is checked even if no window uses it. All the files together are one place, so only one of them may give each pace for all visits.
+- If a window lacks several things, a missing pace is reported first, and then the first step in the files that has no `takes`.
 - No state is entered on arrival, and "restored" means that again.
 - One crew does one step at a time, which is what "at once" means for a tool.
 - Tasks that don't need opposite states may interleave, and so may the steps that enter or undo a state. A state that's partway counts as neither entered nor undone.
