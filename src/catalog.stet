@@ -32,7 +32,15 @@ pub data Need { state: ProcedureId, is_entered: Bool }
 
 pub fn Need.opposite(self) -> Need { Need { state: @state, is_entered: not @is_entered } }
 
-pub data Step { text: Text, level: Level, needs: List<Need> = [], uses: List<Amount> = [] }
+pub type StepMinutes = Int where 1 <= it <= 1440
+
+pub data Step {
+  text: Text,
+  level: Level,
+  needs: List<Need> = [],
+  uses: List<Amount> = [],
+  takes: StepMinutes? = none,
+}
 
 pub fn Step.all_needs(self) -> List<Need> { @needs + @level.needs }
 

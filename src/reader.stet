@@ -2,7 +2,7 @@
 import unicode
 import ./catalog {
   Amount, Catalog, Height, Item, Level, Metres, Need, Procedure, ProcedureId, Quantity,
-  StatedQuantity, Step, Visit,
+  StatedQuantity, Step, StepMinutes, Visit,
 }
 import ./outline { Entry }
 
@@ -225,7 +225,7 @@ fn Reader.read_steps(self, procedure: Entry, keyword: Str) -> List<Step> {
 fn Reader.read_step(self, procedure: Entry, entry: Entry) -> Step {
   claim if succeeds { is_step_of(result, entry) and @levels.has(result.level) }
 
-  allow_only(entry, ["at", "needs", "uses"])
+  allow_only(entry, ["at", "needs", "uses", "takes"])
   usual_level = @read_at(procedure)
   level = @read_at(entry) else usual_level
   Step {
@@ -234,7 +234,21 @@ fn Reader.read_step(self, procedure: Entry, entry: Entry) -> Step {
       else fail entry.mistake("neither the step nor its {procedure.keyword} has an 'at' line"),
     needs: @read_needs(entry),
     uses: @read_uses(procedure, entry),
+    takes: read_takes(entry),
   }
+}
+
+fn read_takes(step: Entry) -> StepMinutes? {
+  line = try only_child(step, "takes")
+  minutes = parse_minutes(line.text)
+    else fail line.mistake("expected whole minutes from 1 to 1440, as in 'takes 15 min'")
+  minutes
+}
+
+fn parse_minutes(measure: Str) -> StepMinutes? { StepMinutes.of(try parse_whole(measure, "min")) }
+
+fn parse_whole(measure: Str, unit: Str) -> Int? {
+  (try measure.strip_suffix(" {unit}")).parse_digits(10)
 }
 
 fn Reader.read_at(self, entry: Entry) -> Level? {
@@ -345,7 +359,11 @@ fn children(entry: Entry, keyword: Str) -> List<Entry> {
 
 fn only_child(entry: Entry, keyword: Str) -> Entry? {
   lines = children(entry, keyword)
-  if lines.get(1) is some(second) { fail second.mistake("there's already an '{keyword}' line") }
+  if lines.get(1) is some(second) {
+    article = if "aeiou".has(keyword[0]) { "an" } else { "a" }
+    fail second.mistake("there's already {article} '{keyword}' line")
+  }
+
   lines.first()
 }
 

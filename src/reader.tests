@@ -152,9 +152,9 @@ test "every keyword is refused wherever it wouldn't be read" {
   (above, parent, allowed) = each(
     ("task t\n", "task", "at needs uses keeps step"),
     ("state a\n", "state", "opposite at needs uses keeps enter undo"),
-    ("task t\n step s\n ", "step", "at needs uses"),
-    ("state a\n enter e\n ", "enter", "at needs uses"),
-    ("state a\n at Top\n enter e\n undo u\n ", "undo", "at needs uses"),
+    ("task t\n step s\n ", "step", "at needs uses takes"),
+    ("state a\n enter e\n ", "enter", "at needs uses takes"),
+    ("state a\n at Top\n enter e\n undo u\n ", "undo", "at needs uses takes"),
     ("visit a\n", "visit", "task"),
     ("visit a\n task t\n ", "task", ""),
     ("task t\n needs a\n ", "needs", ""),
@@ -163,7 +163,10 @@ test "every keyword is refused wherever it wouldn't be read" {
     ("tool jack\n", "tool", ""),
     ("consumable rag\n", "consumable", ""),
   )
-  keywords = "level tool consumable state task visit opposite at needs uses keeps step enter undo"
+  keywords = """
+    level tool consumable state task visit opposite at needs uses keeps step enter undo
+    takes
+    """
   for keyword in keywords.words() {
     mistake = mistake_in("{above} {keyword} x")
     expect mistake.ends_with("'{keyword}' doesn't belong under '{parent}'")
@@ -284,3 +287,32 @@ test "an amount that could be counted in two ways is refused" {
   expect mistake_in_step(each(" uses rag", " keeps rag"))
     == "f:4: 'rag' is a consumable, so it goes under the step that uses it up"
 }
+
+test "any kind of step may say how long it takes" {
+  found = described("""
+    state a
+      at Top
+      undo u
+        takes 1440 min
+      enter e
+        takes 1 min
+    task t
+      at Top
+      step timed
+        takes  15  min
+      step untimed
+    """)
+  expect found.procedures[0].steps.map(step => step.takes) == [1, 1440]
+  expect found.procedures[1].steps.map(step => step.takes) == [15, none]
+}
+
+test "a step takes whole minutes, from 1 to 1440" {
+  wrong_numbers = ["0", "1441", "-5", "+5", "1.5", "15.0", "1e2", "99999999999999999999"]
+  wrong_units: List<Text> = ["15", "min", "15min", "15 mins", "1 h", "15 min each", "1 5 min"]
+  for measure in wrong_numbers.map(number => "{number} min") + wrong_units {
+    expect mistake_in_step("  takes {measure}")
+      == "f:4: expected whole minutes from 1 to 1440, as in 'takes 15 min'"
+  }
+}
+
+expect mistake_in_step("  takes 5 min\n  takes 5 min") == "f:5: there's already a 'takes' line"
