@@ -44,6 +44,10 @@ pub data Step {
 
 pub fn Step.all_needs(self) -> List<Need> { @needs + @level.needs }
 
+pub fn Step.minutes(self) -> StepMinutes {
+  @takes else panic("a visit with a window has a time for every step")
+}
+
 pub type Steps = List<Step> where it.size > 0
 
 // A state's steps form a cycle: the first `entering_steps` of them enter it, and the rest undo it.
@@ -61,6 +65,16 @@ pub data Procedure {
 }
   where kind is not :state(entering_steps, _) or 0 < entering_steps < steps.size,
     keeps.all(amount => amount.item.kind is :tool)
+
+// Minutes after midnight.
+pub type ClockTime = Int where 0 <= it < 24 * 60
+
+// Seconds for each metre.
+pub type Pace = Int where 1 <= it <= 600
+
+// When the crew may be on the turbine, and how fast it moves there.
+pub data Window { opens: ClockTime, closes: ClockTime, ascent: Pace, descent: Pace }
+  where opens < closes
 
 pub data Visit { turbine: Text, tasks: List<ProcedureId> }
 

@@ -6,24 +6,35 @@ import ./site { Action, Cost, JobId, LevelId, Site, Situation }
 // A floor under the whole visit's cost. It must never be too high, since a route that meets it is
 // called the least possible.
 pub fn least_total(visit: Site, now: Situation, so_far: Cost) -> Cost {
+  left = least_state_work(visit, now)
   Cost {
     ..so_far,
     climbed: so_far.climbed + least_climb(visit, now),
-    state_steps: so_far.state_steps + least_state_steps(visit, now),
+    state_minutes: so_far.state_minutes + left.minutes,
+    state_steps: so_far.state_steps + left.steps,
   }
 }
 
-fn least_state_steps(visit: Site, now: Situation) -> Int {
+type Work { minutes: Int = 0, steps: Int = 0 }
+
+fn Work.add(edit self, actions: [Action]) {
+  @minutes += actions.sum(action => action.minutes)
+  @steps += actions.size
+}
+
+// A state that's under way has to finish its round. One that's sure to be needed, and is undone or
+// being undone, has a whole round to come.
+fn least_state_work(visit: Site, now: Situation) -> Work {
   certain = outlook.certain_needs(visit, now)
-  var total = 0
+  var total = Work {}
   for state in visit.task_count..visit.jobs.size {
+    actions = visit.jobs[state].actions
+    progress = now.progress[state]
+    if progress > 0 { total.add(actions[progress..]) }
+
     entered = Need { state, is_entered: true }
-    total += if certain.has(entered) {
-      steps_until(visit, now, entered)
-        + visit.jobs[state].actions.size
-        - visit.progress_for(entered)
-    } else {
-      steps_until(visit, now, entered.opposite())
+    if certain.has(entered) and (progress == 0 or progress > visit.progress_for(entered)) {
+      total.add(actions)
     }
   }
 
@@ -93,7 +104,7 @@ pub fn stage(visit: Site, now: Situation) -> Stage {
 
   Stage {
     task_steps_left,
-    state_steps_first: preparations.min() else least_state_steps(visit, now),
+    state_steps_first: preparations.min() else least_state_work(visit, now).steps,
   }
 }
 

@@ -84,6 +84,41 @@ pub fn random_visit_with_level_needs(seed: Int, states: Size, tasks: Size) -> Sa
   sample
 }
 
+// Each task goes through several states, some of which exclude each other, and mostly on one
+// level. So the order of the tasks decides which states are entered twice.
+pub fn random_visit_with_clashes(seed: Int, states: Size, tasks: Size) -> Sample {
+  var rng = random.new(seed + 1), sample = random_visit(seed, states, tasks)
+  for id in 0..sample.procedures.size {
+    edit procedure = sample.procedures[id]
+    if id >= states {
+      procedure.holds = []
+    } else if id > 0 and rng.chance(0.7) {
+      procedure.holds = [Need { state: rng.below(id), is_entered: false }]
+    }
+
+    for edit step in procedure.steps {
+      if rng.chance(0.9) { step.level = Level { name: "level 1", height: heights[1] } }
+      if id >= states {
+        step.needs = [Need { state: rng.below(states), is_entered: true }]
+      }
+    }
+  }
+
+  sample
+}
+
+// Half the steps are quick, so that the fewest steps often aren't the fewest minutes.
+pub fn with_times(seed: Int, take sample: Sample) -> Sample {
+  var rng = random.new(seed + 2)
+  for edit procedure in sample.procedures {
+    for edit step in procedure.steps {
+      step.takes = if rng.chance(0.5) { rng.between(1, 2) } else { rng.between(1, 60) }
+    }
+  }
+
+  sample
+}
+
 pub const items: List<Item> = [
   Item { name: "jack", kind: :tool },
   Item { name: "nøkkel", kind: :tool },
@@ -147,16 +182,24 @@ data Position { height: Height, done: List<Int> }
 
 // Returns the fewest metres climbed, and for those the fewest steps that change a state.
 pub fn least_cost(sample: Sample) -> (Metres, Int)? {
+  (metres, _, changes) = try cheapest(sample, is_timed: false)
+  (metres, changes)
+}
+
+// Returns the fewest metres climbed, then minutes spent on steps, then steps that change a state.
+pub fn least_timed_cost(sample: Sample) -> (Metres, Int, Int)? { cheapest(sample, is_timed: true) }
+
+fn cheapest(sample: Sample, is_timed: Bool) -> (Metres, Int, Int)? {
   start = Position { height: 0, done: List.filled(sample.procedures.size, 0) }
-  var costs = Map<Position, (Metres, Int)>()
+  var costs = Map<Position, (Metres, Int, Int)>()
   var changed = Deque<Position>()
-  var totals = List<(Metres, Int)>()
-  costs[start] = (0, 0)
+  var totals = List<(Metres, Int, Int)>()
+  costs[start] = (0, 0, 0)
   changed.push_back(start)
   while changed.pop_front() is some(here) {
-    (metres, changes) = copy costs[here]
+    (metres, minutes, changes) = copy costs[here]
     if is_all_done(sample.procedures, here.done) {
-      totals.push((metres + max(-here.height, 0), changes))
+      totals.push((metres + max(-here.height, 0), minutes, changes))
     }
 
     for id, procedure in sample.procedures {
@@ -165,7 +208,12 @@ pub fn least_cost(sample: Sample) -> (Metres, Int)? {
       next.done[id] += 1
       is_state = procedure.kind is not :task
       if is_state and next.done[id] == procedure.steps.size { next.done[id] = 0 }
-      cost = (metres + max(next.height - here.height, 0), changes + if is_state { 1 } else { 0 })
+      takes = if is_timed { procedure.steps[here.done[id]].takes else panic("no time") } else { 0 }
+      cost = (
+        metres + max(next.height - here.height, 0),
+        minutes + takes,
+        changes + if is_state { 1 } else { 0 },
+      )
       if costs.get(next) is some(known) and known <= cost { continue }
       costs[next] = cost
       changed.push_back(next)

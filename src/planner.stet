@@ -1,5 +1,5 @@
 // Merges a visit's tasks into one checklist.
-import ./catalog { Metres, Procedure, ProcedureId }
+import ./catalog { Metres, Procedure, ProcedureId, Window }
 import ./checklist { Checklist, Line }
 import ./search { Route }
 import ./site { Site }
@@ -17,16 +17,24 @@ pub type Plan {
 
 pub type Unplannable = impossible(task: Text) | too_tangled(task: Text)
 
-pub fn plan(procedures: [Procedure], tasks: [ProcedureId], budget: Int = usual_budget) -> Plan {
+// With a window, minutes break ties in climbing. The plan may still overrun it.
+pub fn plan(
+  procedures: [Procedure],
+  tasks: [ProcedureId],
+  budget: Int = usual_budget,
+  window: Window? = none,
+) -> Plan {
   require not tasks.is_empty()
   claim if succeeds {
     result.checklist.procedures == procedures and result.checklist.tasks == tasks
   }
 
-  // Tasks that can each be done alone can be done in turn, so one task is always to blame.
-  for task in tasks { _ = find_route(procedures, [task], budget) }
+  is_timed = window is not none
 
-  route = find_route(procedures, tasks, budget)
+  // Tasks that can each be done alone can be done in turn, so one task is always to blame.
+  for task in tasks { _ = find_route(procedures, [task], budget, is_timed) }
+
+  route = find_route(procedures, tasks, budget, is_timed)
   checked = checklist.check(procedures, tasks, route.lines) catch breach {
     panic("the planned order breaks a safety rule: {breach}")
   }
@@ -38,31 +46,41 @@ pub fn plan(procedures: [Procedure], tasks: [ProcedureId], budget: Int = usual_b
   }
 }
 
-fn find_route(procedures: [Procedure], tasks: [ProcedureId], budget: Int) -> Route {
-  match search.cheapest_route(Site(procedures, tasks), budget) {
+fn find_route(procedures: [Procedure], tasks: [ProcedureId], budget: Int, is_timed: Bool) -> Route {
+  match search.cheapest_route(Site(procedures, tasks, is_timed), budget) {
     :found(route) => {
       merged = Route { ..route, lines: tidy.improved(procedures, route.lines) }
       if merged.is_least_climb or tasks.size == 1 { return merged }
 
       // A search that's cut short may have found only a poor route.
-      in_turn = halves_in_turn(procedures, tasks, budget)
-      if effort(procedures, in_turn) < effort(procedures, merged) { in_turn } else { merged }
+      in_turn = halves_in_turn(procedures, tasks, budget, is_timed)
+      is_better = effort(procedures, in_turn, is_timed) < effort(procedures, merged, is_timed)
+      if is_better { in_turn } else { merged }
     }
     :impossible if tasks is [task] => fail Unplannable.impossible(procedures[task].name)
     :impossible => panic("tasks that can each be done alone can be done in turn")
     :gave_up if tasks is [task] => fail Unplannable.too_tangled(procedures[task].name)
-    :gave_up => halves_in_turn(procedures, tasks, budget)
+    :gave_up => halves_in_turn(procedures, tasks, budget, is_timed)
   }
 }
 
-fn halves_in_turn(procedures: [Procedure], tasks: [ProcedureId], budget: Int) -> Route {
-  first = find_route(procedures, tasks[..tasks.size / 2], budget)
-  second = find_route(procedures, tasks[tasks.size / 2..], budget)
+fn halves_in_turn(
+  procedures: [Procedure],
+  tasks: [ProcedureId],
+  budget: Int,
+  is_timed: Bool,
+) -> Route {
+  first = find_route(procedures, tasks[..tasks.size / 2], budget, is_timed)
+  second = find_route(procedures, tasks[tasks.size / 2..], budget, is_timed)
   Route { lines: tidy.improved(procedures, first.lines + second.lines), is_least_climb: false }
 }
 
-fn effort(procedures: [Procedure], route: Route) -> (Metres, Int) {
-  (metres_climbed(procedures, route.lines), route.lines.size)
+fn effort(procedures: [Procedure], route: Route, is_timed: Bool) -> (Metres, Int, Int) {
+  minutes = route.lines.sum(line => {
+    if is_timed { procedures[line.procedure].steps[line.step].minutes() } else { 0 }
+  })
+
+  (metres_climbed(procedures, route.lines), minutes, route.lines.size)
 }
 
 fn metres_climbed(procedures: [Procedure], lines: [Line]) -> Metres {

@@ -247,3 +247,48 @@ test "twenty isolations are all made before the one climb" {
   isolations = List.filled_by(20, number => "state off {number}\n at Base\n enter off\n undo on")
   expect planned((tasks + isolations).join("\n")).ends_with(", 100 m")
 }
+
+const all_day = Window { opens: 0, closes: 1439, ascent: 10, descent: 6 }
+
+fn timed_cost(found: Plan) -> (Metres, Int, Int) {
+  list = found.checklist
+  changes = list.lines.count(line => not list.tasks.has(line.procedure))
+  (found.climbed, list.lines.sum(line => list.step(line).minutes()), changes)
+}
+
+// Returns whether the order that would be chosen without a window is slower.
+fn expect_same_as_timed_model(sample: model.Sample) -> Bool {
+  least = model.least_timed_cost(sample)
+  found = plan(sample.procedures, sample.tasks, window: all_day) catch :impossible(_) {
+    expect least is none
+    return false
+  }
+
+  expect least == timed_cost(found) and found.is_least_climb
+  least != timed_cost(plan(sample.procedures, sample.tasks))
+}
+
+test "with a window, metres win, then minutes and then steps, as when every order is tried" {
+  set_time_limit(120s)
+  var quicker_orders = 0
+  for seed in 0..3000 {
+    for sample in [
+      model.random_visit_with_level_needs(seed, states: 2 + seed % 3, tasks: 3),
+      model.random_visit_with_clashes(seed, states: 2 + seed % 3, tasks: 3),
+    ] {
+      if expect_same_as_timed_model(model.with_times(seed, sample)) { quicker_orders += 1 }
+    }
+  }
+
+  expect quicker_orders > 0
+}
+
+test "with no window, times make no difference to the pack, however short the search" {
+  set_time_limit(120s)
+  for seed in 0..1000 {
+    sample = model.random_visit_with_clashes(seed, states: 3 + seed % 4, tasks: 5)
+    for budget in [1000, 100_000] {
+      expect outcome(model.with_times(seed, sample), budget) == outcome(sample, budget)
+    }
+  }
+}

@@ -106,7 +106,8 @@ fn Search.offer(edit self, parent: NodeId?, take leg: Leg) {
 // Changes of level only break ties. It isn't worth searching on to save one.
 fn Search.could_improve(self, cost: Cost) -> Bool {
   best = @best?.least_total else return true
-  (cost.climbed, cost.state_steps) < (best.climbed, best.state_steps)
+  (cost.climbed, cost.state_minutes, cost.state_steps)
+    < (best.climbed, best.state_minutes, best.state_steps)
 }
 
 fn Search.lines_to(self, last: NodeId) -> List<Line> {

@@ -9,8 +9,9 @@ pub type JobId = Size
 pub type LevelId = Size
 const boarding: LevelId = 0
 
-// A step's level, and its needs together with its level's and what its job holds.
-pub data Action { level: LevelId, needs: List<Need> }
+// A step's level, and its needs together with its level's and what its job holds. Unless the visit
+// is timed its minutes are 0, so that they can't affect the order.
+pub data Action { level: LevelId, needs: List<Need>, minutes: Int }
 
 // A task that's due, or a state that one may depend on.
 pub data Job {
@@ -27,11 +28,18 @@ pub data Site { jobs: List<Job>, task_count: Size, heights: List<Height> }
 // `progress` counts the steps done of each job. A state's returns to 0 when it has been undone.
 pub data Situation { level: LevelId, progress: List<Size> }
 
-// Costs are compared field by field, so nothing makes up for more climbing.
-pub data Cost { climbed: Metres = 0, state_steps: Int = 0, level_changes: Int = 0 }
+// Costs are compared field by field, so nothing makes up for more climbing. Routes that climb the
+// same also descend the same, and do the same tasks, so only their states' minutes can differ.
+pub data Cost {
+  climbed: Metres = 0,
+  state_minutes: Int = 0,
+  state_steps: Int = 0,
+  level_changes: Int = 0,
+}
+
 pub Cost is Ordered
 
-pub fn Site.new(procedures: [Procedure], tasks: [ProcedureId]) -> Site {
+pub fn Site.new(procedures: [Procedure], tasks: [ProcedureId], is_timed: Bool) -> Site {
   ids = involved(procedures, tasks)
   var levels: List<Level> = [Level { name: "", height: catalog.boarding_height }]
   for id in ids {
@@ -46,6 +54,7 @@ pub fn Site.new(procedures: [Procedure], tasks: [ProcedureId]) -> Site {
       actions: procedure.steps.map(step => Action {
         level: levels.find(step.level) else panic("every step's level was listed"),
         needs: renumbered(procedure.holds, ids) + renumbered(step.all_needs(), ids),
+        minutes: if is_timed { step.minutes() } else { 0 },
       }),
       blockers: blockers_of(procedures, ids, id),
       implied: renumbered(implied_by(procedures, id), ids),
@@ -156,6 +165,7 @@ pub fn Site.advance(self, edit leg: Leg, job: JobId) {
     leg.end.progress[job] = step + 1
   } else {
     leg.end.progress[job] = (step + 1) % actions.size
+    leg.cost.state_minutes += actions[step].minutes
     leg.cost.state_steps += 1
   }
 }
