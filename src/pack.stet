@@ -4,22 +4,24 @@ import ./catalog { Amount, Height, Item, Level, Metres, Need, Procedure, Quantit
 import ./checklist { Checklist, Line }
 import ./packing { Bag, Packed }
 import ./planner { Plan }
+import ./timing { Timetable }
 
 pub fn text(turbine: Str, plan: Plan) -> Text {
   claim result.starts_with("WORK PACK: {turbine}\n")
   claim result.contains(", with {climb_text(plan)}\n")
   claim result.contains(bags_text(packing.lifting_bags(plan.checklist)))
-  claim result.ends_with(checklist_text(plan.checklist))
+  claim result.ends_with(checklist_text(plan.checklist, plan.times))
 
   list = plan.checklist
   size = list.lines.size.with_noun("step", "steps")
   tasks = list.tasks.map(task => "  - {list.procedures[task].name}\n").join("")
-  heading = "WORK PACK: {turbine}\n{size}, with {climb_text(plan)}\n{tasks}"
+  hours = if plan.times is some(times) { hours_text(times) } else { "" }
+  heading = "WORK PACK: {turbine}\n{size}, with {climb_text(plan)}\n{hours}{tasks}"
   bags = bags_text(packing.lifting_bags(list))
   prove bags == bags_text(packing.lifting_bags(plan.checklist))
   front = "{heading}\nLIFTING BAGS\n{bags}"
   prove front.contains(bags)
-  "{front}\nCHECKLIST\n{checklist_text(list)}"
+  "{front}\nCHECKLIST\n{checklist_text(list, plan.times)}"
 }
 
 fn climb_text(plan: Plan) -> Text {
@@ -28,6 +30,11 @@ fn climb_text(plan: Plan) -> Text {
 
   verdict = if plan.is_least_climb { "the least possible" } else { "the least that was found" }
   "{metres_text(plan.climbed)} of climbing ({verdict})"
+}
+
+fn hours_text(times: Timetable) -> Text {
+  hours = "Board at {clock_text(times.window.opens)}, leave at {clock_text(times.leaves)}"
+  "{hours}, with {-times.minutes_over()} min to spare\n"
 }
 
 fn bags_text(bags: [Bag]) -> Text {
@@ -73,24 +80,24 @@ fn bag_text(number: Int, bag: Bag) -> Text {
   out
 }
 
-fn checklist_text(list: Checklist) -> Text {
+fn checklist_text(list: Checklist, times: Timetable?) -> Text {
   // The lines' entries follow each other in order, with none left out and nothing between them.
   claim result.bytes
-    == range_list(0, list.lines.size).flat_map(at => entry_text(list, at).bytes)
+    == range_list(0, list.lines.size).flat_map(at => entry_text(list, times, at).bytes)
       + leaving_text(list).bytes
 
   var out = ""
   for at in 0..list.lines.size {
-    invariant out.bytes == range_list(0, at).flat_map(past => entry_text(list, past).bytes)
+    invariant out.bytes == range_list(0, at).flat_map(past => entry_text(list, times, past).bytes)
 
-    out.add(entry_text(list, at))
+    out.add(entry_text(list, times, at))
   }
 
   out + leaving_text(list)
 }
 
 // A numbered step, with any travel and heading that come before it, and its details.
-fn entry_text(list: Checklist, at: Size) -> Text {
+fn entry_text(list: Checklist, times: Timetable?, at: Size) -> Text {
   require at < list.lines.size
 
   spec words = list.procedures[list.lines[at].procedure].steps[list.lines[at].step].text
@@ -113,7 +120,8 @@ fn entry_text(list: Checklist, at: Size) -> Text {
 
   padding = " ".repeat("{list.lines.size}".size - "{at + 1}".size)
   label = "{padding}    {at + 1}. [ ] "
-  indented = details(list, line).map(detail => "{" ".repeat(label.size)}{detail}\n")
+  start = times.map(timetable => timetable.starts[at])
+  indented = details(list, line, start).map(detail => "{" ".repeat(label.size)}{detail}\n")
   "{out}{label}{step.text}\n{indented.join("")}"
 }
 
@@ -144,11 +152,15 @@ fn purpose_text(list: Checklist, line: Line) -> Text {
   }
 }
 
-fn details(list: Checklist, line: Line) -> List<Text> {
+fn details(list: Checklist, line: Line, start: Int?) -> List<Text> {
   procedure = list.procedures[line.procedure]
   step = list.step(line)
   needs = Set.of(procedure.holds + step.all_needs()).keys()
   var found = List<Text>()
+  if start is some(time) {
+    found.push("Start: {clock_text(time)}, for {step.minutes()} min")
+  }
+
   if not needs.is_empty() {
     found.push("Needs: " + needs.map(need => need_text(list.procedures, need)).join(", "))
   }
@@ -182,3 +194,5 @@ fn quantity_text(item: Item, quantity: Quantity) -> Text {
 fn level_text(level: Level) -> Text { "{level.name} ({metres_text(level.height)})" }
 
 fn metres_text(metres: Metres) -> Text { "{metres.text().without_trailing_zeros()} m" }
+
+fn clock_text(minutes: Int) -> Text { "{(minutes / 60).zero_pad(2)}:{(minutes % 60).zero_pad(2)}" }

@@ -1,5 +1,6 @@
 // These tests read a pack back as a crew would. They format nothing with pack.stet's own helpers,
 // since a slip in one would then be on both sides.
+import ./catalog { Window }
 import ./model
 import ./planner
 
@@ -188,4 +189,46 @@ test "a pack doesn't call its climb the least possible if a shorter one exists" 
   }
 
   expect longer_climbs > 0
+}
+
+fn read_whole(number: Str) -> Int { number.to_int() else panic("'{number}' isn't a number") }
+
+// Reads "08:30" as minutes.
+fn read_clock(printed: Str) -> Int {
+  (hours, minutes) = split_at(printed, ":")
+  expect hours.size == 2 and minutes.size == 2 and read_whole(minutes) < 60
+  60 * read_whole(hours) + read_whole(minutes)
+}
+
+// Follows the printed travel and minutes with a stopwatch, and returns the minutes to spare.
+fn follow_times(printed: Str, window: Window) -> Int {
+  var watch = 1m * window.opens
+  lines = split_at(printed, "\nCHECKLIST\n").1.lines().map(line => Text(line))
+  for at, line in lines {
+    if line.starts_with("Climb ") or line.starts_with("Descend ") {
+      pace = if line.starts_with("Climb ") { window.ascent } else { window.descent }
+      watch += 10ms * read_metres(between(line, " ", " m")).units * pace
+    } else if line.contains(". [ ] ") {
+      start = 1m * read_clock(between(lines[at + 1], "  Start: ", ", for "))
+      expect start - 1m < watch <= start
+      watch += 1m * read_whole(between(lines[at + 1], ", for ", " min"))
+    }
+  }
+
+  hours = printed.lines()[2]
+  leaves = read_clock(between(hours, ", leave at ", ", with "))
+  spare = read_whole(between(hours, ", with ", " min to spare"))
+  expect read_clock(between(hours, "Board at ", ",")) == window.opens
+  expect 1m * (leaves - 1) < watch <= 1m * leaves and leaves + spare == window.closes
+  spare
+}
+
+test "a crew with a stopwatch agrees with every printed time" (seed: u32, opens: u8) {
+  sample = model.with_times(seed, model.random_visit_with_items(seed))
+  window = Window { opens, closes: 1439, ascent: 1 + seed % 23, descent: 1 + seed % 17 }
+  plan = planner.plan(sample.procedures, sample.tasks, window: window) catch :impossible(_) {
+    return
+  }
+
+  _ = follow_times(text("A1", plan), window)
 }

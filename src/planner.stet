@@ -4,6 +4,7 @@ import ./checklist { Checklist, Line }
 import ./search { Route }
 import ./site { Site }
 import ./tidy
+import ./timing { Timetable }
 
 // A search with this budget takes a few seconds at most.
 const usual_budget = 40_000_000
@@ -12,6 +13,7 @@ pub type Plan {
   pub readonly checklist: Checklist,
   pub readonly climbed: Metres,
   pub readonly is_least_climb: Bool,
+  pub readonly times: Timetable?,
 }
   claim @climbed.units == whole_climb(@checklist.procedures, @checklist.lines)
 
@@ -39,10 +41,12 @@ pub fn plan(
     panic("the planned order breaks a safety rule: {breach}")
   }
 
+  times = window.map(hours => timing.timetable(checked, hours))
   Plan {
     checklist: checked,
     climbed: metres_climbed(procedures, route.lines),
     is_least_climb: route.is_least_climb,
+    times,
   }
 }
 
