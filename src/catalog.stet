@@ -76,7 +76,13 @@ pub type Pace = Int where 1 <= it <= 600
 pub data Window { opens: ClockTime, closes: ClockTime, ascent: Pace, descent: Pace }
   where opens < closes
 
-pub data Visit { turbine: Text, tasks: List<ProcedureId> }
+// The tasks are listed most urgent first. Those in `musts` may not be deferred.
+pub data Visit {
+  turbine: Text,
+  tasks: List<ProcedureId>,
+  musts: List<ProcedureId> = [],
+  window: Window? = none,
+} where musts.all(task => tasks.has(task))
 
 pub data Catalog { procedures: List<Procedure>, visits: List<Visit> }
 

@@ -3,7 +3,7 @@
 // program's functions.
 import random
 import ./catalog {
-  Amount, Height, Item, Level, Metres, Need, Procedure, ProcedureId, Quantity, Step,
+  Amount, Height, Item, Level, Metres, Need, Procedure, ProcedureId, Quantity, Step, Visit, Window,
 }
 import ./checklist { Checklist }
 
@@ -119,6 +119,36 @@ pub fn with_times(seed: Int, take sample: Sample) -> Sample {
   sample
 }
 
+// The window may be too short for any task, or long enough for them all.
+pub fn random_visit_with_window(seed: Int, states: Size, tasks: Size) -> (List<Procedure>, Visit) {
+  untimed = if seed / 2 % 2 == 0 {
+    random_visit_with_level_needs(seed, states, tasks)
+  } else {
+    random_visit_with_clashes(seed, states, tasks)
+  }
+
+  (with_times(seed, untimed).procedures, in_random_window(seed, untimed.tasks))
+}
+
+pub fn in_random_window(seed: Int, take tasks: List<ProcedureId>) -> Visit {
+  var rng = random.new(seed + 3)
+  rng.shuffle(edit tasks)
+  opens = rng.below(200)
+  window = Window {
+    opens,
+    closes: opens + rng.between(1, 100 * tasks.size),
+    ascent: rng.between(1, 12),
+    descent: rng.between(1, 8),
+  }
+
+  var musts = List<ProcedureId>()
+  for task in tasks {
+    if rng.chance(0.15) { musts.push(task) }
+  }
+
+  Visit { turbine: "A1", tasks, musts, window }
+}
+
 pub const items: List<Item> = [
   Item { name: "jack", kind: :tool },
   Item { name: "nøkkel", kind: :tool },
@@ -176,6 +206,54 @@ pub fn fetched(list: Checklist, item: Item) -> Quantity {
   }
 
   total
+}
+
+pub type Choice =
+  | done(tasks: List<ProcedureId>, minutes_over: List<(ProcedureId, Int)>)
+  | musts_over(Int)
+  | nothing_fits
+  | impossible
+
+// Follows the rules for choosing in README.md.
+pub fn choose(procedures: [Procedure], visit: Visit) -> Choice {
+  window = visit.window else panic("there's only a choice with a window")
+  if least_cost(only(procedures, visit.tasks)) is none { return :impossible }
+  if lateness(procedures, visit.tasks, window) <= 0 { return :done(visit.tasks, []) }
+
+  var taken = copy visit.musts
+  musts_late = lateness(procedures, taken, window)
+  if musts_late > 0 { return :musts_over(musts_late) }
+  for _ in visit.tasks {
+    for task in visit.tasks {
+      if not taken.has(task) and lateness(procedures, taken + [task], window) <= 0 {
+        taken.push(task)
+      }
+    }
+  }
+
+  if taken.is_empty() { return :nothing_fits }
+  left = visit.tasks.filter(task => not taken.has(task))
+  :done(
+    visit.tasks.filter(task => taken.has(task)),
+    left.map(task => (task, lateness(procedures, taken + [task], window))),
+  )
+}
+
+// The states come first, so they keep their ids.
+fn only(procedures: [Procedure], tasks: [ProcedureId]) -> Sample {
+  states = procedures.filter(procedure => procedure.kind is not :task)
+  Sample {
+    procedures: states + tasks.map(task => procedures[task]),
+    tasks: List.filled_by(tasks.size, number => states.size + number),
+  }
+}
+
+// The crew ends where it began, so it descends as far as it climbs.
+fn lateness(procedures: [Procedure], tasks: [ProcedureId], window: Window) -> Int {
+  (metres, minutes, _) =
+    least_timed_cost(only(procedures, tasks)) else panic("they're all possible")
+  seconds = (metres * (window.ascent + window.descent)).to_int(:up)
+  window.opens + minutes + (seconds + 59) / 60 - window.closes
 }
 
 data Position { height: Height, done: List<Int> }

@@ -7,7 +7,7 @@ import ./tidy
 import ./timing { Timetable }
 
 // A search with this budget takes a few seconds at most.
-const usual_budget = 40_000_000
+pub const usual_budget = 40_000_000
 
 pub type Plan {
   pub readonly checklist: Checklist,
@@ -26,6 +26,7 @@ pub fn plan(
   budget: Int = usual_budget,
   window: Window? = none,
 ) -> Plan {
+  from procedures
   require not tasks.is_empty()
   claim if succeeds {
     result.checklist.procedures == procedures and result.checklist.tasks == tasks
