@@ -2,11 +2,12 @@
 import unicode
 import ./catalog { Amount, Height, Item, Level, Metres, Need, Procedure, Quantity }
 import ./checklist { Checklist, Line }
+import ./fitting { Deferred }
 import ./packing { Bag, Packed }
 import ./planner { Plan }
 import ./timing { Timetable }
 
-pub fn text(turbine: Str, plan: Plan) -> Text {
+pub fn text(turbine: Str, plan: Plan, deferred: [Deferred] = []) -> Text {
   claim result.starts_with("WORK PACK: {turbine}\n")
   claim result.contains(", with {climb_text(plan)}\n")
   claim result.contains(bags_text(packing.lifting_bags(plan.checklist)))
@@ -19,7 +20,7 @@ pub fn text(turbine: Str, plan: Plan) -> Text {
   heading = "WORK PACK: {turbine}\n{size}, with {climb_text(plan)}\n{hours}{tasks}"
   bags = bags_text(packing.lifting_bags(list))
   prove bags == bags_text(packing.lifting_bags(plan.checklist))
-  front = "{heading}\nLIFTING BAGS\n{bags}"
+  front = "{heading}{deferred_text(list.procedures, deferred)}\nLIFTING BAGS\n{bags}"
   prove front.contains(bags)
   "{front}\nCHECKLIST\n{checklist_text(list, plan.times)}"
 }
@@ -35,6 +36,16 @@ fn climb_text(plan: Plan) -> Text {
 fn hours_text(times: Timetable) -> Text {
   hours = "Board at {clock_text(times.window.opens)}, leave at {clock_text(times.leaves)}"
   "{hours}, with {-times.minutes_over()} min to spare\n"
+}
+
+fn deferred_text(procedures: [Procedure], deferred: [Deferred]) -> Text {
+  if deferred.is_empty() { return "" }
+  var out = "\nDEFERRED\n"
+  for late in deferred {
+    out.add("  - {procedures[late.task].name} ({late.minutes_over} min over)\n")
+  }
+
+  out
 }
 
 fn bags_text(bags: [Bag]) -> Text {

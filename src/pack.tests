@@ -232,3 +232,33 @@ test "a crew with a stopwatch agrees with every printed time" (seed: u32, opens:
 
   _ = follow_times(text("A1", plan), window)
 }
+
+test "a pack ends in its window, and each task is wholly on it or is only named as deferred" {
+  set_time_limit(120s)
+  var deferred_tasks = 0
+  for seed in 0..500 {
+    sample = model.with_times(seed, model.random_visit_with_items(seed))
+    visit = model.in_random_window(seed, sample.tasks)
+    fitted = fitting.fit(sample.procedures, visit) catch _ { continue }
+    printed = text("A1", fitted.plan, fitted.deferred)
+    expect follow_times(printed, visit.window else panic("the visit has a window")) >= 0
+
+    var done = "", deferred = ""
+    for id in visit.tasks {
+      task = sample.procedures[id]
+      if fitted.deferred.first_where(late => late.task == id) is some(late) {
+        expect printed.count(task.name) == 1 and not visit.musts.has(id)
+        deferred.add("  - {task.name} ({late.minutes_over} min over)\n")
+        deferred_tasks += 1
+      } else {
+        expect task.steps.all(step => printed.count("[ ] {step.text}\n") == 1)
+        done.add("  - {task.name}\n")
+      }
+    }
+
+    expect between(printed, " to spare\n", "\nLIFTING BAGS")
+      == if deferred.is_empty() { done } else { "{done}\nDEFERRED\n{deferred}" }
+  }
+
+  expect deferred_tasks > 0
+}
