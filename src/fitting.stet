@@ -29,7 +29,7 @@ pub fn fit(procedures: [Procedure], visit: Visit, budget: Int = planner.usual_bu
     var deferred = List<Deferred>()
     for task in visit.tasks {
       if taken.has(task) { continue }
-      trial = plan_only(procedures, visit, taken + [task], budget)
+      trial = plan_only(procedures, visit, (copy taken) + [task], budget)
       if minutes_over(trial) is some(minutes) {
         deferred.push(Deferred { task, minutes_over: minutes })
       } else {

@@ -2,6 +2,7 @@
 import cli
 import io
 import system
+import ./fitting { Overrun }
 import ./outline { Entry, Mistake }
 import ./pack
 import ./planner { Unplannable }
@@ -9,7 +10,7 @@ import ./reader
 
 // Merges the tasks that are due on each turbine into one checklist, with its lifting bag lists.
 data Options {
-  files: Files,    // descriptions of levels, tools, consumables, states, tasks and visits
+  files: Files,    // descriptions of levels, tools, consumables, states, tasks, paces and visits
   out: cli.File?,  // save each pack in this folder as TURBINE.txt, and print none
 }
 
@@ -28,9 +29,11 @@ fn read_entries(files: [cli.File]) -> List<Entry> {
 
 fn run(options: Options) {
   // Every visit is planned before anything is saved, so a refusal leaves no partial set of packs.
-  claim before planner.plan(_, _, _) { io.save never called }
-  claim before io.save(_, _, _) { planner.plan never failed }
-  claim if succeeds { planner.plan never failed and io.save never failed }
+  claim before planner.plan(_, _, _, _) { io.save never called }
+  claim before io.save(_, _, _) { planner.plan never failed and fitting.fit never failed }
+  claim if succeeds {
+    planner.plan never failed and fitting.fit never failed and io.save never failed
+  }
 
   // A checklist that's cut off has lost its restoration, so it mustn't pass for a whole one.
   claim if succeeds { io.with_stdout never failed }
@@ -39,11 +42,16 @@ fn run(options: Options) {
   if described.visits.is_empty() { fail Refusal { message: "the files describe no visit" } }
 
   packs = described.visits.map(visit => {
-    plan = planner.plan(described.procedures, visit.tasks) catch reason {
-      fail Refusal { message: "{visit.turbine}: {explain(reason)}" }
+    fitted = fitting.fit(described.procedures, visit) catch failure {
+      why = match failure {
+        Unplannable(reason) => explain(reason)
+        Overrun(overrun) => explain_overrun(overrun)
+      }
+
+      fail Refusal { message: "{visit.turbine}: {why}" }
     }
 
-    Pack { turbine: visit.turbine, text: pack.text(visit.turbine, plan) }
+    Pack { turbine: visit.turbine, text: pack.text(visit.turbine, fitted.plan, fitted.deferred) }
   })
 
   match options.out {
@@ -71,6 +79,13 @@ fn explain(reason: Unplannable) -> Text {
   match reason {
     :impossible(task) => "'{task}' can't be done: no order of preparation and restoration meets all that it and its states need"
     :too_tangled(task) => "no way to prepare for '{task}' was found in a long search: see whether its states' needs contradict each other"
+  }
+}
+
+fn explain_overrun(overrun: Overrun) -> Text {
+  match overrun {
+    :musts_too_long(minutes) => "the 'must' tasks don't fit in the window: {minutes} min over"
+    :no_task_fits => "no task fits in the window"
   }
 }
 

@@ -1,10 +1,10 @@
 // Turns an outline into a catalog. A name may be used before the line that declares it.
 import unicode
 import ./catalog {
-  Amount, Catalog, Height, Item, Level, Metres, Need, Procedure, ProcedureId, Quantity,
-  StatedQuantity, Step, StepMinutes, Visit,
+  Amount, Catalog, ClockTime, Height, Item, Level, Metres, Need, Pace, Procedure, ProcedureId,
+  Quantity, StatedQuantity, Step, StepMinutes, Visit, Window,
 }
-import ./outline { Entry }
+import ./outline { Entry, Mistake }
 
 // The things of one kind that have been declared, by name.
 type Names<T> { noun: Text, by_key: Map<Text, T> = Map() }
@@ -36,6 +36,7 @@ type Reader {
   needs: Names<Need> = Names { noun: "state" },
   tasks: Names<ProcedureId> = Names { noun: "task" },
   turbines: Names<()> = Names { noun: "visit" },
+  paces: Map<Text, Pace> = Map(),  // Those for all visits, by keyword.
 }
 
 pub fn read_catalog(entries: [Entry]) -> Catalog {
@@ -58,7 +59,7 @@ pub fn read_catalog(entries: [Entry]) -> Catalog {
   claim if succeeds {
     result.visits.size == due.size and every at, entry in due {
       result.visits[at].turbine == entry.text
-        and result.visits[at].tasks.size == entry.children.size
+        and result.visits[at].tasks.size == task_lines(entry).size
     }
   }
 
@@ -92,7 +93,13 @@ pub fn read_catalog(entries: [Entry]) -> Catalog {
         reader.turbines.declare(entry, entry.text, ())
         visits.push(entry)
       }
-      else => fail entry.mistake("expected level, tool, consumable, state, task or visit")
+      "ascent" | "descent" => {
+        if reader.paces.has(entry.keyword) { fail repeated(entry) }
+        reader.paces[entry.keyword] = read_pace(entry)
+      }
+      else => fail entry.mistake(
+        "expected level, tool, consumable, state, task, visit, ascent or descent"
+      )
     }
   }
 
@@ -100,7 +107,7 @@ pub fn read_catalog(entries: [Entry]) -> Catalog {
   reader.levels = reader.read_levels(levels)
   Catalog {
     procedures: reader.read_procedures(procedures),
-    visits: visits.map(entry => reader.read_visit(entry)),
+    visits: visits.map(entry => reader.read_visit(entry, procedures)),
   }
 }
 
@@ -319,25 +326,81 @@ fn read_quantity(line: Entry, item: Item, measure: Str) -> StatedQuantity {
 
 fn parse_quantity(number: Str) -> StatedQuantity? { StatedQuantity.of(try Quantity.read(number)) }
 
-fn Reader.read_visit(self, entry: Entry) -> Visit {
+fn Reader.read_visit(self, entry: Entry, procedures: [Entry]) -> Visit {
   claim if succeeds {
-    result.turbine == entry.text and result.tasks.size == entry.children.size
+    result.turbine == entry.text and result.tasks.size == task_lines(entry).size
   }
 
-  allow_only(entry, ["task"])
+  allow_only(entry, ["task", "must", "window", "ascent", "descent"])
   if entry.text.has('/') or entry.text.has('\\') {
     fail entry.mistake("a turbine's name can't have a slash, since it names a file")
   }
 
-  if entry.children.is_empty() { fail entry.mistake("'{entry.text}' has no 'task' line") }
-  var tasks = List<ProcedureId>()
-  for line in entry.children {
+  listed = entry.children.filter(line => line.keyword == "task" or line.keyword == "must")
+  if listed.is_empty() { fail entry.mistake("'{entry.text}' has no 'task' line") }
+  var tasks = List<ProcedureId>(), musts = List<ProcedureId>()
+  for line in listed {
     task = @tasks.find(line, line.text)
     if tasks.has(task) { fail line.mistake("the visit already has '{line.text}'") }
     tasks.push(task)
+    if line.keyword == "must" { musts.push(task) }
   }
 
-  Visit { turbine: entry.text, tasks }
+  window = @read_window(entry)
+  if window is not none { require_takes(entry, tasks, procedures) }
+  Visit { turbine: entry.text, tasks, musts, window }
+}
+
+fn Reader.read_window(self, visit: Entry) -> Window? {
+  // A wrong pace is a mistake even with no window.
+  ascent = @pace_for(visit, "ascent")
+  descent = @pace_for(visit, "descent")
+  line = try only_child(visit, "window")
+  (opens, closes) = parse_hours(line.text)
+    else fail line.mistake("expected two times from 00:00 to 23:59, as in 'window 08:30-13:00'")
+  if closes <= opens { fail line.mistake("a window has to end after it begins") }
+  Window {
+    opens,
+    closes,
+    ascent: ascent else fail line.mistake("a window needs a pace such as 'ascent 10 s/m'"),
+    descent: descent else fail line.mistake("a window needs a pace such as 'descent 6 s/m'"),
+  }
+}
+
+fn parse_hours(text: Str) -> (ClockTime, ClockTime)? {
+  (opens, closes) = text.cut('-')
+  (try parse_clock(opens), try parse_clock(try closes))
+}
+
+fn parse_clock(text: Str) -> ClockTime? {
+  (hours, some(minutes)) = text.cut(':') else return none
+  if hours.size != 2 or minutes.size != 2 { return none }
+  60 * (try hours.parse_digits_max(10, 23)) + (try minutes.parse_digits_max(10, 59))
+}
+
+fn Reader.pace_for(self, visit: Entry, keyword: Str) -> Pace? {
+  if only_child(visit, keyword) is some(line) { read_pace(line) } else { @paces.get(keyword) }
+}
+
+fn read_pace(line: Entry) -> Pace {
+  allow_only(line, [])
+  parse_pace(line.text) else fail line.mistake(
+    "expected whole seconds per metre from 1 to 600, as in '{line.keyword} 10 s/m'"
+  )
+}
+
+fn parse_pace(measure: Str) -> Pace? { Pace.of(try parse_whole(measure, "s/m")) }
+
+// Every state has to be timed, even one that the visit's tasks don't need.
+fn require_takes(visit: Entry, tasks: [ProcedureId], procedures: [Entry]) {
+  for id, procedure in procedures {
+    if procedure.keyword == "task" and not tasks.has(id) { continue }
+    for line in procedure.children {
+      if line.keyword is "step" | "enter" | "undo" and read_takes(line) is none {
+        fail line.mistake("the step needs a 'takes' line, since '{visit.text}' has a window")
+      }
+    }
+  }
 }
 
 // Refuses any line that wouldn't be read, since it might be a need. Of the lines that are allowed,
@@ -359,12 +422,13 @@ fn children(entry: Entry, keyword: Str) -> List<Entry> {
 
 fn only_child(entry: Entry, keyword: Str) -> Entry? {
   lines = children(entry, keyword)
-  if lines.get(1) is some(second) {
-    article = if "aeiou".has(keyword[0]) { "an" } else { "a" }
-    fail second.mistake("there's already {article} '{keyword}' line")
-  }
-
+  if lines.get(1) is some(second) { fail repeated(second) }
   lines.first()
+}
+
+fn repeated(line: Entry) -> Mistake {
+  article = if "aeiou".has(line.keyword[0]) { "an" } else { "a" }
+  line.mistake("there's already {article} '{line.keyword}' line")
 }
 
 // The procedure has the entry's steps in their order, and a need for each of its `needs` lines.
@@ -400,4 +464,8 @@ spec fn are_on(steps: [Step], levels: [Level]) -> Bool {
 
 spec fn lines_under(entry: Entry, keyword: Str) -> [Entry] {
   entry.children.filter(line => line.keyword == keyword)
+}
+
+spec fn task_lines(visit: Entry) -> [Entry] {
+  visit.children.filter(line => line.keyword == "task" or line.keyword == "must")
 }

@@ -155,7 +155,11 @@ test "every keyword is refused wherever it wouldn't be read" {
     ("task t\n step s\n ", "step", "at needs uses takes"),
     ("state a\n enter e\n ", "enter", "at needs uses takes"),
     ("state a\n at Top\n enter e\n undo u\n ", "undo", "at needs uses takes"),
-    ("visit a\n", "visit", "task"),
+    ("visit a\n", "visit", "task must window ascent descent"),
+    ("visit a\n must t\n ", "must", ""),
+    ("visit a\n window 08:00-09:00\n ", "window", ""),
+    ("visit a\n ascent 1 s/m\n ", "ascent", ""),
+    ("descent 1 s/m\n", "descent", ""),
     ("visit a\n task t\n ", "task", ""),
     ("task t\n needs a\n ", "needs", ""),
     ("level L: 1 m\n", "level", "needs"),
@@ -165,7 +169,7 @@ test "every keyword is refused wherever it wouldn't be read" {
   )
   keywords = """
     level tool consumable state task visit opposite at needs uses keeps step enter undo
-    takes
+    takes must window ascent descent
     """
   for keyword in keywords.words() {
     mistake = mistake_in("{above} {keyword} x")
@@ -316,3 +320,94 @@ test "a step takes whole minutes, from 1 to 1440" {
 }
 
 expect mistake_in_step("  takes 5 min\n  takes 5 min") == "f:5: there's already a 'takes' line"
+
+const timed_tasks =
+  "task t\n at Top\n step s\n  takes 1 min\ntask u\n at Top\n step s\n  takes 1 min"
+
+const paces = "ascent 10 s/m\ndescent 6 s/m"
+
+test "a visit has its window and its musts, and overrides only the paces that it gives" {
+  visits = described("""
+    visit A
+      task u
+      descent 600 s/m
+      must t
+      window 00:00-23:59
+    visit B
+      window 08:30-08:31
+      ascent 1 s/m
+      task t
+    visit C
+      ascent 3 s/m
+      must u
+    {timed_tasks}
+    {paces}
+    """).visits
+  expect visits.map(visit => "{visit.tasks} {visit.musts}") == ["[1, 0] [0]", "[0] []", "[1] [1]"]
+  expect visits[0].window == Window { opens: 0, closes: 1439, ascent: 10, descent: 600 }
+  expect visits[1].window == Window { opens: 510, closes: 511, ascent: 1, descent: 6 }
+  expect visits[2].window is none
+}
+
+fn mistake_in_visit(lines: Str) -> Text { mistake_in("visit a\n task t\n{lines}\n{timed_tasks}") }
+
+test "a window is two times of one day, in order" {
+  hours = each(
+    "08:30",
+    "08:30-",
+    "8:30-13:00",
+    "08:30-13:0",
+    "08:30-24:00",
+    "08:60-13:00",
+    "08:30 - 13:00",
+    "08:30–13:00",
+    "08.30-13.00",
+    "+8:30-13:00",
+    "08:30:00-13:00:00",
+    "08:30-13:00-14:00",
+  )
+  expect mistake_in_visit(" window {hours}\n{paces}").starts_with("f:3: expected two times")
+  expect mistake_in_visit(" window 08:30-{each("08:30", "08:29", "00:00")}\n{paces}")
+    == "f:3: a window has to end after it begins"
+}
+
+test "a pace is whole seconds per metre, from 1 to 600, even if no window uses it" {
+  keyword = each("ascent", "descent", " ascent", " descent")
+  pace = each("0 s/m", "601 s/m", "1.5 s/m", "-1 s/m", "10", "10s/m", "10 m/s")
+  expect mistake_in_visit("{keyword} {pace}").starts_with("f:3: expected whole seconds per metre")
+}
+
+test "a window, a pace or a task is given once in one place" {
+  (line, named) = each(
+    (" window 08:00-09:00", "a 'window'"),
+    (" ascent 1 s/m", "an 'ascent'"),
+    (" descent 1 s/m", "a 'descent'"),
+    ("ascent 1 s/m", "an 'ascent'"),
+    ("descent 1 s/m", "a 'descent'"),
+  )
+  expect mistake_in_visit("{line}\n{line}") == "f:4: there's already {named} line"
+  expect mistake_in_visit(" must T") == "f:3: the visit already has 'T'"
+}
+
+test "a window needs a task and both paces, and another visit's paces don't count" {
+  window = " window 08:00-09:00"
+  expect mistake_in("visit a\n{window}\n{paces}") == "f:1: 'a' has no 'task' line"
+  expect mistake_in_visit("{window}\n descent 1 s/m\nvisit b\n task t\n ascent 1 s/m")
+    == "f:3: a window needs a pace such as 'ascent 10 s/m'"
+  expect mistake_in_visit("{window}\nascent 1 s/m")
+    == "f:3: a window needs a pace such as 'descent 6 s/m'"
+}
+
+test "a window needs times for its own tasks, and for every state" {
+  (untimed, line) = each(
+    (" task v\ntask v\n at Top\n step r\n  takes 1 min\n step s", 9),
+    (" must v\ntask v\n at Top\n step s", 7),
+    ("state unused\n at Top\n enter e\n  takes 1 min\n undo u", 8),
+    ("state unused\n at Top\n undo u\n  takes 1 min\n enter e", 8),
+  )
+  expect mistake_in_visit("{untimed}\nvisit b\n task t\n window 08:00-09:00\n{paces}")
+    .starts_with(if untimed.starts_with("state") { "f:{line - 1}: " } else { "none" })
+  expect mistake_in_visit(untimed) == "none"
+  expect mistake_in_visit(" window 08:00-09:00\n{untimed}\n{paces}")
+    == "f:{line}: the step needs a 'takes' line, since 'a' has a window"
+}
