@@ -549,3 +549,369 @@ test "the library opens a hatch for a task that forgets to name it" with scenari
     expect later.contains("Restore: {hatch} closed") and later.contains("Restore: rotor free")
   })
 }
+
+const timed_tower = """
+  level Base: 4 m
+  level Low flange: 24.5 m
+  level High flange: 50 m
+  level Cable loop: 85.25 m
+  level Yaw deck: 92 m
+  level Nacelle: 96 m
+  level Hub: 97.5 m
+    needs hatch open
+  ascent 10 s/m
+  descent 6 s/m
+  tool padlock
+  tool wrench
+  consumable rag
+  consumable grease: kg
+  state stopped
+    opposite running
+    at Base
+    keeps padlock
+    enter Stop the turbine
+      takes 5 min
+    undo Restart the turbine
+      takes 8 min
+  state hatch open
+    opposite hatch closed
+    at Nacelle
+    needs stopped
+    keeps padlock
+    enter Open the hatch
+      takes 12 min
+    undo Close the hatch
+      takes 9 min
+  task Grease the pitch
+    at Hub
+    step Grease the bearings
+      takes 40 min
+      uses grease: 1.8 kg
+      uses rag: 6
+      uses wrench: 2
+  task Check the flanges
+    needs stopped
+    needs hatch closed
+    uses wrench
+    step Check the low flange
+      at Low flange
+      takes 15 min
+    step Check the high flange
+      at High flange
+      takes 15 min
+      uses rag: 2
+  task Check the yaw
+    needs stopped
+    needs hatch closed
+    step Wipe the teeth
+      at Yaw deck
+      takes 7 min
+      uses rag
+    step Look at the cable twist
+      at Cable loop
+      takes 3 min
+  """
+
+test "tasks that end just as the window does are all done" with scenarios {
+  site = """
+    {timed_tower}
+    visit A
+      window 08:30-10:50
+      task Grease the pitch
+      task Check the flanges
+      task Check the yaw
+    """
+  stdout = """
+    WORK PACK: A
+    9 steps, with 97.5 m of climbing (the least possible)
+    Board at 08:30, leave at 10:50, with 0 min to spare
+      - Grease the pitch
+      - Check the flanges
+      - Check the yaw
+
+    LIFTING BAGS
+
+    Bag 1: keep with the crew
+      [ ] 2 x padlock  for Base, Nacelle
+      [ ] 2 x wrench   for Low flange, High flange, Hub
+      [ ] 9 x rag      for High flange, Hub, Yaw deck
+
+    Bag 2: lift to Hub (97.5 m)
+      [ ] 1.8 kg grease
+
+    CHECKLIST
+
+    Climb 4 m to Base (4 m)
+      Prepare: stopped
+        1. [ ] Stop the turbine
+               Start: 08:31, for 5 min
+               Ties up: 1 x padlock
+
+    Climb 20.5 m to Low flange (24.5 m)
+      Task: Check the flanges
+        2. [ ] Check the low flange
+               Start: 08:40, for 15 min
+               Needs: stopped, hatch closed
+               Uses: 1 x wrench
+
+    Climb 25.5 m to High flange (50 m)
+      Task: Check the flanges
+        3. [ ] Check the high flange
+               Start: 08:59, for 15 min
+               Needs: stopped, hatch closed
+               Uses: 1 x wrench, 2 x rag
+
+    Climb 46 m to Nacelle (96 m)
+      Prepare: hatch open
+        4. [ ] Open the hatch
+               Start: 09:21, for 12 min
+               Needs: stopped
+               Ties up: 1 x padlock
+
+    Climb 1.5 m to Hub (97.5 m)
+      Task: Grease the pitch
+        5. [ ] Grease the bearings
+               Start: 09:34, for 40 min
+               Needs: hatch open
+               Uses: 1.8 kg grease, 6 x rag, 2 x wrench
+
+    Descend 1.5 m to Nacelle (96 m)
+      Restore: hatch closed
+        6. [ ] Close the hatch
+               Start: 10:14, for 9 min
+               Needs: stopped
+               Frees: 1 x padlock
+
+    Descend 4 m to Yaw deck (92 m)
+      Task: Check the yaw
+        7. [ ] Wipe the teeth
+               Start: 10:23, for 7 min
+               Needs: stopped, hatch closed
+               Uses: 1 x rag
+
+    Descend 6.75 m to Cable loop (85.25 m)
+      Task: Check the yaw
+        8. [ ] Look at the cable twist
+               Start: 10:31, for 3 min
+               Needs: stopped, hatch closed
+
+    Descend 81.25 m to Base (4 m)
+      Restore: running
+        9. [ ] Restart the turbine
+               Start: 10:42, for 8 min
+               Frees: 1 x padlock
+
+    Descend 4 m to the boarding level (0 m) and leave
+
+    """
+  expect_result(site, CommandResult { stdout })
+}
+
+test "with a minute less, the last task is deferred and its rag isn't packed" with scenarios {
+  site = """
+    {timed_tower}
+    visit B
+      window 08:30-10:49
+      task Grease the pitch
+      task Check the flanges
+      task Check the yaw
+    """
+  stdout = """
+    WORK PACK: B
+    7 steps, with 97.5 m of climbing (the least possible)
+    Board at 08:30, leave at 10:40, with 9 min to spare
+      - Grease the pitch
+      - Check the flanges
+
+    DEFERRED
+      - Check the yaw (1 min over)
+
+    LIFTING BAGS
+
+    Bag 1: keep with the crew
+      [ ] 2 x padlock  for Base, Nacelle
+      [ ] 2 x wrench   for Low flange, High flange, Hub
+      [ ] 8 x rag      for High flange, Hub
+
+    Bag 2: lift to Hub (97.5 m)
+      [ ] 1.8 kg grease
+
+    CHECKLIST
+
+    Climb 4 m to Base (4 m)
+      Prepare: stopped
+        1. [ ] Stop the turbine
+               Start: 08:31, for 5 min
+               Ties up: 1 x padlock
+
+    Climb 20.5 m to Low flange (24.5 m)
+      Task: Check the flanges
+        2. [ ] Check the low flange
+               Start: 08:40, for 15 min
+               Needs: stopped, hatch closed
+               Uses: 1 x wrench
+
+    Climb 25.5 m to High flange (50 m)
+      Task: Check the flanges
+        3. [ ] Check the high flange
+               Start: 08:59, for 15 min
+               Needs: stopped, hatch closed
+               Uses: 1 x wrench, 2 x rag
+
+    Climb 46 m to Nacelle (96 m)
+      Prepare: hatch open
+        4. [ ] Open the hatch
+               Start: 09:21, for 12 min
+               Needs: stopped
+               Ties up: 1 x padlock
+
+    Climb 1.5 m to Hub (97.5 m)
+      Task: Grease the pitch
+        5. [ ] Grease the bearings
+               Start: 09:34, for 40 min
+               Needs: hatch open
+               Uses: 1.8 kg grease, 6 x rag, 2 x wrench
+
+    Descend 1.5 m to Nacelle (96 m)
+      Restore: hatch closed
+        6. [ ] Close the hatch
+               Start: 10:14, for 9 min
+               Needs: stopped
+               Frees: 1 x padlock
+
+    Descend 92 m to Base (4 m)
+      Restore: running
+        7. [ ] Restart the turbine
+               Start: 10:32, for 8 min
+               Frees: 1 x padlock
+
+    Descend 4 m to the boarding level (0 m) and leave
+
+    """
+  expect_result(site, CommandResult { stdout })
+}
+
+test "a must task displaces a more urgent one, and its preparation" with scenarios {
+  site = """
+    {timed_tower}
+    visit C
+      task Grease the pitch
+      must Check the flanges
+      window 09:00-11:00
+    """
+  stdout = """
+    WORK PACK: C
+    4 steps, with 50 m of climbing (the least possible)
+    Board at 09:00, leave at 09:57, with 63 min to spare
+      - Check the flanges
+
+    DEFERRED
+      - Grease the pitch (10 min over)
+
+    LIFTING BAGS
+
+    Bag 1: keep with the crew
+      [ ] 1 x wrench  for Low flange, High flange
+
+    Bag 2: lift to Base (4 m)
+      [ ] 1 x padlock
+
+    Bag 3: lift to High flange (50 m)
+      [ ] 2 x rag
+
+    CHECKLIST
+
+    Climb 4 m to Base (4 m)
+      Prepare: stopped
+        1. [ ] Stop the turbine
+               Start: 09:01, for 5 min
+               Ties up: 1 x padlock
+
+    Climb 20.5 m to Low flange (24.5 m)
+      Task: Check the flanges
+        2. [ ] Check the low flange
+               Start: 09:10, for 15 min
+               Needs: stopped, hatch closed
+               Uses: 1 x wrench
+
+    Climb 25.5 m to High flange (50 m)
+      Task: Check the flanges
+        3. [ ] Check the high flange
+               Start: 09:29, for 15 min
+               Needs: stopped, hatch closed
+               Uses: 1 x wrench, 2 x rag
+
+    Descend 46 m to Base (4 m)
+      Restore: running
+        4. [ ] Restart the turbine
+               Start: 09:48, for 8 min
+               Frees: 1 x padlock
+
+    Descend 4 m to the boarding level (0 m) and leave
+
+    """
+  expect_result(site, CommandResult { stdout })
+}
+
+test "must tasks that overrun stop every pack" with scenarios {
+  site = """
+    {timed_tower}
+    visit H
+      task Check the yaw
+    visit I
+      window 08:00-09:05
+      must Check the flanges
+      task Grease the pitch
+      must Check the yaw
+    """
+  expect_result(site, refused(1, "I: the 'must' tasks don't fit in the window: 13 min over"))
+}
+
+test "a window that's too short for every task is refused" with scenarios {
+  site = """
+    {timed_tower}
+    visit J
+      window 08:00-08:47
+      task Grease the pitch
+      task Check the flanges
+      task Check the yaw
+    """
+  expect_result(site, refused(1, "J: no task fits in the window"))
+}
+
+test "an undo step with no time is refused by its line" with scenarios {
+  site = """
+    {timed_tower}
+    visit K
+      window 08:00-16:00
+      task Grease the pitch
+      task Check the flanges
+      task Check the yaw
+    """
+  expect_result(
+    site.replace("    takes 9 min\n", ""),
+    refused(1, "site.txt:30: the step needs a 'takes' line, since 'K' has a window"),
+  )
+}
+
+test "an impossible task isn't deferred, or hidden by a must that overruns" with scenarios {
+  site = """
+    {timed_tower}
+    task Spin
+      at Hub
+      step Spin
+        needs running
+        takes 1440 min
+    visit L
+      window {each("08:00-08:01", "08:00-16:00")}
+      must Check the yaw
+      task Spin
+    """
+  expect_result(
+    site,
+    refused(
+      1,
+      "L: 'Spin' can't be done: no order of preparation and restoration meets all that it and its states need",
+    ),
+  )
+}
