@@ -915,3 +915,241 @@ test "an impossible task isn't deferred, or hidden by a must that overruns" with
     ),
   )
 }
+
+test "a visit's own pace counts for it alone, at either end of the day" with scenarios {
+  site = """
+    level Sump: -6.1 m
+    level Deck: 4 m
+    ascent 10 s/m
+    descent 6 s/m
+    task Look for water
+      at Sump
+      step Dip the sump
+        takes 20 min
+    task Paint the deck
+      at Deck
+      step Paint
+        takes 1440 min
+    task Oil the davit
+      at Deck
+      step Oil the slewing ring
+        takes 26 min
+    task Not due
+      at Deck
+      step Sweep
+    visit D
+      window 23:30-23:59
+      ascent 60 s/m
+      task Paint the deck
+      task Oil the davit
+      task Look for water
+    visit E
+      window 00:00-00:29
+      task Paint the deck
+      task Oil the davit
+      task Look for water
+    """
+  stdout = """
+    WORK PACK: D
+    1 step, with 6.1 m of climbing (the least possible)
+    Board at 23:30, leave at 23:57, with 2 min to spare
+      - Look for water
+
+    DEFERRED
+      - Paint the deck (1443 min over)
+      - Oil the davit (29 min over)
+
+    LIFTING BAGS
+
+    Nothing to pack
+
+    CHECKLIST
+
+    Descend 6.1 m to Sump (-6.1 m)
+      Task: Look for water
+        1. [ ] Dip the sump
+               Start: 23:31, for 20 min
+
+    Climb 6.1 m to the boarding level (0 m) and leave
+
+
+    WORK PACK: E
+    1 step, with 4 m of climbing (the least possible)
+    Board at 00:00, leave at 00:28, with 1 min to spare
+      - Oil the davit
+
+    DEFERRED
+      - Paint the deck (1439 min over)
+      - Look for water (20 min over)
+
+    LIFTING BAGS
+
+    Nothing to pack
+
+    CHECKLIST
+
+    Climb 4 m to Deck (4 m)
+      Task: Oil the davit
+        1. [ ] Oil the slewing ring
+               Start: 00:01, for 26 min
+
+    Descend 4 m to the boarding level (0 m) and leave
+
+    """
+  expect_result(site, CommandResult { stdout })
+}
+
+test "only a visit with a window takes more steps to save minutes" with scenarios {
+  site = """
+    level Nacelle: 96 m
+    state rotor locked
+      opposite rotor free
+      at Nacelle
+      enter Insert the pin
+        takes 10 min
+      undo Withdraw the pin
+        takes 10 min
+    state rotor turning
+      opposite rotor still
+      at Nacelle
+      needs rotor free
+      enter Engage the turning gear
+        takes 1 min
+      enter Start its motor
+        takes 1 min
+      undo Stop and disengage it
+        takes 1 min
+    task Service the coupling
+      at Nacelle
+      step Torque the coupling
+        needs rotor locked
+        takes 20 min
+      step Measure its run-out
+        needs rotor turning
+        takes 5 min
+    task Service the slip ring
+      at Nacelle
+      step Watch for sparks
+        needs rotor turning
+        takes 5 min
+      step Change the brushes
+        needs rotor locked
+        takes 25 min
+    visit F
+      window 07:00-12:00
+      ascent 4 s/m
+      descent 4 s/m
+      task Service the coupling
+      task Service the slip ring
+    visit G
+      must Service the slip ring
+      task Service the coupling
+    """
+  stdout = """
+    WORK PACK: F
+    12 steps, with 96 m of climbing (the least possible)
+    Board at 07:00, leave at 08:34, with 206 min to spare
+      - Service the coupling
+      - Service the slip ring
+
+    LIFTING BAGS
+
+    Nothing to pack
+
+    CHECKLIST
+
+    Climb 96 m to Nacelle (96 m)
+      Prepare: rotor turning
+         1. [ ] Engage the turning gear
+                Start: 07:07, for 1 min
+                Needs: rotor free
+         2. [ ] Start its motor
+                Start: 07:08, for 1 min
+                Needs: rotor free
+      Task: Service the slip ring
+         3. [ ] Watch for sparks
+                Start: 07:09, for 5 min
+                Needs: rotor turning
+      Restore: rotor still
+         4. [ ] Stop and disengage it
+                Start: 07:14, for 1 min
+                Needs: rotor free
+      Prepare: rotor locked
+         5. [ ] Insert the pin
+                Start: 07:15, for 10 min
+      Task: Service the slip ring
+         6. [ ] Change the brushes
+                Start: 07:25, for 25 min
+                Needs: rotor locked
+      Task: Service the coupling
+         7. [ ] Torque the coupling
+                Start: 07:50, for 20 min
+                Needs: rotor locked
+      Restore: rotor free
+         8. [ ] Withdraw the pin
+                Start: 08:10, for 10 min
+      Prepare: rotor turning
+         9. [ ] Engage the turning gear
+                Start: 08:20, for 1 min
+                Needs: rotor free
+        10. [ ] Start its motor
+                Start: 08:21, for 1 min
+                Needs: rotor free
+      Task: Service the coupling
+        11. [ ] Measure its run-out
+                Start: 08:22, for 5 min
+                Needs: rotor turning
+      Restore: rotor still
+        12. [ ] Stop and disengage it
+                Start: 08:27, for 1 min
+                Needs: rotor free
+
+    Descend 96 m to the boarding level (0 m) and leave
+
+
+    WORK PACK: G
+    11 steps, with 96 m of climbing (the least possible)
+      - Service the slip ring
+      - Service the coupling
+
+    LIFTING BAGS
+
+    Nothing to pack
+
+    CHECKLIST
+
+    Climb 96 m to Nacelle (96 m)
+      Prepare: rotor locked
+         1. [ ] Insert the pin
+      Task: Service the coupling
+         2. [ ] Torque the coupling
+                Needs: rotor locked
+      Restore: rotor free
+         3. [ ] Withdraw the pin
+      Prepare: rotor turning
+         4. [ ] Engage the turning gear
+                Needs: rotor free
+         5. [ ] Start its motor
+                Needs: rotor free
+      Task: Service the coupling
+         6. [ ] Measure its run-out
+                Needs: rotor turning
+      Task: Service the slip ring
+         7. [ ] Watch for sparks
+                Needs: rotor turning
+      Restore: rotor still
+         8. [ ] Stop and disengage it
+                Needs: rotor free
+      Prepare: rotor locked
+         9. [ ] Insert the pin
+      Task: Service the slip ring
+        10. [ ] Change the brushes
+                Needs: rotor locked
+      Restore: rotor free
+        11. [ ] Withdraw the pin
+
+    Descend 96 m to the boarding level (0 m) and leave
+
+    """
+  expect_result(site, CommandResult { stdout })
+}
