@@ -144,10 +144,13 @@ test "any two of the library's tasks climb and prepare as little as trying every
   first_task = procedures.count(procedure => procedure.kind is not :task)  // States come first.
   for one in first_task..procedures.size {
     for other in first_task..one {
-      expect_same_as_model(model.Sample {
+      sample = model.Sample {
         procedures: procedures[..first_task] + [procedures[one], procedures[other]],
         tasks: [first_task, first_task + 1],
-      })
+      }
+
+      expect_same_as_model(sample)
+      _ = expect_same_as_timed_model(sample)
     }
   }
 }

@@ -13,6 +13,7 @@ grep -qx '45 steps, with 107 m of climbing (the least possible)' packs.txt
 "$PROGRAM" "$examples/library.txt" "$examples/visits.txt" --out week/packs
 diff "$here/HT-03.txt" week/packs/HT-03.txt
 diff "$here/HT-07.txt" week/packs/HT-07.txt
+diff "$here/HT-11.txt" week/packs/HT-11.txt
 
 # Packs that couldn't be printed don't count as made.
 code=0
