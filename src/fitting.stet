@@ -22,25 +22,28 @@ pub fn fit(procedures: [Procedure], visit: Visit, budget: Int = planner.usual_bu
     best = musts
   }
 
-  // A task that didn't fit may fit later, since another's climb can allow a quicker order.
-  var taken = copy visit.musts
-  loop {
-    taken_before = taken.size
-    var deferred = List<Deferred>()
+  // `overruns` has the tasks that don't fit with those now taken, so the next pass can skip them.
+  var taken = copy visit.musts, overruns = Map<ProcedureId, Int>()
+  while not visit.tasks.all(task => taken.has(task) or overruns.has(task)) {
     for task in visit.tasks {
-      if taken.has(task) { continue }
+      if taken.has(task) or overruns.has(task) { continue }
       trial = plan_only(procedures, visit, (copy taken) + [task], budget)
       if minutes_over(trial) is some(minutes) {
-        deferred.push(Deferred { task, minutes_over: minutes })
+        overruns[task] = minutes
       } else {
         taken.push(task)
         best = trial
+
+        // A task that didn't fit may fit now, since this one's climb can allow a quicker order.
+        overruns.clear()
       }
     }
+  }
 
-    if taken.size == taken_before {
-      return Fitted { plan: best else fail Overrun.no_task_fits, deferred }
-    }
+  left = visit.tasks.filter(task => not taken.has(task))
+  Fitted {
+    plan: best else fail Overrun.no_task_fits,
+    deferred: left.map(task => Deferred { task, minutes_over: overruns[task] }),
   }
 }
 

@@ -1,5 +1,6 @@
 #!/bin/sh
-# Plans a whole wind farm, and one visit that's far too large to search in full.
+# Plans a whole wind farm, and one visit that's far too large to search in full, with a window
+# and without.
 set -eu
 library=$(dirname "$0")/../examples/library.txt
 
@@ -18,3 +19,9 @@ done > tasks.txt
 grep -qF '(the least that was found)' pack.txt
 grep -qF '[ ] 49.5 kg bearing grease' pack.txt
 grep -qF '[ ] 2 x torque wrench' pack.txt
+
+echo "  window 08:30-13:00" >> big.txt
+"$PROGRAM" "$library" tasks.txt big.txt > pack.txt
+grep -q '^Board at 08:30, leave at .*, with [0-9]* min to spare$' pack.txt
+test "$(grep -c '^  - ' pack.txt)" = 110
+test "$(grep -c '^  - .* ([1-9][0-9]* min over)$' pack.txt)" = 105
