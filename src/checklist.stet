@@ -210,3 +210,11 @@ spec fn is_complete(procedures: [Procedure], tasks: [ProcedureId], lines: [Line]
     }
   }
 }
+
+// Before the first line and after the last, the crew is at 0 m.
+pub spec fn height_at(procedures: [Procedure], lines: [Line], at: Int) -> Int {
+  line = lines.get(at) else return 0
+  procedure = procedures.get(line.procedure) else return 0
+  step = procedure.steps.get(line.step) else return 0
+  step.level.height.units
+}

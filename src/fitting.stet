@@ -1,6 +1,7 @@
 // Chooses which of a visit's tasks are done in its window, and defers the rest.
 import ./catalog { Procedure, ProcedureId, Visit }
 import ./planner { Plan }
+import ./timing
 
 // `minutes_over` is how late the crew would leave if it did this task as well as those planned.
 pub data Deferred { task: ProcedureId, minutes_over: Int }
@@ -11,6 +12,31 @@ pub type Overrun = musts_too_long(minutes_over: Int) | no_task_fits
 
 pub fn fit(procedures: [Procedure], visit: Visit, budget: Int = planner.usual_budget) -> Fitted {
   from procedures
+
+  // The crew is never late for the boat, and no `must` is left undone.
+  claim if succeeds and visit.window is some(window) {
+    timing.is_back_in_time(procedures, result.plan.checklist.lines, window)
+  }
+
+  claim if succeeds {
+    every task in visit.musts { result.plan.checklist.tasks.has(task) }
+  }
+
+  // The visit's tasks are split between the checklist and the deferred ones, in their order.
+  claim if succeeds {
+    is_plan_of(result.plan, procedures, visit, result.plan.checklist.tasks)
+  }
+
+  claim if succeeds {
+    result.deferred.map(late => late.task)
+      == visit.tasks.filter(task => not result.plan.checklist.tasks.has(task))
+  }
+
+  claim if succeeds {
+    every late in result.deferred { late.minutes_over > 0 }
+  }
+
+  claim if succeeds and visit.window is none { result.deferred.is_empty() }
 
   whole = planner.plan(procedures, visit.tasks, budget, visit.window)
   if minutes_over(whole) is none { return Fitted { plan: whole } }
@@ -25,7 +51,15 @@ pub fn fit(procedures: [Procedure], visit: Visit, budget: Int = planner.usual_bu
   // `overruns` has the tasks that don't fit with those now taken, so the next pass can skip them.
   var taken = copy visit.musts, overruns = Map<ProcedureId, Int>()
   while not visit.tasks.all(task => taken.has(task) or overruns.has(task)) {
+    invariant every required in visit.musts { taken.has(required) }
+    invariant every _, minutes in overruns { minutes > 0 }
+    invariant if best is some(plan) { is_plan_of(plan, procedures, visit, taken) and fits(plan) }
+
     for task in visit.tasks {
+      invariant every required in visit.musts { taken.has(required) }
+      invariant every _, minutes in overruns { minutes > 0 }
+      invariant if best is some(plan) { is_plan_of(plan, procedures, visit, taken) and fits(plan) }
+
       if taken.has(task) or overruns.has(task) { continue }
       trial = plan_only(procedures, visit, (copy taken) + [task], budget)
       if minutes_over(trial) is some(minutes) {
@@ -50,6 +84,7 @@ pub fn fit(procedures: [Procedure], visit: Visit, budget: Int = planner.usual_bu
 // The tasks keep the visit's order, whichever was chosen first.
 fn plan_only(procedures: [Procedure], visit: Visit, chosen: [ProcedureId], budget: Int) -> Plan {
   from procedures
+  claim if succeeds { is_plan_of(result, procedures, visit, chosen) }
 
   planner.plan(procedures, visit.tasks.filter(task => chosen.has(task)), budget, visit.window)
 }
@@ -58,4 +93,19 @@ fn plan_only(procedures: [Procedure], visit: Visit, chosen: [ProcedureId], budge
 fn minutes_over(plan: Plan) -> Int? {
   minutes = (try plan.times).minutes_over()
   if minutes > 0 { minutes } else { none }
+}
+
+spec fn is_plan_of(
+  plan: Plan,
+  procedures: [Procedure],
+  visit: Visit,
+  chosen: [ProcedureId],
+) -> Bool {
+  plan.checklist.procedures == procedures
+    and plan.checklist.tasks == visit.tasks.filter(task => chosen.has(task))
+    and plan.times?.window == visit.window
+}
+
+spec fn fits(plan: Plan) -> Bool {
+  if plan.times is some(times) { times.leaves <= times.window.closes } else { true }
 }

@@ -1,6 +1,6 @@
 // Merges a visit's tasks into one checklist.
 import ./catalog { Metres, Procedure, ProcedureId, Window }
-import ./checklist { Checklist, Line }
+import ./checklist { Checklist, Line, height_at }
 import ./search { Route }
 import ./site { Site }
 import ./tidy
@@ -16,6 +16,9 @@ pub type Plan {
   pub readonly times: Timetable?,
 }
   claim @climbed.units == whole_climb(@checklist.procedures, @checklist.lines)
+  claim if @times is some(times) {
+    timing.is_timetable_of(times, @checklist.procedures, @checklist.lines)
+  }
 
 pub type Unplannable = impossible(task: Text) | too_tangled(task: Text)
 
@@ -31,6 +34,8 @@ pub fn plan(
   claim if succeeds {
     result.checklist.procedures == procedures and result.checklist.tasks == tasks
   }
+
+  claim if succeeds { result.times?.window == window }
 
   is_timed = window is not none
 
@@ -111,12 +116,4 @@ spec fn whole_climb(procedures: [Procedure], lines: [Line]) -> Int {
 
 spec fn rise_to(procedures: [Procedure], lines: [Line], at: Int) -> Int {
   max(height_at(procedures, lines, at) - height_at(procedures, lines, at - 1), 0)
-}
-
-// Before the first line and after the last, the crew is at 0 m.
-spec fn height_at(procedures: [Procedure], lines: [Line], at: Int) -> Int {
-  line = lines.get(at) else return 0
-  procedure = procedures.get(line.procedure) else return 0
-  step = procedure.steps.get(line.step) else return 0
-  step.level.height.units
 }

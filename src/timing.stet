@@ -1,6 +1,6 @@
 // Puts clock times on a checklist. The crew boards as the window opens, and never waits.
-import ./catalog { Height, Window }
-import ./checklist { Checklist }
+import ./catalog { Height, Procedure, Window }
+import ./checklist { Checklist, Line, height_at }
 
 // When each line starts and when the crew leaves, in minutes after midnight, rounded up. They may
 // run past the window, and past the day.
@@ -14,11 +14,21 @@ pub fn Timetable.minutes_over(self) -> Int { @leaves - @window.closes }
 const ticks_per_minute = 6000
 
 pub fn timetable(list: Checklist, window: Window) -> Timetable {
+  claim result.window == window and is_timetable_of(result, list.procedures, list.lines)
+
   var clock = window.opens * ticks_per_minute, height = catalog.boarding_height
   var starts = List<Int>()
-  for line in list.lines {
+  for at, line in list.lines {
+    invariant height.units == height_at(list.procedures, list.lines, at - 1)
+    invariant clock == time_after(list.procedures, list.lines, window, at)
+    invariant starts.size == at
+    invariant every past, start in starts {
+      rounds_up_to(time_on_reaching(list.procedures, list.lines, window, past), start)
+    }
+
     step = list.step(line)
     clock += travel_ticks(window, height, step.level.height)
+    prove clock == time_on_reaching(list.procedures, list.lines, window, at)
     starts.push(clock.ceil_div(ticks_per_minute))
     clock += step.minutes() * ticks_per_minute
     height = step.level.height
@@ -31,3 +41,45 @@ pub fn timetable(list: Checklist, window: Window) -> Timetable {
 fn travel_ticks(window: Window, from: Height, to: Height) -> Int {
   if to > from { (to - from).units * window.ascent } else { (from - to).units * window.descent }
 }
+
+pub spec fn is_timetable_of(times: Timetable, procedures: [Procedure], lines: [Line]) -> Bool {
+  times.starts.size == lines.size
+    and rounds_up_to(time_on_reaching(procedures, lines, times.window, lines.size), times.leaves)
+    and every at, start in times.starts {
+      rounds_up_to(time_on_reaching(procedures, lines, times.window, at), start)
+    }
+}
+
+// By the exact time, with nothing rounded.
+pub spec fn is_back_in_time(procedures: [Procedure], lines: [Line], window: Window) -> Bool {
+  time_on_reaching(procedures, lines, window, lines.size) <= hundredths_in(window.closes)
+}
+
+// When the crew gets to a line's level, or back to 0 m after the last, in hundredths of a second.
+spec fn time_on_reaching(procedures: [Procedure], lines: [Line], window: Window, at: Int) -> Int {
+  time_after(procedures, lines, window, at) + travel_to(procedures, lines, window, at)
+}
+
+spec fn time_after(procedures: [Procedure], lines: [Line], window: Window, count: Int) -> Int {
+  hundredths_in(window.opens) + range_list(0, count).sum(at => {
+    travel_to(procedures, lines, window, at) + work_at(procedures, lines, at)
+  })
+}
+
+spec fn travel_to(procedures: [Procedure], lines: [Line], window: Window, at: Int) -> Int {
+  centimetres_up = height_at(procedures, lines, at) - height_at(procedures, lines, at - 1)
+  max(centimetres_up, 0) * window.ascent + max(-centimetres_up, 0) * window.descent
+}
+
+spec fn work_at(procedures: [Procedure], lines: [Line], at: Int) -> Int {
+  line = lines.get(at) else return 0
+  procedure = procedures.get(line.procedure) else return 0
+  step = procedure.steps.get(line.step) else return 0
+  hundredths_in(step.takes else 0)
+}
+
+spec fn rounds_up_to(hundredths: Int, minutes: Int) -> Bool {
+  hundredths_in(minutes - 1) < hundredths <= hundredths_in(minutes)
+}
+
+spec fn hundredths_in(minutes: Int) -> Int { minutes * 60 * 100 }
