@@ -32,8 +32,16 @@ pub fn fit(procedures: [Procedure], visit: Visit, budget: Int = planner.usual_bu
       == visit.tasks.filter(task => not result.plan.checklist.tasks.has(task))
   }
 
+  // No task's minutes are left over from a time when fewer tasks had been taken.
   claim if succeeds {
-    every late in result.deferred { late.minutes_over > 0 }
+    every late in result.deferred {
+      can_overrun_by(
+        procedures,
+        visit,
+        with_task(visit, result.plan.checklist.tasks, late.task),
+        late.minutes_over,
+      )
+    }
   }
 
   claim if succeeds and visit.window is none { result.deferred.is_empty() }
@@ -52,17 +60,25 @@ pub fn fit(procedures: [Procedure], visit: Visit, budget: Int = planner.usual_bu
   var taken = copy visit.musts, overruns = Map<ProcedureId, Int>()
   while not visit.tasks.all(task => taken.has(task) or overruns.has(task)) {
     invariant every required in visit.musts { taken.has(required) }
-    invariant every _, minutes in overruns { minutes > 0 }
+    invariant every late, minutes in overruns {
+      can_overrun_by(procedures, visit, with_task(visit, taken, late), minutes)
+    }
+
     invariant if best is some(plan) { is_plan_of(plan, procedures, visit, taken) and fits(plan) }
 
     for task in visit.tasks {
       invariant every required in visit.musts { taken.has(required) }
-      invariant every _, minutes in overruns { minutes > 0 }
+      invariant every late, minutes in overruns {
+        can_overrun_by(procedures, visit, with_task(visit, taken, late), minutes)
+      }
+
       invariant if best is some(plan) { is_plan_of(plan, procedures, visit, taken) and fits(plan) }
 
       if taken.has(task) or overruns.has(task) { continue }
       trial = plan_only(procedures, visit, (copy taken) + [task], budget)
       if minutes_over(trial) is some(minutes) {
+        prove trial.checklist.tasks == with_task(visit, taken, task)
+        prove can_overrun_by(procedures, visit, with_task(visit, taken, task), minutes)
         overruns[task] = minutes
       } else {
         taken.push(task)
@@ -72,6 +88,11 @@ pub fn fit(procedures: [Procedure], visit: Visit, budget: Int = planner.usual_bu
         overruns.clear()
       }
     }
+  }
+
+  prove every task in visit.tasks {
+    with_task(visit, visit.tasks.filter(other => taken.has(other)), task)
+      == with_task(visit, taken, task)
   }
 
   left = visit.tasks.filter(task => not taken.has(task))
@@ -108,4 +129,24 @@ spec fn is_plan_of(
 
 spec fn fits(plan: Plan) -> Bool {
   if plan.times is some(times) { times.leaves <= times.window.closes } else { true }
+}
+
+spec fn with_task(visit: Visit, taken: [ProcedureId], added: ProcedureId) -> [ProcedureId] {
+  visit.tasks.filter(task => task == added or taken.has(task))
+}
+
+// Some safe order of just these tasks is that late. That it's the best order is only tested.
+spec fn can_overrun_by(
+  procedures: [Procedure],
+  visit: Visit,
+  tasks: [ProcedureId],
+  minutes: Int,
+) -> Bool {
+  minutes > 0 and any plan: Plan {
+    plan.checklist.procedures == procedures
+      and plan.checklist.tasks == tasks
+      and plan.times is some(times)
+      and visit.window == times.window
+      and times.leaves == times.window.closes + minutes
+  }
 }

@@ -10,6 +10,8 @@ import ./timing { Timetable }
 pub fn text(turbine: Str, plan: Plan, deferred: [Deferred] = []) -> Text {
   claim result.starts_with("WORK PACK: {turbine}\n")
   claim result.contains(", with {climb_text(plan)}\n")
+  claim if plan.times is some(times) { result.contains(hours_text(times)) }
+  claim result.contains(deferred_text(plan.checklist.procedures, deferred))
   claim result.contains(bags_text(packing.lifting_bags(plan.checklist)))
   claim result.ends_with(checklist_text(plan.checklist, plan.times))
 
@@ -39,6 +41,10 @@ fn hours_text(times: Timetable) -> Text {
 }
 
 fn deferred_text(procedures: [Procedure], deferred: [Deferred]) -> Text {
+  claim every late in deferred {
+    result.contains("  - {procedures[late.task].name} ({late.minutes_over} min over)\n")
+  }
+
   if deferred.is_empty() { return "" }
   var out = "\nDEFERRED\n"
   for late in deferred {

@@ -57,10 +57,8 @@ pub fn read_catalog(entries: [Entry]) -> Catalog {
 
   spec due = entries.filter(entry => entry.keyword == "visit")
   claim if succeeds {
-    result.visits.size == due.size and every at, entry in due {
-      result.visits[at].turbine == entry.text
-        and result.visits[at].tasks.size == task_lines(entry).size
-    }
+    result.visits.size == due.size
+      and every at, entry in due { is_visit_of(result.visits[at], entry) }
   }
 
   var reader = Reader {}, levels = List<Entry>(), procedures = List<Entry>(), visits = List<Entry>()
@@ -327,9 +325,7 @@ fn read_quantity(line: Entry, item: Item, measure: Str) -> StatedQuantity {
 fn parse_quantity(number: Str) -> StatedQuantity? { StatedQuantity.of(try Quantity.read(number)) }
 
 fn Reader.read_visit(self, entry: Entry, procedures: [Entry]) -> Visit {
-  claim if succeeds {
-    result.turbine == entry.text and result.tasks.size == task_lines(entry).size
-  }
+  claim if succeeds { is_visit_of(result, entry) }
 
   allow_only(entry, ["task", "must", "window", "ascent", "descent"])
   if entry.text.has('/') or entry.text.has('\\') {
@@ -339,7 +335,10 @@ fn Reader.read_visit(self, entry: Entry, procedures: [Entry]) -> Visit {
   listed = entry.children.filter(line => line.keyword == "task" or line.keyword == "must")
   if listed.is_empty() { fail entry.mistake("'{entry.text}' has no 'task' line") }
   var tasks = List<ProcedureId>(), musts = List<ProcedureId>()
-  for line in listed {
+  for at, line in listed {
+    invariant tasks.size == at
+    invariant musts.size == listed[..at].count(past => past.keyword == "must")
+
     task = @tasks.find(line, line.text)
     if tasks.has(task) { fail line.mistake("the visit already has '{line.text}'") }
     tasks.push(task)
@@ -466,6 +465,9 @@ spec fn lines_under(entry: Entry, keyword: Str) -> [Entry] {
   entry.children.filter(line => line.keyword == keyword)
 }
 
-spec fn task_lines(visit: Entry) -> [Entry] {
-  visit.children.filter(line => line.keyword == "task" or line.keyword == "must")
+spec fn is_visit_of(visit: Visit, entry: Entry) -> Bool {
+  visit.turbine == entry.text
+    and visit.tasks.size == lines_under(entry, "task").size + lines_under(entry, "must").size
+    and visit.musts.size == lines_under(entry, "must").size
+    and (visit.window is none) == (lines_under(entry, "window").size == 0)
 }
