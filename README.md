@@ -1,12 +1,12 @@
 # workpack
 
-Merges the maintenance tasks that are due on a wind turbine into one numbered checklist, with shared preparation and restoration, as little climbing as it can find, and lists for the lifting bags.
+Merges the maintenance tasks that are due on a wind turbine into one numbered checklist, with shared preparation and restoration, as little climbing as it can find, and lists for the lifting bags. If the visit has a window, it times each step, and defers the tasks that don't fit.
 
     stet build                                                     # writes tmp/main
     tmp/main examples/library.txt examples/visits.txt              # prints each turbine's pack
-    tmp/main examples/library.txt examples/visits.txt --out packs  # saves packs/HT-03.txt and packs/HT-07.txt
+    tmp/main examples/library.txt examples/visits.txt --out packs  # saves packs/HT-03.txt, and so on
 
-[test/HT-03.txt](test/HT-03.txt) is a finished pack. The exit code is 1 for a mistake in the files or a task that can't be planned, and then no pack is written. It's 2 for a wrong option, or a file that can't be read or saved.
+[test/HT-03.txt](test/HT-03.txt) is a finished pack, and [test/HT-11.txt](test/HT-11.txt) is one with a window. The exit code is 1 for a mistake in the files, a task that can't be planned or a window that's too short, and then no pack is written. It's 2 for a wrong option, or a file that can't be read or saved.
 
 ## Describing the work
 
@@ -69,6 +69,40 @@ Every step on that level has those needs, as if they were written under the step
 
 A state may not have a step on a level whose `needs` lines name that state, either way round, since the crew would be closing the hatch from inside. That's a mistake in the files, even if no visit uses the state.
 
+## Fitting a visit into its hours
+
+    ascent 10 s/m
+    descent 6 s/m
+
+    task Sample the oil
+      at Nacelle
+      step Draw a sample
+        takes 15 min
+
+    visit HT-03
+      window 08:30-13:00
+      ascent 12 s/m
+      must Replace the pads
+      task Sample the oil
+
+| Line | Where | What it says |
+|-|-|-|
+| `takes N min` | Under a `step`, `enter` or `undo` | Whole minutes, from 1 to 1440 |
+| `ascent N s/m`, `descent N s/m` | Alone, for all visits, or under a visit, to override that one pace | Whole seconds per metre, from 1 to 600 |
+| `window HH:MM-HH:MM` | Under a visit | Its hours, within 00:00 to 23:59, ending after they begin |
+| `must TASK` | Under a visit | The same as `task`, but it may not be deferred |
+
+A visit with a window needs both paces, and `takes` on every step of its tasks and of every state. In a visit with none, these lines change nothing.
+
+The crew boards at 0 m as the window opens, never waits, and leaves from 0 m. Time is kept exactly, and rounded up to the minute when it's printed. The best order has the fewest metres upward, then the fewest minutes, and then the fewest preparation and restoration steps. Tasks *fit* if their best order leaves by the window's end. List them most urgent first, since they're chosen like this:
+
+1. If they all fit, they're all done.
+2. Otherwise the `must` tasks are taken. If those don't fit, the visit is refused with "N min over".
+3. Going down the list, each task is taken if it fits with those taken so far. That's repeated until a pass takes none, and the rest are deferred.
+4. If none was taken, the visit is refused with "no task fits".
+
+An impossible task is refused before any of that, and is never deferred. Under DEFERRED, the pack says how late the crew would leave if it did that task as well as its whole checklist.
+
 ## What's proved, and what's tested
 
 A proof here covers every run that gives an answer. None says that the program gives one, and doesn't refuse or panic: that valid files are accepted, and that a possible visit gets a pack, is only tested.
@@ -77,7 +111,7 @@ A proof here covers every run that gives an answer. None says that the program g
 - Every step has its required states in force, and no state changes under a task or another state that needs it throughout. So the hub hatch is never open unless the rotor is locked.
 - A level's needs are in force when each step on it begins, and when that step is done.
 - Two tasks that need opposite states never interleave, even if they only clash through a level, or a chain of states that need others throughout. What only an `enter` or `undo` step or its level needs makes no clash.
-- Each step of the due tasks occurs once and in order, no other task's does, and every state is undone by the end.
+- Each step of the tasks that are taken occurs once and in order, no other task's does, and every state is undone by the end.
 
 It's also checked, as the files are read, that only tools are kept, and that a state has steps both to enter and to undo it. That an item with no unit comes in whole numbers is checked then, and again as the bags are packed.
 
@@ -85,15 +119,21 @@ It's also checked, as the files are read, that only tools are kept, and that a s
 
 | Part | Proved | Only tested |
 |-|-|-|
-| Reading | Every task and state has its `step`, `enter` and `undo` lines in their order, and as many needs as it has `needs` lines, as does each step. Each step's level is a declared one, with as many needs as it has `needs` lines. Every visit has its turbine's name, and as many tasks as it lists. | Splitting a file into nested lines, refusing a misplaced line or a state's step on a level that names it, which level a step is on, which state or task a name stands for, and all heights, tools and consumables |
+| Reading | Every task and state has its `step`, `enter` and `undo` lines in their order, and as many needs as it has `needs` lines, as does each step. Each step's level is a declared one, with as many needs as it has `needs` lines. Every visit has its turbine's name, as many tasks as it lists, as many musts as it has `must` lines, and a window just if it has a `window` line. | Splitting a file into nested lines, refusing a misplaced line, a missing time or pace, or a state's step on a level that names it, which level a step is on, which state or task a name stands for, and all heights, times, paces, tools and consumables |
 | Opposite tasks | Two tasks count as opposite exactly when one relies on a state being entered and the other on its being undone, directly, through its steps' levels or through what entered states need throughout. | That other tasks do interleave where it saves a climb |
 | The plan | Its checklist is for the descriptions and the tasks that it was given. Its climb is that checklist's, from 0 m and back. | That the climb is the least possible when it's called so, that no preparation could be struck out, that merging tasks adds no climbing, and that a task which is called impossible is |
+| The times | Each step's start and the leaving time are the exact sum of the steps and travel before them, at the window's paces, rounded up to the minute. | That the order has the fewest minutes for its climb, and that times don't affect a visit with no window |
+| The choice | By the exact time, the crew is back at 0 m by the window's end. Every `must` is on the checklist. Each listed task is either on it or deferred, both in the visit's order, and none is deferred without a window. For each deferred task, some safe order of it and the checklist's tasks is late by just the minutes given. | That this order is their best, and so that the task really doesn't fit. That more urgent tasks are taken first, that nothing is prepared for a deferred task, and when a visit is refused |
 | The bags | They have each item that the checklist needs once, and nothing else. It's in the bag for the only level where it's needed, or else with the crew. No bag is empty, and no two go to the same place. A consumable's quantity is its sum over the steps. A tool's is enough at every step, and is all needed at some step. | The order of the bags, and of what's in them |
-| The printed pack | It begins with the turbine's name, and has the plan's climb, with "the least that was found" unless the plan is marked as the least possible. It has every bag under its destination, with each of its items. It ends with the checklist's steps, numbered, once each and in order, and then the way out. | How quantities, items and heights are written, the list of tasks, the lines about travel, the heading above a step and the details under it, and that nothing extra is printed |
-| The command | No pack is saved until planning is over, or if a visit couldn't be planned. A plan, a save or a print that fails makes the run fail. | That each turbine gets its own pack, that no input is replaced, and the exit codes |
+| The printed pack | It begins with the turbine's name, and has the plan's climb, with "the least that was found" unless the plan is marked as the least possible. It has the line of hours if the plan is timed, and each deferred task with its minutes. It has every bag under its destination, with each of its items. It ends with the checklist's steps, numbered, once each and in order, and then the way out. | How quantities, items, heights and the line of hours are written, the list of tasks, the lines about travel, the heading above a step and the details under it, including its start, and that nothing extra is printed |
+| The command | No pack is saved until planning is over, or if a visit couldn't be planned or fitted. A plan, a save or a print that fails makes the run fail. | That each turbine gets its own pack, that no input is replaced, and the exit codes |
 
-**How the rest is tested.** The least climb is compared with an exhaustive search, on thousands of small visits and on every pair of the example's tasks. Random visits are written as files and read back. Their printed packs are read as a crew would read them, and compared with the checklist and with a separate count of what the crew needs.
+**How the rest is tested.** The least climb and the fewest minutes are compared with an exhaustive search, on thousands of small visits and on every pair of the example's tasks. So is the choice of tasks, on a thousand random windows. Printed times are followed with a stopwatch. Random visits are written as files and read back. Their printed packs are read as a crew would read them, and compared with the checklist and with a separate count of what the crew needs.
 
-Each search has a fixed budget. A pack says "the least possible" if every shorter climb was ruled out, as it is for the example's eleven tasks in under a tenth of a second. Otherwise it says "the least that was found", and takes some seconds. That happens from about thirty tasks like the example's, from five to eight that often change levels and states, or with one that switches sixteen states on and off.
+Each search has a fixed budget: it stops once it has tried 40 million moves divided by the number of steps in its tasks and their states. A pack says "the least possible" if every shorter climb was ruled out, as it is for the example's eleven tasks in under a tenth of a second. Otherwise it says "the least that was found", and takes some seconds. That happens from about thirty tasks like the example's, from five to eight that often change levels and states, or with one that switches sixteen states on and off.
 
 Such a pack passes the same check, and climbs no more than the first and second halves of its task list would as two visits. But it can still have needless climbs, and listing the tasks in another order may give a better one. If the budget runs out on a single task before any way is found, the task is refused although it may be possible. That has been seen with forty states that need each other.
+
+With a window, each set of tasks that's tried has that same budget, and the best order found counts. So from those sizes on, a task may be deferred, or the musts refused, although a better order would have fitted, and "N min over" is that of the order found. "The least possible" speaks only of the climb, and a search can be sure of that before it's sure of the minutes. A pack's own times are right either way.
+
+Choosing takes at least one search for each listed task. HT-11 takes under a tenth of a second. Ten copies of its tasks take about 10 s in the same window, and nearly 3 minutes in a window of 24 hours, where 36 of the 110 fit and the later searches are all cut short.
