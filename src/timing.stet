@@ -21,6 +21,8 @@ pub fn timetable(list: Checklist, window: Window) -> Timetable {
   for at, line in list.lines {
     invariant height.units == height_at(list.procedures, list.lines, at - 1)
     invariant clock == time_after(list.procedures, list.lines, window, at)
+
+    // Each start is rounded from the exact clock, so rounding never builds up.
     invariant starts.size == at
     invariant every past, start in starts {
       rounds_up_to(time_on_reaching(list.procedures, list.lines, window, past), start)
