@@ -1,7 +1,7 @@
 # Notes
 
 ## Open questions
-- **Should an extra climb be allowed if it would save a task?** The fewest metres win even with a window, so a task is deferred, or a `must` refused, although an order that climbs more and prepares less might have fitted.
+None.
 
 ## Rules that must always hold
 1. I'm never told to do a step unless the states that it needs are in force.
@@ -16,12 +16,16 @@
 10. By my pack's times, I'm back at 0 m by the window's end, with every `must` task done and everything restored.
 11. Each listed task is wholly on my checklist, or else is named as deferred, doesn't fit with the rest, and has nothing prepared or packed for it.
 12. If my visit has no window, then `takes`, the paces and `must` make no difference to my pack.
+13. If my visit has a `break` and I'm still on the turbine after its time, my checklist has exactly one break, of its full length, which begins by that time and interrupts no step or climb.
+14. If my visit has no `break`, my pack has none, and no time is allowed for one.
 
 ## Other rules
-- The order with the fewest metres upward wins, from 0 m and back, then the one with the fewest minutes if the visit has a window, and then the one with the fewest preparation and restoration steps. Tools break no ties.
+- The order with the fewest metres upward wins, from 0 m and back, then the one with the fewest minutes if the visit has a window, and then the one with the fewest preparation and restoration steps. The fewest metres win even where more climbing would save time, and with it a task. Tools break no ties.
 - Tasks fit if the best order that's found for them leaves by the window's end. They're always planned in the visit's order, whichever was taken first, so a window that's longer by a deferred task's minutes fits a visit of just that task and the checklist's.
+- A break counts against the window, so it can defer a task or refuse a visit, and is never shortened or dropped to make one fit. Each set of tasks that's tried has the break just if it would keep the crew past the break's time, so "N min over" may include a break that the checklist doesn't have.
+- A break may fall on any level, and partway through a task or through entering or undoing a state. Nothing is restored for it.
 - Each printed time is the exact one rounded up, and so is "N min over". A step's start, its minutes and the travel after it may therefore add up to under a minute more than the next printed time.
-- Minutes and paces are plain digits, a space and the unit, so `15min`, `15.0 min` and `+15 min` are refused. A window has two digits in each place, a plain hyphen and no spaces.
+- Minutes and paces are plain digits, a space and the unit, so `15min`, `15.0 min` and `+15 min` are refused. A window has two digits in each place, a plain hyphen and no spaces. A break's time has two digits in each place too, and a break may be longer than what's left of the window after that time.
 - A `takes` or a pace is checked even if no window uses it. All the files together are one place, so only one of them may give each pace for all visits.
 - If a window lacks several things, a missing pace is reported first, and then the first step in the files that has no `takes`.
 - No state is entered on arrival, and "restored" means that again.
