@@ -72,9 +72,17 @@ pub type ClockTime = Int where 0 <= it < 24 * 60
 // Seconds for each metre.
 pub type Pace = Int where 1 <= it <= 600
 
-// When the crew may be on the turbine, and how fast it moves there.
-pub data Window { opens: ClockTime, closes: ClockTime, ascent: Pace, descent: Pace }
-  where opens < closes
+// A crew that's still on the turbine after `due` has begun its break by then.
+pub data Meal { minutes: StepMinutes, due: ClockTime }
+
+// When the crew may be on the turbine, how fast it moves there, and when it has to eat.
+pub data Window {
+  opens: ClockTime,
+  closes: ClockTime,
+  ascent: Pace,
+  descent: Pace,
+  meal: Meal? = none,
+} where opens < closes, meal is not some(given) or opens <= given.due <= closes
 
 // The tasks are listed most urgent first. Those in `musts` may not be deferred.
 pub data Visit {

@@ -1,13 +1,13 @@
-import ./catalog { Window }
+import ./catalog { Meal, Window }
 import ./helpers { described }
 import ./model { Choice }
 
 // Fits the tasks, which come first in the description, at a second for each metre.
-fn chosen(site: Str, minutes: Int, musts: [ProcedureId] = []) -> Choice {
+fn chosen(site: Str, minutes: Int, musts: [ProcedureId] = [], meal: Meal? = none) -> Choice {
   procedures = described(site).procedures
   tasks =
     List.filled_by(procedures.count(procedure => procedure.kind is :task), id => ProcedureId(id))
-  window = Window { opens: 0, closes: minutes, ascent: 1, descent: 1 }
+  window = Window { opens: 0, closes: minutes, ascent: 1, descent: 1, meal }
   choice_for(procedures, Visit { turbine: "A1", tasks, musts, window })
 }
 
@@ -82,11 +82,37 @@ test "must tasks that don't fit by themselves are refused, unless all the tasks 
 
 expect chosen(quicker_together, minutes: 3) == :nothing_fits
 
+const two_chores = """
+  task Sweep
+    at Base
+    step sweep
+      takes 40 min
+  task Mop
+    at Base
+    step mop
+      takes 20 min
+  """
+
+test "a break counts against the window, and is never dropped to fit a task" {
+  meal = Meal { minutes: 30, due: 10 }
+  expect chosen(two_chores, minutes: 90, meal: meal) == :done([0, 1], [])
+  expect chosen(two_chores, minutes: 89, meal: meal) == :done([0], [(1, 1)])
+  expect chosen(two_chores, minutes: 69, musts: [0], meal: meal) == :musts_over(1)
+  expect chosen(two_chores, minutes: 49, meal: meal) == :nothing_fits
+}
+
+test "only the tasks that would keep the crew past its time need room for the break" {
+  meal = Meal { minutes: 1440, due: 40 }
+  expect chosen(two_chores, minutes: 60, meal: meal) == :done([0], [(1, 1440)])
+}
+
 test "chooses just what the slow model does" {
   set_time_limit(120s)
+  has_meal = each(false, true)
   var outcomes = List<Choice>()
   for seed in 0..1000 {
-    (procedures, visit) = model.random_visit_with_window(seed, states: 2 + seed % 2, tasks: 4)
+    (procedures, plain) = model.random_visit_with_window(seed, states: 2 + seed % 2, tasks: 4)
+    visit = if has_meal { model.with_meal(seed, plain) } else { plain }
     outcome = choice_for(procedures, visit)
     expect outcome == model.choose(procedures, visit)
     outcomes.push(outcome)
@@ -101,9 +127,11 @@ test "chooses just what the slow model does" {
 
 test "however short the search, a deferred task fits with just that many more minutes" {
   set_time_limit(120s)
+  has_meal = each(false, true)
   var cut_short = 0
   for seed in 0..400 {
-    (procedures, visit) = model.random_visit_with_window(seed, states: 3, tasks: 6)
+    (procedures, plain) = model.random_visit_with_window(seed, states: 3, tasks: 6)
+    visit = if has_meal { model.with_meal(seed, plain) } else { plain }
     fitted = fit(procedures, visit, budget: 1000) catch _ { continue }
     list = fitted.plan.checklist
     if not fitted.plan.is_least_climb { cut_short += 1 }

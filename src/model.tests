@@ -3,7 +3,8 @@
 // program's functions.
 import random
 import ./catalog {
-  Amount, Height, Item, Level, Metres, Need, Procedure, ProcedureId, Quantity, Step, Visit, Window,
+  Amount, Height, Item, Level, Meal, Metres, Need, Procedure, ProcedureId, Quantity, Step, Visit,
+  Window,
 }
 import ./checklist { Checklist }
 
@@ -149,6 +150,14 @@ pub fn in_random_window(seed: Int, take tasks: List<ProcedureId>) -> Visit {
   Visit { turbine: "A1", tasks, musts, window }
 }
 
+// The break may be due at any time in the window.
+pub fn with_meal(seed: Int, visit: Visit) -> Visit {
+  var rng = random.new(seed + 4)
+  window = visit.window else panic("there's only a break with a window")
+  meal = Meal { minutes: rng.between(1, 60), due: rng.between(window.opens, window.closes) }
+  Visit { ..visit, window: Window { ..window, meal } }
+}
+
 pub const items: List<Item> = [
   Item { name: "jack", kind: :tool },
   Item { name: "nøkkel", kind: :tool },
@@ -253,7 +262,9 @@ fn lateness(procedures: [Procedure], tasks: [ProcedureId], window: Window) -> In
   (metres, minutes, _) =
     least_timed_cost(only(procedures, tasks)) else panic("they're all possible")
   seconds = (metres * (window.ascent + window.descent)).to_int(:up)
-  window.opens + minutes + (seconds + 59) / 60 - window.closes
+  var leaves = 60 * (window.opens + minutes) + seconds
+  if window.meal is some(meal) and leaves > 60 * meal.due { leaves += 60 * meal.minutes }
+  (leaves + 59) / 60 - window.closes
 }
 
 data Position { height: Height, done: List<Int> }

@@ -1,10 +1,14 @@
-// Puts clock times on a checklist. The crew boards as the window opens, and never waits.
+// Puts clock times on a checklist. The crew boards as the window opens, and stops only for its
+// break.
 import ./catalog { Height, Procedure, Window }
 import ./checklist { Checklist, Line, height_at }
 
+// It begins as the last of the `lines_before` it ends, or on boarding if there are none.
+pub data Break { lines_before: Size, start: Int, minutes: Int }
+
 // When each line starts and when the crew leaves, in minutes after midnight, rounded up. They may
 // run past the window, and past the day.
-pub data Timetable { window: Window, starts: List<Int>, leaves: Int }
+pub data Timetable { window: Window, starts: List<Int>, meal_break: Break?, leaves: Int }
 
 // This is negative if there's time to spare. A window closes on a whole minute, so rounding up
 // never makes the crew late.
@@ -17,7 +21,7 @@ pub fn timetable(list: Checklist, window: Window) -> Timetable {
   claim result.window == window and is_timetable_of(result, list.procedures, list.lines)
 
   var clock = window.opens * ticks_per_minute, height = catalog.boarding_height
-  var starts = List<Int>()
+  var starts = List<Int>(), chances: List<Int> = [clock]
   for at, line in list.lines {
     invariant height.units == height_at(list.procedures, list.lines, at - 1)
     invariant clock == time_after(list.procedures, list.lines, window, at)
@@ -33,11 +37,40 @@ pub fn timetable(list: Checklist, window: Window) -> Timetable {
     prove clock == time_on_reaching(list.procedures, list.lines, window, at)
     starts.push(clock.ceil_div(ticks_per_minute))
     clock += step.minutes() * ticks_per_minute
+    chances.push(clock)
     height = step.level.height
   }
 
   clock += travel_ticks(window, height, catalog.boarding_height)
-  Timetable { window, starts, leaves: clock.ceil_div(ticks_per_minute) }
+
+  // A break is whole minutes, so it moves a rounded time just as it does the exact one.
+  meal_break = place_break(window, chances, leaves: clock)
+  Timetable {
+    window,
+    starts: List.filled_by(starts.size, at => starts[at] + delay(meal_break, at)),
+    meal_break,
+    leaves: clock.ceil_div(ticks_per_minute) + delay(meal_break, starts.size),
+  }
+}
+
+// The crew's `chances` to stop are on boarding, and as each line ends. They and `leaves` are in
+// ticks, as they would be with no break.
+fn place_break(window: Window, chances: [Int], leaves: Int) -> Break? {
+  meal = try window.meal
+  due = meal.due * ticks_per_minute
+  if leaves <= due { return none }
+  lines_before =
+    chances.find_last_where(chance => chance <= due) else panic("no break is due before boarding")
+  Break {
+    lines_before,
+    start: chances[lines_before].ceil_div(ticks_per_minute),
+    minutes: meal.minutes,
+  }
+}
+
+// The minutes by which the break puts off a line, or the way out after the last.
+fn delay(meal_break: Break?, at: Int) -> Int {
+  if meal_break is some(taken) and taken.lines_before <= at { taken.minutes } else { 0 }
 }
 
 fn travel_ticks(window: Window, from: Height, to: Height) -> Int {
