@@ -101,7 +101,7 @@ fn checklist_text(list: Checklist, times: Timetable?) -> Text {
   // The lines' entries follow each other in order, with none left out and nothing between them.
   claim result.bytes
     == range_list(0, list.lines.size).flat_map(at => entry_text(list, times, at).bytes)
-      + leaving_text(list).bytes
+      + leaving_text(list, times).bytes
 
   var out = ""
   for at in 0..list.lines.size {
@@ -110,10 +110,10 @@ fn checklist_text(list: Checklist, times: Timetable?) -> Text {
     out.add(entry_text(list, times, at))
   }
 
-  out + leaving_text(list)
+  out + leaving_text(list, times)
 }
 
-// A numbered step, with any travel and heading that come before it, and its details.
+// A numbered step, with any break, travel and heading that come before it, and its details.
 fn entry_text(list: Checklist, times: Timetable?, at: Size) -> Text {
   require at < list.lines.size
 
@@ -124,14 +124,14 @@ fn entry_text(list: Checklist, times: Timetable?, at: Size) -> Text {
   step = list.step(line)
   previous = list.lines.get(at - 1)
   level = previous.map(earlier => list.step(earlier).level)
-  has_moved = level != step.level
-  var out = ""
-  if has_moved {
+  var out = break_text(times, at)
+  if level != step.level {
     out.add("\n{travel_text(level?.height else catalog.boarding_height, step.level)}\n")
   }
 
+  is_new_paragraph = not out.is_empty()
   purpose = purpose_text(list, line)
-  if has_moved or purpose != previous.map(earlier => purpose_text(list, earlier)) {
+  if is_new_paragraph or purpose != previous.map(earlier => purpose_text(list, earlier)) {
     out.add("  {purpose}\n")
   }
 
@@ -142,10 +142,17 @@ fn entry_text(list: Checklist, times: Timetable?, at: Size) -> Text {
   "{out}{label}{step.text}\n{indented.join("")}"
 }
 
-fn leaving_text(list: Checklist) -> Text {
+fn leaving_text(list: Checklist, times: Timetable?) -> Text {
   exit = Level { name: "the boarding level", height: catalog.boarding_height }
   height = list.lines.last().map(line => list.step(line).level.height) else exit.height
-  "\n{travel_text(height, exit)} and leave\n"
+  "{break_text(times, list.lines.size)}\n{travel_text(height, exit)} and leave\n"
+}
+
+// This is empty unless the break comes after just that many lines.
+fn break_text(times: Timetable?, lines_before: Size) -> Text {
+  taken = times?.meal_break else return ""
+  if taken.lines_before != lines_before { return "" }
+  "\nBreak at {clock_text(taken.start)}, for {taken.minutes} min\n"
 }
 
 fn travel_text(from: Height, to: Level) -> Text {

@@ -1,6 +1,6 @@
 // These tests read a pack back as a crew would. They format nothing with pack.stet's own helpers,
 // since a slip in one would then be on both sides.
-import ./catalog { Window }
+import ./catalog { Meal, Window }
 import ./model
 import ./planner
 
@@ -200,9 +200,15 @@ fn read_clock(printed: Str) -> Int {
   60 * read_whole(hours) + read_whole(minutes)
 }
 
+// As a step ends or the crew leaves, it has had its break just if it would otherwise be overdue.
+fn expect_fed_when_due(meal: Meal?, watch: Duration, breaks: Int) {
+  given = meal else return
+  expect breaks == if watch - 1m * given.minutes * breaks > 1m * given.due { 1 } else { 0 }
+}
+
 // Follows the printed travel and minutes with a stopwatch, and returns the minutes to spare.
 fn follow_times(printed: Str, window: Window) -> Int {
-  var watch = 1m * window.opens
+  var watch = 1m * window.opens, breaks = 0
   lines = split_at(printed, "\nCHECKLIST\n").1.lines().map(line => Text(line))
   for at, line in lines {
     if line.starts_with("Climb ") or line.starts_with("Descend ") {
@@ -212,9 +218,22 @@ fn follow_times(printed: Str, window: Window) -> Int {
       start = 1m * read_clock(between(lines[at + 1], "  Start: ", ", for "))
       expect start - 1m < watch <= start
       watch += 1m * read_whole(between(lines[at + 1], ", for ", " min"))
+      expect_fed_when_due(window.meal, watch, breaks)
+    } else if line.starts_with("Break ") {
+      meal = window.meal else panic("the visit has no break")
+      start = 1m * read_clock(between(line, "Break at ", ", for "))
+      expect start - 1m < watch <= start <= 1m * meal.due
+      expect line.ends_with(", for {meal.minutes} min")
+
+      // It comes straight after a step or boarding, and no step follows it without a heading.
+      expect lines[at - 1].is_empty() and (at == 1 or lines[at - 2].starts_with("   "))
+      expect not lines[at + 1].starts_with("   ")
+      watch += 1m * meal.minutes
+      breaks += 1
     }
   }
 
+  expect_fed_when_due(window.meal, watch, breaks)
   hours = printed.lines()[2]
   leaves = read_clock(between(hours, ", leave at ", ", with "))
   spare = read_whole(between(hours, ", with ", " min to spare"))
@@ -233,12 +252,46 @@ test "a crew with a stopwatch agrees with every printed time" (seed: u32, opens:
   _ = follow_times(text("A1", plan), window)
 }
 
+test "a break is printed where a stopwatch puts it, and changes no step and no bag" {
+  set_time_limit(120s)
+  var places = Set<Text>()
+  for seed in 0..500 {
+    sample = model.with_times(seed, model.random_visit_with_items(seed))
+    plain = Window { opens: 60, closes: 1439, ascent: 1 + seed % 23, descent: 1 + seed % 17 }
+    window = Window { ..plain, meal: Meal { minutes: 1 + seed % 59, due: 60 + seed % 300 } }
+    unfed = planner.plan(sample.procedures, sample.tasks, window: plain) catch :impossible(_) {
+      continue
+    }
+
+    fed = planner.plan(sample.procedures, sample.tasks, window: window)
+    printed = text("A1", fed)
+    _ = follow_times(printed, window)
+    expect untimed_lines(printed) == untimed_lines(text("A1", unfed))
+    places.add(match fed.times?.meal_break?.lines_before {
+      none => "on the boat"
+      some(0) => "first"
+      some(count) => if count == fed.checklist.lines.size { "last" } else { "between steps" }
+    })
+  }
+
+  expect places.size == 4
+}
+
+// The count of steps, the travel, the numbered steps and the bags.
+fn untimed_lines(printed: Str) -> List<Str> {
+  printed.lines().filter(line => {
+    [" of climbing ", " m)", "[ ] ", "Bag "].any(mark => line.contains(mark))
+  })
+}
+
 test "a pack ends in its window, and each task is wholly on it or is only named as deferred" {
   set_time_limit(120s)
+  has_meal = each(false, true)
   var deferred_tasks = 0
   for seed in 0..500 {
     sample = model.with_times(seed, model.random_visit_with_items(seed))
-    visit = model.in_random_window(seed, sample.tasks)
+    plain = model.in_random_window(seed, sample.tasks)
+    visit = if has_meal { model.with_meal(seed, plain) } else { plain }
     fitted = fitting.fit(sample.procedures, visit) catch _ { continue }
     printed = text("A1", fitted.plan, fitted.deferred)
     expect follow_times(printed, visit.window else panic("the visit has a window")) >= 0
