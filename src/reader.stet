@@ -1,7 +1,7 @@
 // Turns an outline into a catalog. A name may be used before the line that declares it.
 import unicode
 import ./catalog {
-  Amount, Catalog, ClockTime, Height, Item, Level, Metres, Need, Pace, Procedure, ProcedureId,
+  Amount, Catalog, ClockTime, Height, Item, Level, Meal, Metres, Need, Pace, Procedure, ProcedureId,
   Quantity, StatedQuantity, Step, StepMinutes, Visit, Window,
 }
 import ./outline { Entry, Mistake }
@@ -327,7 +327,7 @@ fn parse_quantity(number: Str) -> StatedQuantity? { StatedQuantity.of(try Quanti
 fn Reader.read_visit(self, entry: Entry, procedures: [Entry]) -> Visit {
   claim if succeeds { is_visit_of(result, entry) }
 
-  allow_only(entry, ["task", "must", "window", "ascent", "descent"])
+  allow_only(entry, ["task", "must", "window", "break", "ascent", "descent"])
   if entry.text.has('/') or entry.text.has('\\') {
     fail entry.mistake("a turbine's name can't have a slash, since it names a file")
   }
@@ -354,7 +354,15 @@ fn Reader.read_window(self, visit: Entry) -> Window? {
   // A wrong pace is a mistake even with no window.
   ascent = @pace_for(visit, "ascent")
   descent = @pace_for(visit, "descent")
-  line = try only_child(visit, "window")
+  meal_line = only_child(visit, "break")
+  line = only_child(visit, "window") else {
+    if meal_line is some(stray) {
+      fail stray.mistake("a break needs its visit to have a window")
+    }
+
+    return none
+  }
+
   (opens, closes) = parse_hours(line.text)
     else fail line.mistake("expected two times from 00:00 to 23:59, as in 'window 08:30-13:00'")
   if closes <= opens { fail line.mistake("a window has to end after it begins") }
@@ -363,7 +371,24 @@ fn Reader.read_window(self, visit: Entry) -> Window? {
     closes,
     ascent: ascent else fail line.mistake("a window needs a pace such as 'ascent 10 s/m'"),
     descent: descent else fail line.mistake("a window needs a pace such as 'descent 6 s/m'"),
+    meal: meal_line.map(given => read_meal(given, opens, closes)),
   }
+}
+
+fn read_meal(line: Entry, opens: ClockTime, closes: ClockTime) -> Meal {
+  meal = parse_meal(line.text) else fail line.mistake(
+    "expected whole minutes from 1 to 1440 and a time, as in 'break 30 min by 12:00'"
+  )
+  if not (opens <= meal.due <= closes) {
+    fail line.mistake("a break's time has to be within the window")
+  }
+
+  meal
+}
+
+fn parse_meal(text: Str) -> Meal? {
+  (minutes, due) = text.cut_text(" by ")
+  Meal { minutes: try parse_minutes(minutes), due: try parse_clock(try due) }
 }
 
 fn parse_hours(text: Str) -> (ClockTime, ClockTime)? {

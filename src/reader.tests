@@ -155,7 +155,8 @@ test "every keyword is refused wherever it wouldn't be read" {
     ("task t\n step s\n ", "step", "at needs uses takes"),
     ("state a\n enter e\n ", "enter", "at needs uses takes"),
     ("state a\n at Top\n enter e\n undo u\n ", "undo", "at needs uses takes"),
-    ("visit a\n", "visit", "task must window ascent descent"),
+    ("visit a\n", "visit", "task must window break ascent descent"),
+    ("visit a\n break 1 min by 08:00\n ", "break", ""),
     ("visit a\n must t\n ", "must", ""),
     ("visit a\n window 08:00-09:00\n ", "window", ""),
     ("visit a\n ascent 1 s/m\n ", "ascent", ""),
@@ -169,7 +170,7 @@ test "every keyword is refused wherever it wouldn't be read" {
   )
   keywords = """
     level tool consumable state task visit opposite at needs uses keeps step enter undo
-    takes must window ascent descent
+    takes must window break ascent descent
     """
   for keyword in keywords.words() {
     mistake = mistake_in("{above} {keyword} x")
@@ -410,4 +411,53 @@ test "a window needs times for its own tasks, and for every state" {
   expect mistake_in_visit(untimed) == "none"
   expect mistake_in_visit(" window 08:00-09:00\n{untimed}\n{paces}")
     == "f:{line}: the step needs a 'takes' line, since 'a' has a window"
+}
+
+test "a break may be due at either end of its window, and is its own visit's alone" {
+  (written, meal) = each(
+    ("1 min by 08:30", Meal { minutes: 1, due: 510 }),
+    ("1440  min  by  15:00", Meal { minutes: 1440, due: 900 }),
+  )
+  visits = described("""
+    visit A
+      break {written}
+      task t
+      window 08:30-15:00
+    visit B
+      window 08:30-15:00
+      task t
+    {timed_tasks}
+    {paces}
+    """).visits
+  expect visits.map(visit => visit.window?.meal) == [meal, none]
+}
+
+fn mistake_in_break(written: Str) -> Text {
+  mistake_in_visit(" break {written}\n window 08:30-15:00\n{paces}")
+}
+
+test "a break has minutes as a step does, and a time as a window does" {
+  lengths = ["0 min", "1441 min", "-5 min", "+5 min", "30.0 min", "30min", "30", "1 h", ""]
+  times = ["9:00", "12:0", "12:60", "24:00", "12.00", "12:00:00", "12:00 by 13:00", "noon", ""]
+  others: List<Text> = ["30 min", "30 min at 12:00", "30 min 12:00", "12:00 by 30 min"]
+  for written in lengths.map(length => "{length} by 12:00")
+      + times.map(time => "30 min by {time}")
+      + others {
+    expect mistake_in_break(written)
+      == "f:3: expected whole minutes from 1 to 1440 and a time, as in 'break 30 min by 12:00'"
+  }
+}
+
+test "a break needs a window, and a time within it" {
+  expect mistake_in_visit(" break 30 min by 12:00")
+    == "f:3: a break needs its visit to have a window"
+  expect mistake_in_break("30 min by {each("00:00", "08:29", "15:01", "23:59")}")
+    == "f:3: a break's time has to be within the window"
+}
+
+test "of two breaks the second is refused, whatever is wrong with the first" {
+  first = each("30 min by 12:00", "30 min by 07:00", "soon")
+  window = each("", " window 08:30-15:00")
+  expect mistake_in_visit(" break {first}\n break 30 min by 12:00\n{window}\n{paces}")
+    == "f:4: there's already a 'break' line"
 }
