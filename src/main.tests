@@ -1153,3 +1153,189 @@ test "only a visit with a window takes more steps to save minutes" with scenario
     """
   expect_result(site, CommandResult { stdout })
 }
+
+const nacelle_tasks = """
+  task Service the cooler
+    at Nacelle
+    needs stopped
+    step Clean the fins
+      takes 20 min
+      uses rag: 3
+    step Tighten the fan
+      takes 25 min
+      uses wrench
+  task Read the gauges
+    at Nacelle
+    step Note each reading
+      takes 10 min
+  """
+
+fn expect_on_tower(visits: Str, expected: CommandResult) {
+  site = "{timed_tower}\n{nacelle_tasks}"
+  scenarios.run(main, autostart: false, files: [("site.txt", site), ("visits.txt", visits)], () => {
+    expect run_command("site.txt visits.txt") == expected
+  })
+}
+
+test "a break within a task repeats its heading, and leaves the next visit alone" with scenarios {
+  visits = """
+    visit L
+      window 11:00-15:00
+      break 30 min by 12:00
+      task Service the cooler
+    visit M
+      window 11:00-15:00
+      task Service the cooler
+    """
+  stdout = """
+    WORK PACK: L
+    4 steps, with 96 m of climbing (the least possible)
+    Board at 11:00, leave at 12:54, with 126 min to spare
+      - Service the cooler
+
+    LIFTING BAGS
+
+    Bag 1: lift to Base (4 m)
+      [ ] 1 x padlock
+
+    Bag 2: lift to Nacelle (96 m)
+      [ ] 3 x rag
+      [ ] 1 x wrench
+
+    CHECKLIST
+
+    Climb 4 m to Base (4 m)
+      Prepare: stopped
+        1. [ ] Stop the turbine
+               Start: 11:01, for 5 min
+               Ties up: 1 x padlock
+
+    Climb 92 m to Nacelle (96 m)
+      Task: Service the cooler
+        2. [ ] Clean the fins
+               Start: 11:21, for 20 min
+               Needs: stopped
+               Uses: 3 x rag
+
+    Break at 11:41, for 30 min
+      Task: Service the cooler
+        3. [ ] Tighten the fan
+               Start: 12:11, for 25 min
+               Needs: stopped
+               Uses: 1 x wrench
+
+    Descend 92 m to Base (4 m)
+      Restore: running
+        4. [ ] Restart the turbine
+               Start: 12:46, for 8 min
+               Frees: 1 x padlock
+
+    Descend 4 m to the boarding level (0 m) and leave
+
+
+    WORK PACK: M
+    4 steps, with 96 m of climbing (the least possible)
+    Board at 11:00, leave at 12:24, with 156 min to spare
+      - Service the cooler
+
+    LIFTING BAGS
+
+    Bag 1: lift to Base (4 m)
+      [ ] 1 x padlock
+
+    Bag 2: lift to Nacelle (96 m)
+      [ ] 3 x rag
+      [ ] 1 x wrench
+
+    CHECKLIST
+
+    Climb 4 m to Base (4 m)
+      Prepare: stopped
+        1. [ ] Stop the turbine
+               Start: 11:01, for 5 min
+               Ties up: 1 x padlock
+
+    Climb 92 m to Nacelle (96 m)
+      Task: Service the cooler
+        2. [ ] Clean the fins
+               Start: 11:21, for 20 min
+               Needs: stopped
+               Uses: 3 x rag
+        3. [ ] Tighten the fan
+               Start: 11:41, for 25 min
+               Needs: stopped
+               Uses: 1 x wrench
+
+    Descend 92 m to Base (4 m)
+      Restore: running
+        4. [ ] Restart the turbine
+               Start: 12:16, for 8 min
+               Frees: 1 x padlock
+
+    Descend 4 m to the boarding level (0 m) and leave
+
+    """
+  expect_on_tower(visits, CommandResult { stdout })
+}
+
+test "a break after the last step comes before the way out" with scenarios {
+  visits = """
+    visit T
+      window 11:00-15:00
+      break 15 min by 11:30
+      task Read the gauges
+    """
+  stdout = """
+    WORK PACK: T
+    1 step, with 96 m of climbing (the least possible)
+    Board at 11:00, leave at 11:51, with 189 min to spare
+      - Read the gauges
+
+    LIFTING BAGS
+
+    Nothing to pack
+
+    CHECKLIST
+
+    Climb 96 m to Nacelle (96 m)
+      Task: Read the gauges
+        1. [ ] Note each reading
+               Start: 11:16, for 10 min
+
+    Break at 11:26, for 15 min
+
+    Descend 96 m to the boarding level (0 m) and leave
+
+    """
+  expect_on_tower(visits, CommandResult { stdout })
+}
+
+test "a break with no window is refused" with scenarios {
+  visits = """
+    visit U
+      break 30 min by 12:00
+      task Grease the pitch
+    """
+  expect_on_tower(visits, refused(1, "visits.txt:2: a break needs its visit to have a window"))
+}
+
+test "a break that's due before boarding is refused" with scenarios {
+  visits = """
+    visit V
+      window 11:00-15:00
+      break 30 min by 10:59
+      task Grease the pitch
+    """
+  expect_on_tower(visits, refused(1, "visits.txt:3: a break's time has to be within the window"))
+}
+
+test "a second break is refused" with scenarios {
+  visits = """
+    visit W
+      window 11:00-15:00
+      break 15 min by 12:00
+      break 30 min by 14:00
+      task Grease the pitch
+    """
+  expect_on_tower(visits, refused(1, "visits.txt:4: there's already a 'break' line"))
+}
