@@ -23,8 +23,13 @@ pub fn text(turbine: Str, plan: Plan, deferred: [Deferred] = []) -> Text {
   bags = bags_text(packing.lifting_bags(list))
   prove bags == bags_text(packing.lifting_bags(plan.checklist))
   front = "{heading}{deferred_text(list.procedures, deferred)}\nLIFTING BAGS\n{bags}"
-  prove front.contains(bags)
+  proof contains_its_ending(front, bags)
   "{front}\nCHECKLIST\n{checklist_text(list, plan.times)}"
+}
+
+proof fn contains_its_ending(whole: Str, ending: Str) {
+  require whole.ends_with(ending)
+  claim whole.contains(ending)
 }
 
 fn climb_text(plan: Plan) -> Text {
@@ -119,6 +124,7 @@ fn entry_text(list: Checklist, times: Timetable?, at: Size) -> Text {
 
   spec words = list.procedures[list.lines[at].procedure].steps[list.lines[at].step].text
   claim result.contains("    {at + 1}. [ ] {words}\n")
+  claim result.starts_with(break_text(times, at))
 
   line = list.lines[at]
   step = list.step(line)
@@ -143,13 +149,16 @@ fn entry_text(list: Checklist, times: Timetable?, at: Size) -> Text {
 }
 
 fn leaving_text(list: Checklist, times: Timetable?) -> Text {
+  claim result.starts_with(break_text(times, list.lines.size))
+
   exit = Level { name: "the boarding level", height: catalog.boarding_height }
   height = list.lines.last().map(line => list.step(line).level.height) else exit.height
   "{break_text(times, list.lines.size)}\n{travel_text(height, exit)} and leave\n"
 }
 
-// This is empty unless the break comes after just that many lines.
 fn break_text(times: Timetable?, lines_before: Size) -> Text {
+  claim result.is_empty() == (times?.meal_break?.lines_before != lines_before)
+
   taken = times?.meal_break else return ""
   if taken.lines_before != lines_before { return "" }
   "\nBreak at {clock_text(taken.start)}, for {taken.minutes} min\n"

@@ -18,6 +18,7 @@ pub type Plan {
   claim @climbed.units == whole_climb(@checklist.procedures, @checklist.lines)
   claim if @times is some(times) {
     timing.is_timetable_of(times, @checklist.procedures, @checklist.lines)
+      and timing.feeds_crew(times, @checklist.procedures, @checklist.lines)
   }
 
 pub type Unplannable = impossible(task: Text) | too_tangled(task: Text)

@@ -495,4 +495,5 @@ spec fn is_visit_of(visit: Visit, entry: Entry) -> Bool {
     and visit.tasks.size == lines_under(entry, "task").size + lines_under(entry, "must").size
     and visit.musts.size == lines_under(entry, "must").size
     and (visit.window is none) == (lines_under(entry, "window").size == 0)
+    and lines_under(entry, "break").size == if visit.window?.meal is none { 0 } else { 1 }
 }

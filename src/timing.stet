@@ -19,6 +19,7 @@ const ticks_per_minute = 6000
 
 pub fn timetable(list: Checklist, window: Window) -> Timetable {
   claim result.window == window and is_timetable_of(result, list.procedures, list.lines)
+  claim feeds_crew(result, list.procedures, list.lines)
 
   var clock = window.opens * ticks_per_minute, height = catalog.boarding_height
   var starts = List<Int>(), chances: List<Int> = [clock]
@@ -26,10 +27,19 @@ pub fn timetable(list: Checklist, window: Window) -> Timetable {
     invariant height.units == height_at(list.procedures, list.lines, at - 1)
     invariant clock == time_after(list.procedures, list.lines, window, at)
 
+    invariant chances.size == at + 1
+    invariant every count, chance in chances {
+      chance == time_after(list.procedures, list.lines, window, count)
+    }
+
+    // The clock never runs backward.
+    invariant chances.is_sorted()
+
     // Each start is rounded from the exact clock, so rounding never builds up.
     invariant starts.size == at
     invariant every past, start in starts {
       rounds_up_to(time_on_reaching(list.procedures, list.lines, window, past), start)
+        and rounds_up_to(chances[past + 1], start + minutes_at(list.procedures, list.lines, past))
     }
 
     step = list.step(line)
@@ -45,6 +55,16 @@ pub fn timetable(list: Checklist, window: Window) -> Timetable {
 
   // A break is whole minutes, so it moves a rounded time just as it does the exact one.
   meal_break = place_break(window, chances, leaves: clock)
+  prove if meal_break is some(taken) {
+    every past in 0..taken.lines_before { chances[past + 1] <= hundredths_in(taken.start) }
+  }
+
+  prove if meal_break is some(taken) {
+    every past in 0..taken.lines_before {
+      starts[past] + minutes_at(list.procedures, list.lines, past) <= taken.start
+    }
+  }
+
   Timetable {
     window,
     starts: List.filled_by(starts.size, at => starts[at] + delay(meal_break, at)),
@@ -79,25 +99,75 @@ fn travel_ticks(window: Window, from: Height, to: Height) -> Int {
 
 pub spec fn is_timetable_of(times: Timetable, procedures: [Procedure], lines: [Line]) -> Bool {
   times.starts.size == lines.size
-    and rounds_up_to(time_on_reaching(procedures, lines, times.window, lines.size), times.leaves)
+    and is_break_in_place(times, procedures, lines)
+    and rounds_up_to(time_with_break(times, procedures, lines, lines.size), times.leaves)
     and every at, start in times.starts {
-      rounds_up_to(time_on_reaching(procedures, lines, times.window, at), start)
+      rounds_up_to(time_with_break(times, procedures, lines, at), start)
+    }
+}
+
+// There's a break just if the crew would leave after it's due. It begins as a line ends or on
+// boarding, and so splits no step or climb, and no later line would have ended in time.
+spec fn is_break_in_place(times: Timetable, procedures: [Procedure], lines: [Line]) -> Bool {
+  window = times.window
+  meal = window.meal else return times.meal_break is none
+  due = hundredths_in(meal.due)
+  leaves = time_on_reaching(procedures, lines, window, lines.size)
+  taken = times.meal_break else return leaves <= due
+  begins = time_after(procedures, lines, window, taken.lines_before)
+  taken.minutes == meal.minutes
+    and taken.lines_before <= lines.size
+    and begins <= due < leaves
+    and rounds_up_to(begins, taken.start)
+    and every count in taken.lines_before + 1..=lines.size {
+      time_after(procedures, lines, window, count) > due
+    }
+}
+
+// Wherever the break goes, a crew that stays past its time has all of it on the turbine, begun by
+// then, and by the timetable's own minutes no step overlaps it.
+pub spec fn feeds_crew(times: Timetable, procedures: [Procedure], lines: [Line]) -> Bool {
+  meal = times.window.meal else return true
+  taken = times.meal_break else return times.leaves <= meal.due
+  ends = taken.start + meal.minutes
+  times.window.opens <= taken.start <= meal.due
+    and ends <= times.leaves
+    and every at, start in times.starts {
+      ends <= start or start + minutes_at(procedures, lines, at) <= taken.start
     }
 }
 
 // By the exact time, with nothing rounded.
 pub spec fn is_back_in_time(procedures: [Procedure], lines: [Line], window: Window) -> Bool {
-  time_on_reaching(procedures, lines, window, lines.size) <= hundredths_in(window.closes)
+  leaves = time_on_reaching(procedures, lines, window, lines.size)
+  eating = if window.meal is some(meal) and leaves > hundredths_in(meal.due) {
+    meal.minutes
+  } else {
+    0
+  }
+
+  leaves + hundredths_in(eating) <= hundredths_in(window.closes)
 }
 
-// When the crew gets to a line's level, or back to 0 m after the last, in hundredths of a second.
+spec fn time_with_break(times: Timetable, procedures: [Procedure], lines: [Line], at: Int) -> Int {
+  eating = if times.meal_break is some(taken) and at >= taken.lines_before {
+    taken.minutes
+  } else {
+    0
+  }
+
+  time_on_reaching(procedures, lines, times.window, at) + hundredths_in(eating)
+}
+
+// When a crew that takes no break gets to a line's level, or back to 0 m after the last, in
+// hundredths of a second.
 spec fn time_on_reaching(procedures: [Procedure], lines: [Line], window: Window, at: Int) -> Int {
   time_after(procedures, lines, window, at) + travel_to(procedures, lines, window, at)
 }
 
 spec fn time_after(procedures: [Procedure], lines: [Line], window: Window, count: Int) -> Int {
   hundredths_in(window.opens) + range_list(0, count).sum(at => {
-    travel_to(procedures, lines, window, at) + work_at(procedures, lines, at)
+    travel_to(procedures, lines, window, at) + hundredths_in(minutes_at(procedures, lines, at))
   })
 }
 
@@ -106,11 +176,11 @@ spec fn travel_to(procedures: [Procedure], lines: [Line], window: Window, at: In
   max(centimetres_up, 0) * window.ascent + max(-centimetres_up, 0) * window.descent
 }
 
-spec fn work_at(procedures: [Procedure], lines: [Line], at: Int) -> Int {
+spec fn minutes_at(procedures: [Procedure], lines: [Line], at: Int) -> Int {
   line = lines.get(at) else return 0
   procedure = procedures.get(line.procedure) else return 0
   step = procedure.steps.get(line.step) else return 0
-  hundredths_in(step.takes else 0)
+  step.takes else 0
 }
 
 spec fn rounds_up_to(hundredths: Int, minutes: Int) -> Bool {
