@@ -42,7 +42,11 @@ pub fn check(procedures: [Procedure], tasks: [ProcedureId], lines: [Line]) -> Ch
     invariant every past in 0..at { is_next_step(procedures, lines[..past], lines[past]) }
     invariant every past in 0..at { has_its_needs(procedures, lines[..past], lines[past]) }
     invariant every past in 0..at { is_on_prepared_level(procedures, lines[..past], lines[past]) }
+
+    // So far, no opposite tasks have interleaved.
     invariant every past in 0..at { waits_for_rivals(procedures, lines[..past], lines[past]) }
+
+    // Nor has a state changed under anything that holds it.
     invariant every past in 0..at { holds_are_kept(procedures, lines[..past]) }
 
     procedure = procedures[line.procedure]

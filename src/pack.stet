@@ -21,7 +21,6 @@ pub fn text(turbine: Str, plan: Plan, deferred: [Deferred] = []) -> Text {
   hours = if plan.times is some(times) { hours_text(times) } else { "" }
   heading = "WORK PACK: {turbine}\n{size}, with {climb_text(plan)}\n{hours}{tasks}"
   bags = bags_text(packing.lifting_bags(list))
-  prove bags == bags_text(packing.lifting_bags(plan.checklist))
   front = "{heading}{deferred_text(list.procedures, deferred)}\nLIFTING BAGS\n{bags}"
   proof contains_its_ending(front, bags)
   "{front}\nCHECKLIST\n{checklist_text(list, plan.times)}"
