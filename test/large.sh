@@ -25,3 +25,8 @@ echo "  window 08:30-13:00" >> big.txt
 grep -q '^Board at 08:30, leave at .*, with [0-9]* min to spare$' pack.txt
 test "$(grep -c '^  - ' pack.txt)" = 110
 test "$(grep -c '^  - .* ([1-9][0-9]* min over)$' pack.txt)" = 105
+
+echo "  break 30 min by 12:00" >> big.txt
+"$PROGRAM" "$library" tasks.txt big.txt > pack.txt
+grep -q '^Board at 08:30, leave at .*, with [0-9]* min to spare$' pack.txt
+test "$(grep '^Break' pack.txt)" = 'Break at 12:00, for 30 min'
