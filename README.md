@@ -1,6 +1,6 @@
 # workpack
 
-Merges the maintenance tasks that are due on a wind turbine into one numbered checklist, with shared preparation and restoration, as little climbing as it can find, and lists for the lifting bags. If the visit has a window, it times each step, and defers the tasks that don't fit.
+Merges the maintenance tasks that are due on a wind turbine into one numbered checklist, with shared preparation and restoration, as little climbing as it can find, and lists for the lifting bags. If the visit has a window, it times each step, places any meal break, and defers the tasks that don't fit.
 
     stet build                                                     # writes tmp/main
     tmp/main examples/library.txt examples/visits.txt              # prints each turbine's pack
@@ -91,10 +91,11 @@ A state may not have a step on a level whose `needs` lines name that state, eith
 | `ascent N s/m`, `descent N s/m` | Alone, for all visits, or under a visit, to override that one pace | Whole seconds per metre, from 1 to 600 |
 | `window HH:MM-HH:MM` | Under a visit | Its hours, within 00:00 to 23:59, ending after they begin |
 | `must TASK` | Under a visit | The same as `task`, but it may not be deferred |
+| `break N min by HH:MM` | Once, under a visit that has a window | A meal break of 1 to 1440 whole minutes, and the time by which it begins, from the window's opening to its end, both included |
 
-A visit with a window needs both paces, and `takes` on every step of its tasks and of every state. In a visit with none, these lines change nothing.
+A visit with a window needs both paces, and `takes` on every step of its tasks and of every state. In a visit with none, a `break` is refused, and the other lines change nothing.
 
-The crew boards at 0 m as the window opens, never waits, and leaves from 0 m. Time is kept exactly, and rounded up to the minute when it's printed. The best order has the fewest metres upward, then the fewest minutes, and then the fewest preparation and restoration steps. Tasks *fit* if their best order leaves by the window's end. List them most urgent first, since they're chosen like this:
+The crew boards at 0 m as the window opens, stops only for its break, and leaves from 0 m. Time is kept exactly, and rounded up to the minute when it's printed. The best order has the fewest metres upward, then the fewest minutes, and then the fewest preparation and restoration steps. Tasks *fit* if their best order, with any break that it calls for, leaves by the window's end. List them most urgent first, since they're chosen like this:
 
 1. If they all fit, they're all done.
 2. Otherwise the `must` tasks are taken. If those don't fit, the visit is refused with "N min over".
@@ -102,6 +103,21 @@ The crew boards at 0 m as the window opens, never waits, and leaves from 0 m. Ti
 4. If none was taken, the visit is refused with "no task fits".
 
 An impossible task is refused before any of that, and is never deferred. Under DEFERRED, the pack says how late the crew would leave if it did that task as well as its whole checklist.
+
+## The meal break
+
+    visit HT-03
+      window 08:30-15:00
+      break 30 min by 12:00
+      task Replace the pads
+
+A crew that would leave at or before that time without a break takes none, and eats on the boat. Otherwise they take it where they stand, straight after the last step that ends at or before that time, or on boarding if no step does. That goes by the exact times, and not the printed ones.
+
+    Break at 11:34, for 30 min
+      Task: Replace the pads
+        12. [ ] Fit the new pads
+
+The break needs no states or tools, isn't numbered or counted as a step, and has no say in which order is best. Every later start moves by its minutes, and so does the leaving time, so it can cause a task to be deferred or a visit to be refused.
 
 ## What's proved, and what's tested
 
@@ -119,16 +135,17 @@ It's also checked, as the files are read, that only tools are kept, and that a s
 
 | Part | Proved | Only tested |
 |-|-|-|
-| Reading | Every task and state has its `step`, `enter` and `undo` lines in their order, and as many needs as it has `needs` lines, as does each step. Each step's level is a declared one, with as many needs as it has `needs` lines. Every visit has its turbine's name, as many tasks as it lists, as many musts as it has `must` lines, and a window just if it has a `window` line. | Splitting a file into nested lines, refusing a misplaced line, a missing time or pace, or a state's step on a level that names it, which level a step is on, which state or task a name stands for, and all heights, times, paces, tools and consumables |
+| Reading | Every task and state has its `step`, `enter` and `undo` lines in their order, and as many needs as it has `needs` lines, as does each step. Each step's level is a declared one, with as many needs as it has `needs` lines. Every visit has its turbine's name, as many tasks as it lists, as many musts as it has `must` lines, a window just if it has a `window` line, and a break just if it has a `break` line. No visit has two of those, or one with no window. | Splitting a file into nested lines, refusing a misplaced line, a missing time or pace, or a state's step on a level that names it, which level a step is on, which state or task a name stands for, and all heights, times, paces, tools and consumables |
 | Opposite tasks | Two tasks count as opposite exactly when one relies on a state being entered and the other on its being undone, directly, through its steps' levels or through what entered states need throughout. | That other tasks do interleave where it saves a climb |
 | The plan | Its checklist is for the descriptions and the tasks that it was given. Its climb is that checklist's, from 0 m and back. | That the climb is the least possible when it's called so, that no preparation could be struck out, that merging tasks adds no climbing, and that a task which is called impossible is |
-| The times | Each step's start and the leaving time are the exact sum of the steps and travel before them, at the window's paces, rounded up to the minute. | That the order has the fewest minutes for its climb, and that times don't affect a visit with no window |
-| The choice | By the exact time, the crew is back at 0 m by the window's end. Every `must` is on the checklist. Each listed task is either on it or deferred, both in the visit's order, and none is deferred without a window. For each deferred task, some safe order of it and the checklist's tasks is late by just the minutes given. | That this order is their best, and so that the task really doesn't fit. That more urgent tasks are taken first, that nothing is prepared for a deferred task, and when a visit is refused |
+| The times | Each step's start and the leaving time are the exact sum of the steps, travel and any break before them, at the window's paces, rounded up to the minute. | That the order has the fewest minutes for its climb, and that times don't affect a visit with no window |
+| The break | The plan has one just if the visit does and the crew would otherwise leave after its time. It has its full length, and begins by that time, as the last step that ends by then does, or else on boarding. So it interrupts no step or climb. | That it has no say in the order of steps, and that a visit with no `break` has the same pack as before there were breaks |
+| The choice | By the exact time, with any break, the crew is back at 0 m by the window's end. Every `must` is on the checklist. Each listed task is either on it or deferred, both in the visit's order, and none is deferred without a window. For each deferred task, some safe order of it and the checklist's tasks is late by just the minutes given. | That this order is their best, and so that the task really doesn't fit. That more urgent tasks are taken first, that nothing is prepared for a deferred task, and when a visit is refused |
 | The bags | They have each item that the checklist needs once, and nothing else. It's in the bag for the only level where it's needed, or else with the crew. No bag is empty, and no two go to the same place. A consumable's quantity is its sum over the steps. A tool's is enough at every step, and is all needed at some step. | The order of the bags, and of what's in them |
-| The printed pack | It begins with the turbine's name, and has the plan's climb, with "the least that was found" unless the plan is marked as the least possible. It has the line of hours if the plan is timed, and each deferred task with its minutes. It has every bag under its destination, with each of its items. It ends with the checklist's steps, numbered, once each and in order, and then the way out. | How quantities, items, heights and the line of hours are written, the list of tasks, the lines about travel, the heading above a step and the details under it, including its start, and that nothing extra is printed |
+| The printed pack | It begins with the turbine's name, and has the plan's climb, with "the least that was found" unless the plan is marked as the least possible. It has the line of hours if the plan is timed, and each deferred task with its minutes. It has every bag under its destination, with each of its items. It ends with the checklist's steps, numbered, once each and in order, and then the way out. The plan's break is printed at its place among them, and at no other. | How quantities, items, heights, the break and the line of hours are written, the list of tasks, the lines about travel, the heading above a step and the details under it, including its start, and that nothing extra is printed |
 | The command | No pack is saved until planning is over, or if a visit couldn't be planned or fitted. A plan, a save or a print that fails makes the run fail. | That each turbine gets its own pack, that no input is replaced, and the exit codes |
 
-**How the rest is tested.** The least climb and the fewest minutes are compared with an exhaustive search, on thousands of small visits and on every pair of the example's tasks. So is the choice of tasks, on a thousand random windows. Printed times are followed with a stopwatch. Random visits are written as files and read back. Their printed packs are read as a crew would read them, and compared with the checklist and with a separate count of what the crew needs.
+**How the rest is tested.** The least climb and the fewest minutes are compared with an exhaustive search, on thousands of small visits and on every pair of the example's tasks. So is the choice of tasks, on a thousand random windows, each with a break and without. Printed times are followed with a stopwatch. Random visits are written as files and read back. Their printed packs are read as a crew would read them, and compared with the checklist and with a separate count of what the crew needs.
 
 Each search has a fixed budget: it stops once it has tried 40 million moves divided by the number of steps in its tasks and their states. A pack says "the least possible" if every shorter climb was ruled out, as it is for the example's eleven tasks in under a tenth of a second. Otherwise it says "the least that was found", and takes some seconds. That happens from about thirty tasks like the example's, from five to eight that often change levels and states, or with one that switches sixteen states on and off.
 
