@@ -142,7 +142,7 @@ It's also checked, as the files are read, that only tools are kept, and that a s
 | The break | The plan has one just if the visit does and the crew would otherwise leave after its time. It has its full length, and begins by that time, as the last step that ends by then does, or else on boarding. So it interrupts no step or climb. | That it has no say in the order of steps, and that a visit with no `break` has the same pack as before there were breaks |
 | The choice | By the exact time, with any break, the crew is back at 0 m by the window's end. Every `must` is on the checklist. Each listed task is either on it or deferred, both in the visit's order, and none is deferred without a window. For each deferred task, some safe order of it and the checklist's tasks is late by just the minutes given. | That this order is their best, and so that the task really doesn't fit. That more urgent tasks are taken first, that nothing is prepared for a deferred task, and when a visit is refused |
 | The bags | They have each item that the checklist needs once, and nothing else. It's in the bag for the only level where it's needed, or else with the crew. No bag is empty, and no two go to the same place. A consumable's quantity is its sum over the steps. A tool's is enough at every step, and is all needed at some step. | The order of the bags, and of what's in them |
-| The printed pack | It begins with the turbine's name, and has the plan's climb, with "the least that was found" unless the plan is marked as the least possible. It has the line of hours if the plan is timed, and each deferred task with its minutes. It has every bag under its destination, with each of its items. It ends with the checklist's steps, numbered, once each and in order, and then the way out. The plan's break is printed at its place among them, and at no other. | How quantities, items, heights, the break and the line of hours are written, the list of tasks, the lines about travel, the heading above a step and the details under it, including its start, and that nothing extra is printed |
+| The printed pack | It begins with the turbine's name, and has the plan's climb, with "the least that was found" unless the plan is marked as the least possible. It has the line of hours if the plan is timed, and each deferred task with its minutes. It has every bag under its destination, with each of its items. It ends with the checklist's steps, numbered, once each and in order, and then the way out. The plan's break is printed at its place among them. | How quantities, items, heights, the break and the line of hours are written, the list of tasks, the lines about travel, the heading above a step and the details under it, including its start, and that nothing extra is printed |
 | The command | No pack is saved until planning is over, or if a visit couldn't be planned or fitted. A plan, a save or a print that fails makes the run fail. | That each turbine gets its own pack, that no input is replaced, and the exit codes |
 
 **How the rest is tested.** The least climb and the fewest minutes are compared with an exhaustive search, on thousands of small visits and on every pair of the example's tasks. So is the choice of tasks, on a thousand random windows, each with a break and without. Printed times are followed with a stopwatch. Random visits are written as files and read back. Their printed packs are read as a crew would read them, and compared with the checklist and with a separate count of what the crew needs.
