@@ -121,12 +121,12 @@ The break needs no states or tools, isn't numbered or counted as a step, and has
 
 ## What's proved, and what's tested
 
-A proof here covers every run that gives an answer. None says that the program gives one, and doesn't refuse or panic: that valid files are accepted, and that a possible visit gets a pack, is only tested.
+A proof here covers every run that gives an answer. That valid files are accepted, and that a possible visit gets a pack, is only tested. Each part below is proved by itself. That the command joins them rightly, so that each turbine's pack has its own plan and deferred tasks, is only tested too.
 
 **Checked on every run.** The search isn't proved, but no checklist is written unless it passes a check, and it's proved that in one that passes:
-- Every step has its required states in force, and no state changes under a task or another state that needs it throughout. So the hub hatch is never open unless the rotor is locked.
+- Every step has its required states in force, and no state changes under a task or another state that needs it throughout. So in the example, the hub hatch is never open unless the rotor is locked.
 - A level's needs are in force when each step on it begins, and when that step is done.
-- Two tasks that need opposite states never interleave, even if they only clash through a level, or a chain of states that need others throughout. What only an `enter` or `undo` step or its level needs makes no clash.
+- Two tasks that need opposite states never interleave, even if they only clash through a level, or through states that need other states. The needs of a single `enter` or `undo` step, or of its level, don't make tasks clash.
 - Each step of the tasks that are taken occurs once and in order, no other task's does, and every state is undone by the end.
 
 It's also checked, as the files are read, that only tools are kept, and that a state has steps both to enter and to undo it. That an item with no unit comes in whole numbers is checked then, and again as the bags are packed.
@@ -135,21 +135,21 @@ It's also checked, as the files are read, that only tools are kept, and that a s
 
 | Part | Proved | Only tested |
 |-|-|-|
-| Reading | Every task and state has its `step`, `enter` and `undo` lines in their order, and as many needs as it has `needs` lines, as does each step. Each step's level is a declared one, with as many needs as it has `needs` lines. Every visit has its turbine's name, as many tasks as it lists, as many musts as it has `must` lines, a window just if it has a `window` line, and a break just if it has a `break` line. No visit has two of those, or one with no window. | Splitting a file into nested lines, refusing a misplaced line, a missing time or pace, or a state's step on a level that names it, which level a step is on, which state or task a name stands for, and all heights, times, paces, tools and consumables |
+| Reading | Every task and state has its `step`, `enter` and `undo` lines in their order, each on a declared level. Tasks, states, steps and levels have as many needs as they have `needs` lines. Every visit has its turbine's name, and as many tasks and musts as it lists. It has a window or a break exactly when it has that line. No visit has two breaks, or a break with no window. | Splitting a file into nested lines. Which level, state or task a line names, whether a need is for its state entered or undone, and which tasks are the musts. All heights, times, paces, tools and consumables. Refusing a misplaced line, a missing time or pace, or a state's step on a level that names it |
 | Opposite tasks | Two tasks count as opposite exactly when one relies on a state being entered and the other on its being undone, directly, through its steps' levels or through what entered states need throughout. | That other tasks do interleave where it saves a climb |
 | The plan | Its checklist is for the descriptions and the tasks that it was given. Its climb is that checklist's, from 0 m and back. | That the climb is the least possible when it's called so, that no preparation could be struck out, that merging tasks adds no climbing, and that a task which is called impossible is |
 | The times | Each step's start and the leaving time are the exact sum of the steps, travel and any break before them, at the window's paces, rounded up to the minute. | That the order has the fewest minutes for its climb, and that times don't affect a visit with no window |
-| The break | The plan has one just if the visit does and the crew would otherwise leave after its time. It has its full length, and begins by that time, as the last step that ends by then does, or else on boarding. So it interrupts no step or climb. | That it has no say in the order of steps, and that a visit with no `break` has the same pack as before there were breaks |
+| The break | The plan has one exactly when the visit does and the crew would otherwise leave after its time. It has its full length, and comes straight after the last step that ends by that time, or else on boarding. So it begins in time, and interrupts no step or climb. | That it has no say in the order of steps, and that a visit with no `break` has the same pack as before there were breaks |
 | The choice | By the exact time, with any break, the crew is back at 0 m by the window's end. Every `must` is on the checklist. Each listed task is either on it or deferred, both in the visit's order, and none is deferred without a window. For each deferred task, some safe order of it and the checklist's tasks is late by just the minutes given. | That this order is their best, and so that the task really doesn't fit. That more urgent tasks are taken first, that nothing is prepared for a deferred task, and when a visit is refused |
 | The bags | They have each item that the checklist needs once, and nothing else. It's in the bag for the only level where it's needed, or else with the crew. No bag is empty, and no two go to the same place. A consumable's quantity is its sum over the steps. A tool's is enough at every step, and is all needed at some step. | The order of the bags, and of what's in them |
-| The printed pack | It begins with the turbine's name, and has the plan's climb, with "the least that was found" unless the plan is marked as the least possible. It has the line of hours if the plan is timed, and each deferred task with its minutes. It has every bag under its destination, with each of its items. It ends with the checklist's steps, numbered, once each and in order, and then the way out. The plan's break is printed at its place among them. | How quantities, items, heights, the break and the line of hours are written, the list of tasks, the lines about travel, the heading above a step and the details under it, including its start, and that nothing extra is printed |
-| The command | No pack is saved until planning is over, or if a visit couldn't be planned or fitted. A plan, a save or a print that fails makes the run fail. | That each turbine gets its own pack, that no input is replaced, and the exit codes |
+| The printed pack | It begins with the turbine's name, and has the plan's climb, with "the least that was found" unless the plan is marked as the least possible. It has each deferred task with its minutes, and every bag with a line for each of its items. It has all the checklist's steps, numbered and in order, and a line at the break's place among them. | What the lines for items and the break say, and how heights are written. The line of hours, the list of tasks, and the lines about travel, including the way out. The heading above a step and the details under it, including its start and its needs. That nothing is printed twice, and nothing extra |
+| The command | No pack is saved until planning is over, and none is saved if a visit couldn't be planned or fitted. A plan, a save or a print that fails is passed on as the run's failure. | That a failure then gives a message and the right exit code, and that no input is replaced |
 
 **How the rest is tested.** The least climb and the fewest minutes are compared with an exhaustive search, on thousands of small visits and on every pair of the example's tasks. So is the choice of tasks, on a thousand random windows, each with a break and without. Printed times are followed with a stopwatch. Random visits are written as files and read back. Their printed packs are read as a crew would read them, and compared with the checklist and with a separate count of what the crew needs.
 
-Each search has a fixed budget: it stops once it has tried 40 million moves divided by the number of steps in its tasks and their states. A pack says "the least possible" if every shorter climb was ruled out, as it is for the example's eleven tasks in under a tenth of a second. Otherwise it says "the least that was found", and takes some seconds. That happens from about thirty tasks like the example's, from five to eight that often change levels and states, or with one that switches sixteen states on and off.
+Each search has a fixed budget: it stops once it has tried 40 million moves divided by the number of steps in its tasks and their states. A pack says "the least possible" if every shorter climb was ruled out, as it is for the example's eleven tasks in under a tenth of a second. Otherwise it says "the least that was found", and takes some seconds. That happens from about thirty tasks like the example's, or from five to eight that often change levels and states. It can also happen with one that switches sixteen states on and off.
 
-Such a pack passes the same check, and climbs no more than the first and second halves of its task list would as two visits. But it can still have needless climbs, and listing the tasks in another order may give a better one. If the budget runs out on a single task before any way is found, the task is refused although it may be possible. That has been seen with forty states that need each other.
+Such a pack passes the same check, and climbs no more than the first and second halves of its task list would as two visits. But it can still have needless climbs, and listing the tasks in another order may give a better one. If the budget runs out on a single task before any way is found, the task is refused although it may be possible, and no pack is written. That has been seen with as few as twelve breakers that a task needs open, then closed, then open again.
 
 With a window, each set of tasks that's tried has that same budget, and the best order found counts. So from those sizes on, a task may be deferred, or the musts refused, although a better order would have fitted, and "N min over" is that of the order found. "The least possible" speaks only of the climb, and a search can be sure of that before it's sure of the minutes. A pack's own times are right either way.
 
