@@ -48,3 +48,37 @@ test "restoration isn't put off" {
   expect tidied("stop clip open vane close sample start")
     == "stop clip open vane close sample start"
 }
+
+const indexed_work = """
+  state stopped
+    at Base
+    enter stop
+    undo start
+  state indexed
+    at Top
+    enter index
+      needs not stopped
+    undo clear
+  state locked
+    at Top
+    needs stopped
+    enter lock
+      needs indexed
+    undo unlock
+  task Pads
+    at Top
+    needs locked
+    step pads
+      needs not indexed
+  task Bolts
+    at Top
+    needs locked
+    step bolts
+  """
+
+test "states that only serve each other are struck out together" {
+  sample = described(indexed_work)
+  relocking = "index stop lock clear pads unlock start index stop lock clear bolts unlock start"
+  expect improved(sample.procedures, lines_of(sample, relocking))
+    == lines_of(sample, "index stop lock clear pads bolts unlock start")
+}
