@@ -6,7 +6,7 @@ import ./catalog {
   Amount, Height, Item, Level, Meal, Metres, Need, Procedure, ProcedureId, Quantity, Step, Visit,
   Window,
 }
-import ./checklist { Checklist }
+import ./checklist { Checklist, Line }
 
 pub data Sample { procedures: List<Procedure>, tasks: List<ProcedureId> }
 
@@ -102,6 +102,18 @@ pub fn random_visit_with_clashes(seed: Int, states: Size, tasks: Size) -> Sample
       if id >= states {
         step.needs = [Need { state: rng.below(states), is_entered: true }]
       }
+    }
+  }
+
+  sample
+}
+
+// Most of the states' steps need other states, so that one is often changed just to change another.
+pub fn random_visit_with_interlocks(seed: Int, states: Size, tasks: Size) -> Sample {
+  var rng = random.new(seed + 1), sample = random_visit(seed, states, tasks)
+  for id in 0..sample.procedures.size {
+    for edit step in sample.procedures[id].steps {
+      step.needs = random_needs(edit rng, states, 0.35).filter(need => need.state != id)
     }
   }
 
@@ -293,10 +305,12 @@ fn cheapest(sample: Sample, is_timed: Bool) -> (Metres, Int, Int)? {
 
     for id, procedure in sample.procedures {
       if not is_allowed(sample.procedures, here.done, id) { continue }
-      var next = Position { height: procedure.steps[here.done[id]].level.height, done: here.done }
-      next.done[id] += 1
+      next = Position {
+        height: procedure.steps[here.done[id]].level.height,
+        done: after_step(sample.procedures, here.done, id),
+      }
+
       is_state = procedure.kind is not :task
-      if is_state and next.done[id] == procedure.steps.size { next.done[id] = 0 }
       takes = if is_timed { procedure.steps[here.done[id]].takes else panic("no time") } else { 0 }
       cost = (
         metres + max(next.height - here.height, 0),
@@ -310,6 +324,43 @@ fn cheapest(sample: Sample, is_timed: Bool) -> (Metres, Int, Int)? {
   }
 
   totals.min()
+}
+
+// Takes safe steps at random until all the work happens to be done, or gives up.
+pub fn wander(seed: Int, procedures: [Procedure]) -> List<Line>? {
+  var rng = random.new(seed + 5), done = List.filled(procedures.size, 0), lines = List<Line>()
+  for _ in 0..1000 {
+    id = rng.below(procedures.size)
+    if not is_allowed(procedures, done, id) { continue }
+    lines.push(Line { procedure: id, step: done[id] })
+    done = after_step(procedures, done, id)
+    if is_all_done(procedures, done) { return lines }
+  }
+
+  none
+}
+
+// Tries keeping and striking out each line, and returns the fewest that safely do the same work.
+pub fn fewest_lines(procedures: [Procedure], lines: [Line]) -> Int {
+  var all_kept = List.filled(procedures.size, 0), fewest = Map<List<Int>, Int>()
+  fewest[all_kept] = 0
+  for line in lines {
+    all_kept = after_step(procedures, all_kept, line.procedure)
+    for done, kept in copy fewest {
+      if done[line.procedure] == line.step and is_allowed(procedures, done, line.procedure) {
+        edit least = fewest.get_or_insert(after_step(procedures, done, line.procedure), kept + 1)
+        least = min(least, kept + 1)
+      }
+    }
+  }
+
+  fewest[all_kept]
+}
+
+fn after_step(procedures: [Procedure], take done: List<Int>, id: Size) -> List<Int> {
+  done[id] += 1
+  if procedures[id].kind is not :task and done[id] == procedures[id].steps.size { done[id] = 0 }
+  done
 }
 
 fn is_all_done(procedures: [Procedure], done: [Int]) -> Bool {

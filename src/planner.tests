@@ -186,24 +186,18 @@ test "a search that's cut short doesn't restart the turbine just to stop it agai
   expect list.lines.count(line => list.step(line).text.starts_with("Stop the turbine")) == 1
 }
 
-fn expect_nothing_to_strike(list: Checklist) {
-  for first, line in list.lines {
-    for end in first + 1..=list.lines.size {
-      if list.lines[end - 1].procedure != line.procedure { continue }
-      others = list.lines[first..end].filter(other => other.procedure != line.procedure)
-      fewer = list.lines[..first] + others + list.lines[end..]
-      expect checklist.check(list.procedures, list.tasks, fewer) fails _
-    }
-  }
-}
-
-test "no stretch of a state's steps could be struck out, however short the search" {
+test "no set of steps could be struck out, however short the search" {
   set_time_limit(120s)
   for seed in 0..400 {
-    sample = model.random_visit(seed, states: 3 + seed % 4, tasks: 6)
-    for budget in [300, 1000, 3000, 10_000] {
-      found = plan(sample.procedures, sample.tasks, budget) catch _ { continue }
-      expect_nothing_to_strike(found.checklist)
+    for sample in [
+      model.random_visit(seed, states: 3 + seed % 4, tasks: 6),
+      model.random_visit_with_interlocks(seed, states: 3 + seed % 4, tasks: 3),
+    ] {
+      for budget in [300, 1000, 3000, 10_000] {
+        found = plan(sample.procedures, sample.tasks, budget) catch _ { continue }
+        lines = found.checklist.lines
+        expect model.fewest_lines(sample.procedures, lines) == lines.size
+      }
     }
   }
 }

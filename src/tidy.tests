@@ -1,4 +1,5 @@
 import ./helpers { described, lines_of }
+import ./model
 
 const roof_work = """
   state hatch open
@@ -81,4 +82,18 @@ test "states that only serve each other are struck out together" {
   relocking = "index stop lock clear pads unlock start index stop lock clear bolts unlock start"
   expect improved(sample.procedures, lines_of(sample, relocking))
     == lines_of(sample, "index stop lock clear pads bolts unlock start")
+}
+
+test "a route that wanders is left safe, and with no steps at all that could be struck out" {
+  set_time_limit(120s)
+  var routes = 0
+  for seed in 0..10_000 {
+    sample = model.random_visit_with_interlocks(seed, states: 2 + seed % 4, tasks: 1 + seed / 4 % 3)
+    lines = improved(sample.procedures, model.wander(seed, sample.procedures) else continue)
+    expect checklist.check(sample.procedures, sample.tasks, lines) succeeds
+    expect model.fewest_lines(sample.procedures, lines) == lines.size
+    routes += 1
+  }
+
+  expect routes > 1000
 }
