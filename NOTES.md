@@ -10,7 +10,7 @@ None.
 4. Every step of every task that's due, and isn't deferred, is on my checklist once, in its order, and I leave the turbine as I found it.
 5. I never run short: the bags hold the sum of each consumable, and of each tool the most that's needed at once, and no more.
 6. I'm not sent on a climb that a better order would have saved. If the program can't be sure of that, the pack says so.
-7. I'm never told to enter a state and undo it, or to undo it and enter it again, if it could just have been left alone.
+7. I'm never told to change states and change them back if they could all have been left alone, however short the search.
 8. I'm never told to do any step on a level unless that level's needs are in force, both when the step begins and when it's done.
 9. I'm never told to pack or use a fraction of an item that has no unit.
 10. By my pack's times, I'm back at 0 m by the window's end, with every `must` task done and everything restored.

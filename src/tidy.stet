@@ -1,45 +1,11 @@
 // Improves a route that the search found, in ways that never add to its climb.
 import ./catalog { Level, Procedure, ProcedureId }
 import ./checklist { Line }
+import ./striking { has_need_of }
 
+// No line is put off past one that it involves, so doing that makes none needless.
 pub fn improved(procedures: [Procedure], lines: [Line]) -> List<Line> {
-  postpone_openings(procedures, drop_needless_rounds(procedures, lines))
-}
-
-// A round is all of a state's steps, starting at any one, so it leaves the state as it was. A
-// search that's cut short may undo a state only to enter it again, or enter one for nothing.
-fn drop_needless_rounds(procedures: [Procedure], take lines: List<Line>) -> List<Line> {
-  var at = 0
-  while at < lines.size {
-    if needless_round(procedures, lines, at) is some(round) {
-      for position in reverse round { _ = lines.remove(position) }
-      at = 0  // An earlier round may have served only this one.
-    } else {
-      at += 1
-    }
-  }
-
-  lines
-}
-
-// Returns the positions of the round that begins at `first`, if the state could be left alone.
-fn needless_round(procedures: [Procedure], lines: [Line], first: Size) -> List<Size>? {
-  id = lines[first].procedure
-  state = procedures[id]
-  if state.kind is :task { return none }
-  var round = List<Size>()
-  for at in first..lines.size {
-    line = lines[at]
-    if line.procedure == id {
-      round.push(at)
-      if round.size == state.steps.size { return round }
-    } else if has_need_of(procedures, line, id)
-        or state.holds.any(need => need.state == line.procedure) {
-      return none
-    }
-  }
-
-  none
+  postpone_openings(procedures, striking.without_needless_lines(procedures, lines))
 }
 
 // Consecutive lines of one procedure, on one level.
@@ -95,13 +61,4 @@ fn latest_place(procedures: [Procedure], runs: [Run], at: Size) -> Size {
 
 fn involves(procedures: [Procedure], run: Run, other: ProcedureId) -> Bool {
   run.procedure == other or run.lines.any(line => has_need_of(procedures, line, other))
-}
-
-// Whether the line needs the state to be entered, or to be undone.
-fn has_need_of(procedures: [Procedure], line: Line, state: ProcedureId) -> Bool {
-  procedure = procedures[line.procedure]
-  step = procedure.steps[line.step]
-  procedure.holds.any(need => need.state == state)
-    or step.needs.any(need => need.state == state)
-    or step.level.needs.any(need => need.state == state)
 }
