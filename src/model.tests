@@ -120,6 +120,25 @@ pub fn random_visit_with_interlocks(seed: Int, states: Size, tasks: Size) -> Sam
   sample
 }
 
+// Adds copies of a state, which are needed wherever it is. They can all be changed whenever it is,
+// so they don't alter whether the visit is possible, or its least climb.
+pub fn with_copies(take sample: Sample, state: ProcedureId, count: Size) -> Sample {
+  copies = List.filled_by(count, number => ProcedureId(sample.procedures.size + number))
+  sample.procedures.grow_by(count, sample.procedures[state])
+  for edit procedure in sample.procedures {
+    procedure.holds += needs_of_copies(procedure.holds, state, copies)
+    for edit step in procedure.steps { step.needs += needs_of_copies(step.needs, state, copies) }
+  }
+
+  sample
+}
+
+fn needs_of_copies(needs: [Need], state: ProcedureId, copies: [ProcedureId]) -> List<Need> {
+  needs
+    .filter(need => need.state == state)
+    .flat_map(need => { copies.map(id => Need { ..need, state: id }) })
+}
+
 // Half the steps are quick, so that the fewest steps often aren't the fewest minutes.
 pub fn with_times(seed: Int, take sample: Sample) -> Sample {
   var rng = random.new(seed + 2)

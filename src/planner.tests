@@ -231,6 +231,35 @@ test "giving up on a task isn't reported as its being impossible" {
   expect plan(procedures, [0], budget: 10) fails :too_tangled("A")
 }
 
+test "with forty of each state, a visit climbs the same, or is just as impossible" {
+  set_time_limit(120s)
+  for seed in 0..100 {
+    var sample = model.random_visit_with_interlocks(seed, states: 3, tasks: 1 + seed % 2)
+    least = model.least_cost(sample).map(((metres, _)) => metres)
+    for state in 0..3 { sample = model.with_copies(sample, state, 39) }
+    found = plan(sample.procedures, sample.tasks) catch :impossible(_) {
+      expect least is none
+      continue
+    }
+
+    expect least == found.climbed
+  }
+}
+
+test "a possible task is planned with forty of one state, each on a level of its own" {
+  set_time_limit(120s)
+  for seed in 0..100 {
+    small = model.random_visit_with_interlocks(seed, states: 3, tasks: 1)
+    if model.least_cost(small) is none { continue }
+    var sample = model.with_copies(small, seed % 3, 39)
+    for id in 0..sample.procedures.size {
+      for edit step in sample.procedures[id].steps { step.level.name += " for {id}" }
+    }
+
+    expect plan(sample.procedures, sample.tasks, usual_budget / 50) succeeds
+  }
+}
+
 test "twenty isolations are all made before the one climb" {
   tasks = List.filled_by(20, number => """
     task T{number}
