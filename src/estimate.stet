@@ -1,7 +1,7 @@
 // Estimates of what's left of a visit, which guide the search.
 import ./catalog { Metres, Need }
 import ./outlook
-import ./site { Action, Cost, JobId, LevelId, Site, Situation }
+import ./site { Action, Cost, Job, JobId, LevelId, Site, Situation }
 
 // A floor under the whole visit's cost. It must never be too high, since a route that meets it is
 // called the least possible.
@@ -17,9 +17,10 @@ pub fn least_total(visit: Site, now: Situation, so_far: Cost) -> Cost {
 
 type Work { minutes: Int = 0, steps: Int = 0 }
 
-fn Work.add(edit self, actions: [Action]) {
+fn Work.add(edit self, job: Job, first_step: Size) {
+  actions = job.actions[first_step..]
   @minutes += actions.sum(action => action.minutes)
-  @steps += actions.size
+  @steps += actions.size * (1 + job.twins.size)
 }
 
 // A state that's under way has to finish its round. One that's sure to be needed, and is undone or
@@ -28,13 +29,13 @@ fn least_state_work(visit: Site, now: Situation) -> Work {
   certain = outlook.certain_needs(visit, now)
   var total = Work {}
   for state in visit.task_count..visit.jobs.size {
-    actions = visit.jobs[state].actions
+    job = visit.jobs[state]
     progress = now.progress[state]
-    if progress > 0 { total.add(actions[progress..]) }
+    if progress > 0 { total.add(job, progress) }
 
     entered = Need { state, is_entered: true }
     if certain.has(entered) and (progress == 0 or progress > visit.progress_for(entered)) {
-      total.add(actions)
+      total.add(job, 0)
     }
   }
 

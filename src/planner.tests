@@ -309,6 +309,62 @@ test "with a window, metres win, then minutes and then steps, as when every orde
   expect quicker_orders > 0
 }
 
+test "five twins cost what one state of five times the minutes does, beside one that's nearly alike" {
+  set_time_limit(120s)
+  for seed in 0..4000 {
+    state = seed % 2
+    visit = model.random_visit_with_interlocks(seed, states: 2, tasks: 2)
+    var small =
+      model.with_times(seed, model.with_one_change(seed, model.with_copies(visit, state, 1)))
+    large = model.with_copies(small, state, 4)
+    for edit step in small.procedures[state].steps { step.takes = 5 * step.minutes() }
+    least = model.least_timed_cost(small).map(((metres, minutes, _)) => (metres, minutes))
+    found = plan(large.procedures, large.tasks, window: all_day) catch :impossible(_) {
+      expect least is none
+      continue
+    }
+
+    expect least == (found.climbed, timed_cost(found).1)
+  }
+}
+
+test "one state is entered twice to save entering five twins twice" {
+  site = described("""
+    task A
+      at Top
+      step a
+        needs one
+      step a
+        needs row
+    task B
+      at Top
+      step b
+        needs row
+      step b
+        needs one
+    state row
+      at Top
+      enter on
+      undo off
+    state one
+      at Top
+      needs not row
+      enter begin
+      enter finish
+      undo off
+    """)
+  sample = model.with_copies(model.Sample { procedures: site.procedures, tasks: [0, 1] }, 2, 4)
+  expect_same_as_model(sample)
+}
+
+test "states that can each only be undone while all are entered aren't planned as one" {
+  site = described(
+    "task A\n at Top\n step a\n  needs lit\nstate lit\n at Top\n enter on\n undo off\n  needs lit"
+  )
+  sample = model.with_copies(model.Sample { procedures: site.procedures, tasks: [0] }, 1, 4)
+  expect plan(sample.procedures, sample.tasks) fails :impossible("A")
+}
+
 test "with no window, times make no difference to the pack, however short the search" {
   set_time_limit(120s)
   for seed in 0..1000 {

@@ -113,5 +113,5 @@ fn Search.could_improve(self, cost: Cost) -> Bool {
 fn Search.lines_to(self, last: NodeId) -> List<Line> {
   var path: List<NodeId> = [last]
   while @nodes[path[path.size - 1]].parent is some(parent) { path.push(parent) }
-  path.reversed().flat_map(id => @nodes[id].leg.lines)
+  @visit.with_twins(path.reversed().flat_map(id => @nodes[id].leg.lines))
 }

@@ -1,6 +1,7 @@
 // One visit as a puzzle: the situations that the crew can be in, and the steps between them.
 import ./catalog { Height, Level, Metres, Need, Procedure, ProcedureId }
 import ./checklist { Line }
+import ./twins
 
 // A position in a Site's jobs. Within a Site, a Need names its state by this too.
 pub type JobId = Size
@@ -13,9 +14,10 @@ const boarding: LevelId = 0
 // is timed its minutes are 0, so that they can't affect the order.
 pub data Action { level: LevelId, needs: List<Need>, minutes: Int }
 
-// A task that's due, or a state that one may depend on.
+// A task that's due, or a state that one may depend on. A state's actions are its twins' too.
 pub data Job {
   procedure: ProcedureId,
+  twins: List<ProcedureId>,
   entered_at: Size?,  // A state's progress when it's entered. A task has none.
   actions: List<Action>,
   blockers: List<JobId>,  // The jobs that stop this one for as long as they're under way.
@@ -40,21 +42,31 @@ pub data Cost {
 pub Cost is Ordered
 
 pub fn Site.new(procedures: [Procedure], tasks: [ProcedureId], is_timed: Bool) -> Site {
-  ids = involved(procedures, tasks)
+  groups = twins.groups(procedures, involved(procedures, tasks))
+  ids = groups.map(group => group[0])
   var levels: List<Level> = [Level { name: "", height: catalog.boarding_height }]
   for id in ids {
     for step in procedures[id].steps { levels.push_unique(step.level) }
   }
 
-  jobs = ids.map(id => {
+  jobs = groups.map(group => {
+    id = group[0]
     procedure = procedures[id]
     Job {
       procedure: id,
+      twins: group[1..],
       entered_at: if procedure.kind is :state(entering_steps, _) { entering_steps } else { none },
-      actions: procedure.steps.map(step => Action {
-        level: levels.find(step.level) else panic("every step's level was listed"),
-        needs: renumbered(procedure.holds, ids) + renumbered(step.all_needs(), ids),
-        minutes: if is_timed { step.minutes() } else { 0 },
+      actions: List.filled_by(procedure.steps.size, at => {
+        step = procedure.steps[at]
+        Action {
+          level: levels.find(step.level) else panic("every step's level was listed"),
+          needs: renumbered(procedure.holds, ids) + renumbered(step.all_needs(), ids),
+          minutes: if is_timed {
+            group.sum(twin => procedures[twin].steps[at].minutes())
+          } else {
+            0
+          },
+        }
       }),
       blockers: blockers_of(procedures, ids, id),
       implied: renumbered(implied_by(procedures, id), ids),
@@ -75,11 +87,9 @@ fn involved(procedures: [Procedure], tasks: [ProcedureId]) -> List<ProcedureId> 
   ids
 }
 
+// Drops the needs of a job's twins, since its own state is always needed with them.
 fn renumbered(needs: [Need], ids: [ProcedureId]) -> List<Need> {
-  needs.map(need => Need {
-    ..need,
-    state: ids.find(need.state) else panic("a needed state is involved"),
-  })
+  needs.filter_map(need => ids.find(need.state).map(job => Need { ..need, state: job }))
 }
 
 fn implied_by(procedures: [Procedure], id: ProcedureId) -> List<Need> {
@@ -166,6 +176,19 @@ pub fn Site.advance(self, edit leg: Leg, job: JobId) {
   } else {
     leg.end.progress[job] = (step + 1) % actions.size
     leg.cost.state_minutes += actions[step].minutes
-    leg.cost.state_steps += 1
+    leg.cost.state_steps += 1 + @jobs[job].twins.size
   }
+}
+
+// A leg has no lines for twins. This has each repeat what its job did before the crew moves on.
+pub fn Site.with_twins(self, lines: [Line]) -> List<Line> {
+  job_ids = Map.of_pairs(List.filled_by(@jobs.size, job => (@jobs[job].procedure, job)))
+  runs = lines.chunks_by(line => {
+    (line.procedure, @jobs[job_ids[line.procedure]].actions[line.step].level)
+  })
+
+  runs.flat_map(run => {
+    job = @jobs[job_ids[run[0].procedure]]
+    (copy run) + job.twins.flat_map(twin => run.map(line => Line { ..line, procedure: twin }))
+  })
 }
