@@ -145,11 +145,15 @@ It's also checked, as the files are read, that only tools are kept, and that a s
 | The printed pack | It begins with the turbine's name, and has the plan's climb, with "the least that was found" unless the plan is marked as the least possible. It has each deferred task with its minutes, and every bag with a line for each of its items. It has all the checklist's steps, numbered and in order, and a line at the break's place among them. | What the lines for items and the break say, and how heights are written. The line of hours, the list of tasks, and the lines about travel, including the way out. The heading above a step and the details under it, including its start and its needs. That nothing is printed twice, and nothing extra |
 | The command | No pack is saved until planning is over, and none is saved if a visit couldn't be planned or fitted. A plan, a save or a print that fails is passed on as the run's failure. | That a failure then gives a message and the right exit code, and that no input is replaced |
 
-**How the rest is tested.** The least climb and the fewest minutes are compared with an exhaustive search, on thousands of small visits and on every pair of the example's tasks. So is the choice of tasks, on a thousand random windows, each with a break and without. Printed times are followed with a stopwatch. Random visits are written as files and read back. Their printed packs are read as a crew would read them, and compared with the checklist and with a separate count of what the crew needs.
+**How the rest is tested.** The least climb and the fewest minutes are compared with an exhaustive search, on thousands of small visits and on every pair of the example's tasks. So is the choice of tasks, on a thousand random windows, each with a break and without. Printed times are followed with a stopwatch. Striking out is checked by trying every subset of a checklist's steps. Random visits are written as files and read back. Their printed packs are read as a crew would read them, and compared with the checklist and with a separate count of what the crew needs.
 
-Each search has a fixed budget: it stops once it has tried 40 million moves divided by the number of steps in its tasks and their states. A pack says "the least possible" if every shorter climb was ruled out, as it is for the example's eleven tasks in under a tenth of a second. Otherwise it says "the least that was found", and takes some seconds. That happens from about thirty tasks like the example's, or from five to eight that often change levels and states. It can also happen with one that switches sixteen states on and off.
+Each search has a fixed budget: it stops once it has tried 40 million moves divided by the number of steps in its tasks and their states. A pack says "the least possible" if every shorter climb was ruled out, as it is for the example's eleven tasks in under a tenth of a second. Otherwise it says "the least that was found", and takes some seconds. That happens from about thirty tasks like the example's, or from five to eight that often change levels and states.
 
-Such a pack passes the same check, and climbs no more than the first and second halves of its task list would as two visits. But it can still have needless climbs, and listing the tasks in another order may give a better one. If the budget runs out on a single task before any way is found, the task is refused although it may be possible, and no pack is written. That has been seen with as few as twelve breakers that a task needs open, then closed, then open again.
+Such a pack passes the same check, and climbs no more than the first and second halves of its task list would as two visits. But it can still have needless climbs, and listing the tasks in another order may give a better one. It never has preparation or restoration that could be struck out, leaving the other steps safe in the same order.
+
+Five or more states that are alike count as one in a search, so a task with forty breakers on one to four levels is planned in full, at once. States are alike if their steps are on the same levels and have the same needs, and the visit only ever needs them together. Their words, times and tools may differ.
+
+If the budget runs out on a single task before any way is found, a second search with the same budget looks for any safe order, which may climb far more than it has to. **That's the limit:** if it runs out too, the task is refused with "it may be possible", and no pack is written. That has been seen with forty breakers that are opened twice, where each needs the one before it or each step needs one more of them. "Can't be done" is only said of a task that's impossible.
 
 With a window, each set of tasks that's tried has that same budget, and the best order found counts. So from those sizes on, a task may be deferred, or the musts refused, although a better order would have fitted, and "N min over" is that of the order found. "The least possible" speaks only of the climb, and a search can be sure of that before it's sure of the minutes. A pack's own times are right either way.
 

@@ -1,13 +1,23 @@
 // Narrows a search to the choices that matter. A step is taken without a choice only if some
 // cheapest route takes it next, and is left out only if no cheapest route does.
+import ./catalog { Metres }
 import ./outlook { Needs }
 import ./site { Cost, JobId, Leg, Site, Situation }
 
+// A search for `any_route` has far fewer choices, since it counts every order of the same steps as
+// equally cheap.
+pub type Aim = cheapest_route | any_route
+
 // Returns a leg for each step that's worth trying, carried on until there's another choice to make.
-pub fn next_legs(visit: Site, now: Situation, cost: Cost) -> List<Leg> {
+pub fn next_legs(visit: Site, now: Situation, cost: Cost, aim: Aim) -> List<Leg> {
+  jobs = match aim {
+    :cheapest_route => List.filled_by(visit.jobs.size, job => JobId(job))
+    :any_route => pressing_jobs(visit, now)
+  }
+
   ahead = Ahead(visit, now)
   var legs = List<Leg>()
-  for job in 0..visit.jobs.size {
+  for job in jobs {
     if is_pointless(visit, now, ahead, job) or not visit.can_advance(now, job) { continue }
     var leg = Leg { end: copy now, cost }
     work_on(visit, edit leg, job)
@@ -16,6 +26,36 @@ pub fn next_legs(visit: Site, now: Situation, cost: Cost) -> List<Leg> {
   }
 
   legs
+}
+
+// Returns an unfinished job and some others. For each that has to wait there's one that it waits
+// for, and for each that can go on there are all that depend on it. So the first step that a route
+// takes of any of them could be moved to its start. (This is known as a stubborn set.)
+fn pressing_jobs(visit: Site, now: Situation) -> List<JobId> {
+  var first = 0, next = 0
+  while not visit.is_unfinished(now, first) { first += 1 }
+  var jobs: List<JobId> = [first]
+  while next < jobs.size {
+    obstacles = visit.obstacles(now, jobs[next])
+    if obstacles.min_by(job => (not jobs.has(job), distance_to(visit, now, job))) is some(job) {
+      jobs.push_unique(job)
+    } else {
+      for id, job in visit.jobs {
+        if job.depends_on(jobs[next]) and phase(visit, now, id) is not :finished {
+          jobs.push_unique(id)
+        }
+      }
+    }
+
+    next += 1
+  }
+
+  jobs
+}
+
+fn distance_to(visit: Site, now: Situation, job: JobId) -> Metres {
+  level = visit.jobs[job].actions[now.progress[job]].level
+  visit.rise(now.level, level) + visit.rise(level, now.level)
 }
 
 type Ahead { certain: Needs, possible: Needs }

@@ -78,7 +78,8 @@ fn save_packs(folder: Path, packs: [Pack], inputs: [cli.File]) {
 fn explain(reason: Unplannable) -> Text {
   match reason {
     :impossible(task) => "'{task}' can't be done: no order of preparation and restoration meets all that it and its states need"
-    :too_tangled(task) => "no way to prepare for '{task}' was found in a long search: see whether its states' needs contradict each other"
+    :too_tangled(task) =>
+      "no way to prepare for '{task}' was found in a long search, though it may be possible"
   }
 }
 

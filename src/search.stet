@@ -5,7 +5,7 @@
 // route, and then improves on it until no waiting route could be cheaper.
 import sorted { SortedMap }
 import ./checklist { Line }
-import ./choices
+import ./choices { Aim }
 import ./estimate { Stage }
 import ./site { Cost, Leg, Site, Situation }
 
@@ -26,6 +26,7 @@ fn is_more_promising(one: Candidate, other: Candidate) -> Bool {
 
 type Search {
   visit: read Site,
+  aim: Aim,
   nodes: List<Node> = [],
   cheapest: Map<Situation, Cost> = Map(),
   waiting: SortedMap<Stage, Heap<Candidate>> = SortedMap.new(),
@@ -36,8 +37,20 @@ type Search {
 // The budget counts the steps that are looked at, and not time, so that the same files always give
 // the same checklist.
 pub fn cheapest_route(visit: Site, budget: Int) -> Outcome {
+  outcome = search_for(:cheapest_route, visit, budget)
+
+  // Several tasks can still be done in turn, but a single one would be refused, so it gets a
+  // second search with a budget of its own.
+  if outcome is :gave_up and visit.task_count == 1 {
+    search_for(:any_route, visit, budget)
+  } else {
+    outcome
+  }
+}
+
+fn search_for(aim: Aim, visit: Site, budget: Int) -> Outcome {
   most_legs = budget / visit.jobs.sum(job => job.actions.size)
-  var search = Search { visit }, last_stage: Stage? = none
+  var search = Search { visit, aim }, last_stage: Stage? = none
   search.offer(none, Leg { end: visit.arrival() })
   while search.legs_tried < most_legs {
     stage = search.stage_after(last_stage) else break
@@ -47,7 +60,7 @@ pub fn cheapest_route(visit: Site, budget: Int) -> Outcome {
 
   best = search.best else return if search.waiting.is_empty() { :impossible } else { :gave_up }
   climbed = best.least_total.climbed
-  could_climb_less = search.waiting.iter().any((_, queue) => {
+  could_climb_less = aim is :any_route or search.waiting.iter().any((_, queue) => {
     queue.peek() is some(candidate) and candidate.least_total.climbed < climbed
   })
 
@@ -68,7 +81,7 @@ fn Search.extend_best_of(edit self, stage: Stage) {
     return
   }
 
-  legs = choices.next_legs(@visit, @nodes[id].leg.end, @nodes[id].leg.cost)
+  legs = choices.next_legs(@visit, @nodes[id].leg.end, @nodes[id].leg.cost, @aim)
   for leg in take legs { @offer(id, leg) }
 }
 

@@ -24,6 +24,10 @@ pub data Job {
   implied: List<Need>,    // All that a task needs at any step, or that a state keeps in force.
 }
 
+pub fn Job.depends_on(self, other: JobId) -> Bool {
+  @blockers.has(other) or @actions.any(action => action.needs.any(need => need.state == other))
+}
+
 // The first `task_count` jobs are the tasks, and the rest are states.
 pub data Site { jobs: List<Job>, task_count: Size, heights: List<Height> }
 
@@ -151,6 +155,12 @@ pub fn Site.is_in_force(self, now: Situation, need: Need) -> Bool {
 pub fn Site.can_advance(self, now: Situation, job: JobId) -> Bool {
   action = @jobs[job].actions.get(now.progress[job]) else return false
   action.needs.all(need => @is_in_force(now, need)) and not @is_blocked(now, job)
+}
+
+// The jobs that each have to take a step before this one can take its next.
+pub fn Site.obstacles(self, now: Situation, job: JobId) -> List<JobId> {
+  unmet = @jobs[job].actions[now.progress[job]].needs.filter(need => not @is_in_force(now, need))
+  unmet.map(need => need.state) + @jobs[job].blockers.filter(blocker => @is_under_way(now, blocker))
 }
 
 pub fn Site.rise(self, from: LevelId, to: LevelId) -> Metres {
