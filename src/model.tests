@@ -307,7 +307,7 @@ fn only(procedures: [Procedure], tasks: [ProcedureId]) -> Sample {
 }
 
 // The crew ends where it began, so it descends as far as it climbs.
-fn lateness(procedures: [Procedure], tasks: [ProcedureId], window: Window) -> Int {
+pub fn lateness(procedures: [Procedure], tasks: [ProcedureId], window: Window) -> Int {
   (metres, minutes, _) =
     least_timed_cost(only(procedures, tasks)) else panic("they're all possible")
   seconds = (metres * (window.ascent + window.descent)).to_int(:up)
