@@ -18,10 +18,12 @@ None.
 12. If my visit has no window, then `takes`, the paces and `must` make no difference to my pack.
 13. If my visit has a `break` and I'm still on the turbine after its time, my checklist has exactly one break, of its full length, which begins by that time and interrupts no step or climb.
 14. If my visit has no `break`, my pack has none, and no time is allowed for one.
+15. If I'm told that work doesn't fit, without "by the best order found", then its best order really overruns, by just any minutes given.
 
 ## Other rules
 - The order with the fewest metres upward wins, from 0 m and back, then the one with the fewest minutes if the visit has a window, and then the one with the fewest preparation and restoration steps. The fewest metres win even where more climbing would save time, and with it a task. Tools break no ties.
 - Tasks fit if the best order that's found for them leaves by the window's end. They're always planned in the visit's order, whichever was taken first, so a window that's longer by a deferred task's minutes fits a visit of just that task and the checklist's.
+- An overrun is sure or not by the search of just the tasks that it's about. So the musts' overrun can be sure although the search of all the visit's tasks was cut short.
 - A break counts against the window, so it can defer a task or refuse a visit, and is never shortened or dropped to make one fit. Each set of tasks that's tried has the break just if it would keep the crew past the break's time, so "N min over" may include a break that the checklist doesn't have.
 - A break may fall on any level, and partway through a task or through entering or undoing a state. Nothing is restored for it.
 - Each printed time is the exact one rounded up, and so is "N min over". A step's start, its minutes and the travel after it may therefore add up to under a minute more than the next printed time.

@@ -155,6 +155,10 @@ Five or more states that are alike count as one in a search, so a task with fort
 
 If the budget runs out on a single task before any way is found, a second search with the same budget looks for any safe order, which may climb far more than it has to. **That's the limit:** if it runs out too, the task is refused with "it may be possible", and no pack is written. That has been seen with forty breakers that are opened twice, where each needs the one before it or each step needs one more of them. "Can't be done" is only said of a task that's impossible.
 
-With a window, each set of tasks that's tried has that same budget, and the best order found counts. So from those sizes on, a task may be deferred, or the musts refused, although a better order would have fitted, and "N min over" is that of the order found. "The least possible" speaks only of the climb, and a search can be sure of that before it's sure of the minutes. A pack's own times are right either way.
+With a window, each set of tasks that's tried has that same budget, and the best order found counts. So from those sizes on, a task may be deferred, or the musts refused, although a better order would have fitted. Wherever an order with fewer metres, or as many metres and fewer minutes, hasn't been ruled out, the deferral or the refusal says so:
+
+    - T1 (23 min over, by the best order found)
+
+"No task fits in the window" has that ending if any task's overrun is unsure. Without it, the tasks' best order really overruns, by just any minutes given. "The least possible" speaks only of the climb, and a search can be sure of that before it's sure of the minutes. A pack's own times are right either way.
 
 Choosing takes at least one search for each listed task. HT-11 takes under a tenth of a second. Ten copies of its tasks take about 10 s in the same window, and nearly 3 minutes in a window of 24 hours, where 36 of the 110 fit and the later searches are all cut short.

@@ -3,12 +3,21 @@ import ./catalog { Procedure, ProcedureId, Visit }
 import ./planner { Plan }
 import ./timing
 
-// `minutes_over` is how late the crew would leave if it did this task as well as those planned.
-pub data Deferred { task: ProcedureId, minutes_over: Int }
+// It isn't sure unless every better order of the same tasks has been ruled out.
+pub data Lateness { minutes: Int, is_sure: Bool }
+
+pub fn Lateness.text(self) -> Text { "{@minutes} min over{caveat(@is_sure)}" }
+
+pub fn caveat(is_sure: Bool) -> Str {
+  if is_sure { "" } else { ", by the best order found" }
+}
+
+// `lateness` is how late the crew would leave if it did this task as well as those planned.
+pub data Deferred { task: ProcedureId, lateness: Lateness }
 
 pub data Fitted { plan: Plan, deferred: List<Deferred> = [] }
 
-pub type Overrun = musts_too_long(minutes_over: Int) | no_task_fits
+pub type Overrun = musts_too_long(Lateness) | no_task_fits(is_sure: Bool)
 
 pub fn fit(procedures: [Procedure], visit: Visit, budget: Int = planner.usual_budget) -> Fitted {
   from procedures
@@ -39,7 +48,7 @@ pub fn fit(procedures: [Procedure], visit: Visit, budget: Int = planner.usual_bu
         procedures,
         visit,
         with_task(visit, result.plan.checklist.tasks, late.task),
-        late.minutes_over,
+        late.lateness,
       )
     }
   }
@@ -47,39 +56,39 @@ pub fn fit(procedures: [Procedure], visit: Visit, budget: Int = planner.usual_bu
   claim if succeeds and visit.window is none { result.deferred.is_empty() }
 
   whole = planner.plan(procedures, visit.tasks, budget, visit.window)
-  if minutes_over(whole) is none { return Fitted { plan: whole } }
+  if lateness_of(whole) is none { return Fitted { plan: whole } }
 
   var best: Plan? = none
   if not visit.musts.is_empty() {
     musts = plan_only(procedures, visit, visit.musts, budget)
-    if minutes_over(musts) is some(minutes) { fail Overrun.musts_too_long(minutes) }
+    if lateness_of(musts) is some(lateness) { fail Overrun.musts_too_long(lateness) }
     best = musts
   }
 
   // `overruns` has the tasks that don't fit with those now taken, so the next pass can skip them.
-  var taken = copy visit.musts, overruns = Map<ProcedureId, Int>()
+  var taken = copy visit.musts, overruns = Map<ProcedureId, Lateness>()
   while not visit.tasks.all(task => taken.has(task) or overruns.has(task)) {
     invariant every required in visit.musts { taken.has(required) }
-    invariant every late, minutes in overruns {
-      can_overrun_by(procedures, visit, with_task(visit, taken, late), minutes)
+    invariant every late, lateness in overruns {
+      can_overrun_by(procedures, visit, with_task(visit, taken, late), lateness)
     }
 
     invariant if best is some(plan) { is_plan_of(plan, procedures, visit, taken) and fits(plan) }
 
     for task in visit.tasks {
       invariant every required in visit.musts { taken.has(required) }
-      invariant every late, minutes in overruns {
-        can_overrun_by(procedures, visit, with_task(visit, taken, late), minutes)
+      invariant every late, lateness in overruns {
+        can_overrun_by(procedures, visit, with_task(visit, taken, late), lateness)
       }
 
       invariant if best is some(plan) { is_plan_of(plan, procedures, visit, taken) and fits(plan) }
 
       if taken.has(task) or overruns.has(task) { continue }
       trial = plan_only(procedures, visit, (copy taken) + [task], budget)
-      if minutes_over(trial) is some(minutes) {
+      if lateness_of(trial) is some(lateness) {
         prove trial.checklist.tasks == with_task(visit, taken, task)
-        prove can_overrun_by(procedures, visit, with_task(visit, taken, task), minutes)
-        overruns[task] = minutes
+        prove can_overrun_by(procedures, visit, with_task(visit, taken, task), lateness)
+        overruns[task] = lateness
       } else {
         taken.push(task)
         best = trial
@@ -97,8 +106,8 @@ pub fn fit(procedures: [Procedure], visit: Visit, budget: Int = planner.usual_bu
 
   left = visit.tasks.filter(task => not taken.has(task))
   Fitted {
-    plan: best else fail Overrun.no_task_fits,
-    deferred: left.map(task => Deferred { task, minutes_over: overruns[task] }),
+    plan: best else fail Overrun.no_task_fits(left.all(task => overruns[task].is_sure)),
+    deferred: left.map(task => Deferred { task, lateness: overruns[task] }),
   }
 }
 
@@ -111,9 +120,9 @@ fn plan_only(procedures: [Procedure], visit: Visit, chosen: [ProcedureId], budge
 }
 
 // Returns none if the plan fits, as it always does with no window.
-fn minutes_over(plan: Plan) -> Int? {
+fn lateness_of(plan: Plan) -> Lateness? {
   minutes = (try plan.times).minutes_over()
-  if minutes > 0 { minutes } else { none }
+  if minutes > 0 { Lateness { minutes, is_sure: plan.is_best_order } } else { none }
 }
 
 spec fn is_plan_of(
@@ -140,13 +149,13 @@ spec fn can_overrun_by(
   procedures: [Procedure],
   visit: Visit,
   tasks: [ProcedureId],
-  minutes: Int,
+  lateness: Lateness,
 ) -> Bool {
-  minutes > 0 and any plan: Plan {
+  lateness.minutes > 0 and any plan: Plan {
     plan.checklist.procedures == procedures
       and plan.checklist.tasks == tasks
       and plan.times is some(times)
       and visit.window == times.window
-      and times.leaves == times.window.closes + minutes
+      and times.leaves == times.window.closes + lateness.minutes
   }
 }

@@ -14,14 +14,17 @@ fn chosen(site: Str, minutes: Int, musts: [ProcedureId] = [], meal: Meal? = none
 fn choice_for(procedures: [Procedure], visit: Visit) -> Choice {
   fitted = fit(procedures, visit) catch failure {
     return match failure {
-      Overrun(:musts_too_long(minutes)) => :musts_over(minutes)
-      Overrun(:no_task_fits) => :nothing_fits
+      Overrun(:musts_too_long(lateness)) => :musts_over(lateness.minutes)
+      Overrun(:no_task_fits(_)) => :nothing_fits
       planner.Unplannable(:impossible(_)) => :impossible
       planner.Unplannable(:too_tangled(_)) => panic("a small visit is searched in full")
     }
   }
 
-  :done(fitted.plan.checklist.tasks, fitted.deferred.map(late => (late.task, late.minutes_over)))
+  :done(
+    fitted.plan.checklist.tasks,
+    fitted.deferred.map(late => (late.task, late.lateness.minutes)),
+  )
 }
 
 // Survey alone climbs just once if it enters `slow` twice, to undo `rigged` while it's on the
@@ -143,7 +146,7 @@ test "however short the search, a deferred task fits with just that many more mi
     window = visit.window else panic("the visit has a window")
     for late in fitted.deferred {
       tasks = visit.tasks.filter(task => task == late.task or list.tasks.has(task))
-      longer = Window { ..window, closes: window.closes + late.minutes_over }
+      longer = Window { ..window, closes: window.closes + late.lateness.minutes }
       again = fit(procedures, Visit { ..visit, tasks, window: longer }, budget: 1000)
       expect again.deferred.is_empty() and again.plan.times?.leaves == longer.closes
     }

@@ -85,8 +85,8 @@ fn explain(reason: Unplannable) -> Text {
 
 fn explain_overrun(overrun: Overrun) -> Text {
   match overrun {
-    :musts_too_long(minutes) => "the 'must' tasks don't fit in the window: {minutes} min over"
-    :no_task_fits => "no task fits in the window"
+    :musts_too_long(lateness) => "the 'must' tasks don't fit in the window: {lateness.text()}"
+    :no_task_fits(is_sure) => "no task fits in the window{fitting.caveat(is_sure)}"
   }
 }
 

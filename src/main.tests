@@ -1799,3 +1799,37 @@ test "however short the search, an overrun is the best order's unless it says ot
 
   expect sure > 0 and unsure > 0
 }
+
+test "that no task fits is unsure if just one task's overrun is" {
+  site = reader.read_catalog(
+    outline.parse(
+      "site",
+      """
+        {library}
+        task Look
+          at Platform
+          step Look around
+            takes 5 min
+        task Service
+          at Roof
+          step Work
+            takes 5 min
+          step Test run
+            at Platform
+            needs turbine running
+            takes 5 min
+          step Retighten
+            takes 5 min
+        visit Sure
+          window 08:00-08:01
+          task Look
+        visit Unsure
+          window 08:00-08:01
+          task Service
+          task Look
+        """,
+    )
+  )
+  expect site.visits.map(visit => overruns_told(site.procedures, visit, budget: 1000)[0].0)
+    == ["no task fits in the window", "no task fits in the window, by the best order found"]
+}

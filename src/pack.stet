@@ -21,7 +21,9 @@ pub fn text(turbine: Str, plan: Plan, deferred: [Deferred] = []) -> Text {
   hours = if plan.times is some(times) { hours_text(times) } else { "" }
   heading = "WORK PACK: {turbine}\n{size}, with {climb_text(plan)}\n{hours}{tasks}"
   bags = bags_text(packing.lifting_bags(list))
-  front = "{heading}{deferred_text(list.procedures, deferred)}\nLIFTING BAGS\n{bags}"
+  left_out = deferred_text(list.procedures, deferred)
+  front = "{heading}{left_out}\nLIFTING BAGS\n{bags}"
+  prove front.contains(left_out)
   proof contains_its_ending(front, bags)
   "{front}\nCHECKLIST\n{checklist_text(list, plan.times)}"
 }
@@ -46,13 +48,14 @@ fn hours_text(times: Timetable) -> Text {
 
 fn deferred_text(procedures: [Procedure], deferred: [Deferred]) -> Text {
   claim every late in deferred {
-    result.contains("  - {procedures[late.task].name} ({late.minutes_over} min over)\n")
+    doubt = if late.lateness.is_sure { "" } else { ", by the best order found" }
+    result.contains("  - {procedures[late.task].name} ({late.lateness.minutes} min over{doubt})\n")
   }
 
   if deferred.is_empty() { return "" }
   var out = "\nDEFERRED\n"
   for late in deferred {
-    out.add("  - {procedures[late.task].name} ({late.minutes_over} min over)\n")
+    out.add("  - {procedures[late.task].name} ({late.lateness.text()})\n")
   }
 
   out

@@ -301,7 +301,7 @@ test "a pack ends in its window, and each task is wholly on it or is only named 
       task = sample.procedures[id]
       if fitted.deferred.first_where(late => late.task == id) is some(late) {
         expect printed.count(task.name) == 1 and not visit.musts.has(id)
-        deferred.add("  - {task.name} ({late.minutes_over} min over)\n")
+        deferred.add("  - {task.name} ({late.lateness.minutes} min over)\n")
         deferred_tasks += 1
       } else {
         expect task.steps.all(step => printed.count("[ ] {step.text}\n") == 1)

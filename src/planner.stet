@@ -13,6 +13,7 @@ pub type Plan {
   pub readonly checklist: Checklist,
   pub readonly climbed: Metres,
   pub readonly is_least_climb: Bool,
+  pub readonly is_best_order: Bool,  // It's sure of the minutes at that climb too.
   pub readonly times: Timetable?,
 }
   claim @climbed.units == whole_climb(@checklist.procedures, @checklist.lines)
@@ -53,6 +54,7 @@ pub fn plan(
     checklist: checked,
     climbed: metres_climbed(procedures, route.lines),
     is_least_climb: route.is_least_climb,
+    is_best_order: route.is_best_order,
     times,
   }
 }
@@ -83,7 +85,7 @@ fn halves_in_turn(
 ) -> Route {
   first = find_route(procedures, tasks[..tasks.size / 2], budget, is_timed)
   second = find_route(procedures, tasks[tasks.size / 2..], budget, is_timed)
-  Route { lines: tidy.improved(procedures, first.lines + second.lines), is_least_climb: false }
+  Route { lines: tidy.improved(procedures, first.lines + second.lines) }
 }
 
 fn effort(procedures: [Procedure], route: Route, is_timed: Bool) -> (Metres, Int, Int) {

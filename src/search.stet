@@ -9,7 +9,8 @@ import ./choices { Aim }
 import ./estimate { Stage }
 import ./site { Cost, Leg, Site, Situation }
 
-pub data Route { lines: List<Line>, is_least_climb: Bool }
+// With `is_best_order`, it's been ruled out that another climbs less, or the same in fewer minutes.
+pub data Route { lines: List<Line>, is_least_climb: Bool = false, is_best_order: Bool = false }
 
 pub type Outcome = found(Route) | impossible | gave_up
 
@@ -59,12 +60,18 @@ fn search_for(aim: Aim, visit: Site, budget: Int) -> Outcome {
   }
 
   best = search.best else return if search.waiting.is_empty() { :impossible } else { :gave_up }
-  climbed = best.least_total.climbed
-  could_climb_less = aim is :any_route or search.waiting.iter().any((_, queue) => {
-    queue.peek() is some(candidate) and candidate.least_total.climbed < climbed
-  })
+  lines = search.lines_to(best.node)
+  if aim is :any_route { return :found(Route { lines }) }
 
-  :found(Route { lines: search.lines_to(best.node), is_least_climb: not could_climb_less })
+  // No route costs less than this.
+  var floor = best.least_total
+  for entry in search.waiting.iter() {
+    if entry.value.peek() is some(candidate) { floor = min(floor, candidate.least_total) }
+  }
+
+  is_least_climb = floor.climbed == best.least_total.climbed
+  is_best_order = is_least_climb and floor.state_minutes == best.least_total.state_minutes
+  :found(Route { lines, is_least_climb, is_best_order })
 }
 
 fn Search.stage_after(self, last_stage: Stage?) -> Stage? {
