@@ -1833,3 +1833,14 @@ test "that no task fits is unsure if just one task's overrun is" {
   expect site.visits.map(visit => overruns_told(site.procedures, visit, budget: 1000)[0].0)
     == ["no task fits in the window", "no task fits in the window, by the best order found"]
 }
+
+test "a remark on a visit's line doesn't give its turbine a second pack" with scenarios {
+  task = "\n  task Sample the gear oil\n"
+  with_visits("visit HT-03{task}\nvisit HT-03 # urgent{task}", () => {
+    expect run_command("library visits --out packs") == refused(
+      1,
+      "visits:4: a comment needs its own line: in a turbine's name, '#' has to be followed by a digit",
+    )
+    expect read_file("packs/HT-03.txt") is none
+  })
+}
