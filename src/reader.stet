@@ -61,6 +61,11 @@ pub fn read_catalog(entries: [Entry]) -> Catalog {
       and every at, entry in due { is_visit_of(result.visits[at], entry) }
   }
 
+  // No remark is ever taken for part of a turbine's name.
+  claim if succeeds {
+    every visit in result.visits { has_only_number_signs(visit.turbine) }
+  }
+
   var reader = Reader {}, levels = List<Entry>(), procedures = List<Entry>(), visits = List<Entry>()
   for at, entry in entries {
     invariant identical(
@@ -488,6 +493,12 @@ spec fn are_on(steps: [Step], levels: [Level]) -> Bool {
 
 spec fn lines_under(entry: Entry, keyword: Str) -> [Entry] {
   entry.children.filter(line => line.keyword == keyword)
+}
+
+spec fn has_only_number_signs(name: Str) -> Bool {
+  every at in 0..name.size {
+    if name[at] == '#' { at + 1 < name.size and '0' <= name[at + 1] <= '9' }
+  }
 }
 
 spec fn is_visit_of(visit: Visit, entry: Entry) -> Bool {
