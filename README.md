@@ -49,6 +49,8 @@ The files are UTF-8 text, and are read as one, in any order. A line belongs to t
     visit HT-03
       task Grease the main bearing
 
+A comment needs its own line. In a turbine's name, every `#` has to be followed directly by a digit, 0 to 9, so `visit WTG #3` is accepted and `visit HT-03 # urgent` is refused. Within any other line, a `#` is part of the text.
+
 A task has `step` lines, and a state has `enter` and `undo` lines, which are steps too. There may be several of each, and they keep their order.
 
 | Line | Under a step | Under a task or a state |
@@ -135,7 +137,7 @@ It's also checked, as the files are read, that only tools are kept, and that a s
 
 | Part | Proved | Only tested |
 |-|-|-|
-| Reading | Every task and state has its `step`, `enter` and `undo` lines in their order, each on a declared level. Tasks, states, steps and levels have as many needs as they have `needs` lines. Every visit has its turbine's name, and as many tasks and musts as it lists. It has a window or a break exactly when it has that line. No visit has two breaks, or a break with no window. | Splitting a file into nested lines. Which level, state or task a line names, whether a need is for its state entered or undone, and which tasks are the musts. All heights, times, paces, tools and consumables. Refusing a misplaced line, a missing time or pace, or a state's step on a level that names it |
+| Reading | Every task and state has its `step`, `enter` and `undo` lines in their order, each on a declared level. Tasks, states, steps and levels have as many needs as they have `needs` lines. Every visit has its turbine's name, in which a digit follows every `#`, and as many tasks and musts as it lists. It has a window or a break exactly when it has that line. No visit has two breaks, or a break with no window. | Splitting a file into nested lines. Which level, state or task a line names, whether a need is for its state entered or undone, and which tasks are the musts. All heights, times, paces, tools and consumables. Refusing a misplaced line, a missing time or pace, or a state's step on a level that names it |
 | Opposite tasks | Two tasks count as opposite exactly when one relies on a state being entered and the other on its being undone, directly, through its steps' levels or through what entered states need throughout. | That other tasks do interleave where it saves a climb |
 | The plan | Its checklist is for the descriptions and the tasks that it was given. Its climb is that checklist's, from 0 m and back. | That the climb is the least possible when it's called so, that no preparation could be struck out, that merging tasks adds no climbing, and that a task which is called impossible is |
 | The times | Each step's start and the leaving time are the exact sum of the steps, travel and any break before them, at the window's paces, rounded up to the minute. | That the order has the fewest minutes for its climb, and that times don't affect a visit with no window |

@@ -74,6 +74,7 @@ pub fn read_catalog(entries: [Entry]) -> Catalog {
     )
     invariant identical(visits, entries[..at].filter(past => past.keyword == "visit"))
     invariant identical(levels, entries[..at].filter(past => past.keyword == "level"))
+    invariant every visit in visits { has_only_number_signs(visit.text) }
 
     match entry.keyword {
       "level" => {
@@ -93,6 +94,7 @@ pub fn read_catalog(entries: [Entry]) -> Catalog {
         procedures.push(entry)
       }
       "visit" => {
+        refuse_remark(entry)
         reader.turbines.declare(entry, entry.text, ())
         visits.push(entry)
       }
@@ -328,6 +330,19 @@ fn read_quantity(line: Entry, item: Item, measure: Str) -> StatedQuantity {
 }
 
 fn parse_quantity(number: Str) -> StatedQuantity? { StatedQuantity.of(try Quantity.read(number)) }
+
+// `WTG #3` is a name, but `HT-03 # urgent` would give HT-03 a second pack.
+fn refuse_remark(visit: Entry) {
+  claim succeeds == has_only_number_signs(visit.text)
+
+  for at, byte in visit.text.bytes {
+    if byte == '#' and visit.text.get(at + 1) is not some('0'..='9') {
+      fail visit.mistake(
+        "a comment needs its own line: in a turbine's name, '#' has to be followed by a digit"
+      )
+    }
+  }
+}
 
 fn Reader.read_visit(self, entry: Entry, procedures: [Entry]) -> Visit {
   claim if succeeds { is_visit_of(result, entry) }

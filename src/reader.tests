@@ -198,6 +198,19 @@ test "a turbine's name has neither kind of slash" {
   expect mistake_in(each("visit a/b", `visit a\b`)).starts_with("f:1: a turbine's name can't")
 }
 
+test "every '#' in a turbine's name is followed directly by a digit" {
+  name =
+    each("#", "a#", "a #b", "a # 3", "a ##3", "a #3 # b/c", "a #\u{663}", "a #\u{ad}3", "a #-3")
+  expect mistake_in("visit {name}\nvisit {name}").starts_with("f:1: a comment needs its own line")
+}
+
+test "a turbine may be numbered with '#', and other lines may have any" {
+  name = each("WTG #3", "#0", "Row#9 #12b")
+  found = described("task t # u\n at Top\n step s # t\nvisit {name}\n task t # u")
+  expect found.visits[0].turbine == name
+  expect found.procedures[0].name == "t # u" and found.procedures[0].steps[0].text == "s # t"
+}
+
 test "nothing may be left out" {
   expect mistake_in("task t") == "f:1: 't' has no 'step' line"
   expect mistake_in("visit a") == "f:1: 'a' has no 'task' line"
