@@ -1844,3 +1844,77 @@ test "a remark on a visit's line doesn't give its turbine a second pack" with sc
     expect read_file("packs/HT-03.txt") is none
   })
 }
+
+test "a state's opposite may be its name with 'not', or without" with scenarios {
+  site = """
+    level Base: 4 m
+    level Nacelle: 96 m
+
+    state not running
+      opposite running
+      at Base
+      enter Stop the turbine
+      undo Restart the turbine
+
+    state locked
+      opposite not locked
+      at Nacelle
+      needs not running
+      enter Insert the lock pin
+      undo Withdraw the lock pin
+
+    task Check the bearing
+      at Nacelle
+      step Clean the seals
+        needs locked
+      step Listen while the rotor idles
+        needs not locked
+        needs not running
+      step Read its temperature under load
+        at Base
+        needs running
+
+    visit WTG #3
+      task Check the bearing
+    """
+  stdout = """
+    WORK PACK: WTG #3
+    7 steps, with 96 m of climbing (the least possible)
+      - Check the bearing
+
+    LIFTING BAGS
+
+    Nothing to pack
+
+    CHECKLIST
+
+    Climb 4 m to Base (4 m)
+      Prepare: not running
+        1. [ ] Stop the turbine
+
+    Climb 92 m to Nacelle (96 m)
+      Prepare: locked
+        2. [ ] Insert the lock pin
+               Needs: not running
+      Task: Check the bearing
+        3. [ ] Clean the seals
+               Needs: locked
+      Restore: not locked
+        4. [ ] Withdraw the lock pin
+               Needs: not running
+      Task: Check the bearing
+        5. [ ] Listen while the rotor idles
+               Needs: not locked, not running
+
+    Descend 92 m to Base (4 m)
+      Restore: running
+        6. [ ] Restart the turbine
+      Task: Check the bearing
+        7. [ ] Read its temperature under load
+               Needs: running
+
+    Descend 4 m to the boarding level (0 m) and leave
+
+    """
+  expect_result(site, CommandResult { stdout })
+}
