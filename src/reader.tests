@@ -110,6 +110,34 @@ test "names have to be declared, and only once" {
   expect mistake_in("task t\n at Hub\n step s\n  at Top") == "f:2: there's no level named 'Hub'"
 }
 
+test "states are refused just if a name could mean two things, and otherwise each name works" {
+  names: List<Text> = ["a", "not a", "NOT not A", "b", "not b"]
+  var site = "", meanings = List<(Text, Need)>()
+  for state in 0..2 {
+    name = each(names)
+    site.add("state {name}\n at Top\n enter e\n undo u\n")
+    var sides: List<(Text, Bool)> = [(name, true)]
+    if each(false, true) {
+      opposite = each(names)
+      site.add(" opposite {opposite}\n")
+      sides.push((opposite, false))
+    }
+
+    for (words, is_entered) in sides {
+      meanings.push((words.lower_ascii(), Need { state, is_entered }))
+      meanings.push(("not {words.lower_ascii()}", Need { state, is_entered: not is_entered }))
+    }
+  }
+
+  if meanings.any(one => meanings.any(other => one.0 == other.0 and one.1 != other.1)) {
+    expect mistake_in(site).contains(": there's already a state named ")
+  } else {
+    needs = meanings.map(((words, _)) => "\n needs {words}").join("")
+    expect described("{site}task t\n at Top\n step s{needs}").procedures[2].holds
+      == meanings.map(((_, need)) => need)
+  }
+}
+
 test "a no-break space doesn't let a state be declared twice" {
   expect mistake_in("state rotor locked\nstate rotor\u{a0}locked")
     .starts_with("f:2: there's already a state")
