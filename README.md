@@ -60,7 +60,7 @@ A task has `step` lines, and a state has `enter` and `undo` lines, which are ste
 | `uses ITEM: N` | A tool in hand, or a consumable that's used up | A tool in hand at each of its steps |
 | `keeps TOOL: N` | | A tool that's tied up from its first step to its last, on top of any in hand |
 
-A state's last step is its last `undo`. To need a state to be undone, write `needs not STATE`, or use its `opposite` name. A tool, or a consumable with no unit, takes a whole number, and `: N` may be left out for one.
+A state's last step is its last `undo`. To need a state to be undone, write `needs not STATE`, or use its `opposite` name. That may be the natural one, as `not locked` is for `locked`, and `running` for `not running`. A name that could mean two states, or one state both ways round, is refused. A tool, or a consumable with no unit, takes a whole number, and `: N` may be left out for one.
 
 A level may have any number of `needs` lines, and nothing else:
 

@@ -163,8 +163,13 @@ fn Reader.declare_state(edit self, entry: Entry, state: ProcedureId) {
 }
 
 fn Reader.declare_need(edit self, entry: Entry, need: Need) {
-  @needs.declare(entry, entry.text, need)
-  @needs.declare(entry, "not {entry.text}", need.opposite())
+  @name_need(entry, entry.text, need)
+  @name_need(entry, "not {entry.text}", need.opposite())
+}
+
+// `opposite not locked` under `state locked` only repeats what that name already means.
+fn Reader.name_need(edit self, entry: Entry, name: Str, need: Need) {
+  if @needs.by_key.get(key_of(name)) != need { @needs.declare(entry, name, need) }
 }
 
 fn Reader.read_procedures(self, entries: [Entry]) -> List<Procedure> {
