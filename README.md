@@ -142,9 +142,9 @@ It's also checked, as the files are read, that only tools are kept, and that a s
 | The plan | Its checklist is for the descriptions and the tasks that it was given. Its climb is that checklist's, from 0 m and back. | That the climb is the least possible when it's called so, that no preparation could be struck out, that merging tasks adds no climbing, and that a task which is called impossible is |
 | The times | Each step's start and the leaving time are the exact sum of the steps, travel and any break before them, at the window's paces, rounded up to the minute. | That the order has the fewest minutes for its climb, and that times don't affect a visit with no window |
 | The break | The plan has one exactly when the visit does and the crew would otherwise leave after its time. It has its full length, and comes straight after the last step that ends by that time, or else on boarding. So it begins in time, and interrupts no step or climb. | That it has no say in the order of steps, and that a visit with no `break` has the same pack as before there were breaks |
-| The choice | By the exact time, with any break, the crew is back at 0 m by the window's end. Every `must` is on the checklist. Each listed task is either on it or deferred, both in the visit's order, and none is deferred without a window. For each deferred task, some safe order of it and the checklist's tasks is late by just the minutes given. | That this order is their best, and so that the task really doesn't fit. That more urgent tasks are taken first, that nothing is prepared for a deferred task, and when a visit is refused |
+| The choice | By the exact time, with any break, the crew is back at 0 m by the window's end. Every `must` is on the checklist. Each listed task is either on it or deferred, both in the visit's order, and none is deferred without a window. For each deferred task, some safe order of it and the checklist's tasks is late by just the minutes given. | That this order is their best unless it's called "the best order found", and likewise for a refusal. That more urgent tasks are taken first, that nothing is prepared for a deferred task, and when a visit is refused |
 | The bags | They have each item that the checklist needs once, and nothing else. It's in the bag for the only level where it's needed, or else with the crew. No bag is empty, and no two go to the same place. A consumable's quantity is its sum over the steps. A tool's is enough at every step, and is all needed at some step. | The order of the bags, and of what's in them |
-| The printed pack | It begins with the turbine's name, and has the plan's climb, with "the least that was found" unless the plan is marked as the least possible. It has each deferred task with its minutes, and every bag with a line for each of its items. It has all the checklist's steps, numbered and in order, and a line at the break's place among them. | What the lines for items and the break say, and how heights are written. The line of hours, the list of tasks, and the lines about travel, including the way out. The heading above a step and the details under it, including its start and its needs. That nothing is printed twice, and nothing extra |
+| The printed pack | It begins with the turbine's name, and has the plan's climb, with "the least that was found" unless the plan is marked as the least possible. It has each deferred task with its minutes, and "by the best order found" unless they're marked as sure. It has every bag with a line for each of its items. It has all the checklist's steps, numbered and in order, and a line at the break's place among them. | What the lines for items and the break say, and how heights are written. The line of hours, the list of tasks, and the lines about travel, including the way out. The heading above a step and the details under it, including its start and its needs. That nothing is printed twice, and nothing extra |
 | The command | No pack is saved until planning is over, and none is saved if a visit couldn't be planned or fitted. A plan, a save or a print that fails is passed on as the run's failure. | That a failure then gives a message and the right exit code, and that no input is replaced |
 
 **How the rest is tested.** The least climb and the fewest minutes are compared with an exhaustive search, on thousands of small visits and on every pair of the example's tasks. So is the choice of tasks, on a thousand random windows, each with a break and without. Printed times are followed with a stopwatch. Striking out is checked by trying every subset of a checklist's steps. Random visits are written as files and read back. Their printed packs are read as a crew would read them, and compared with the checklist and with a separate count of what the crew needs.
@@ -163,4 +163,4 @@ With a window, each set of tasks that's tried has that same budget, and the best
 
 "No task fits in the window" has that ending if any task's overrun is unsure. Without it, the tasks' best order really overruns, by just any minutes given. "The least possible" speaks only of the climb, and a search can be sure of that before it's sure of the minutes. A pack's own times are right either way.
 
-Choosing takes at least one search for each listed task. HT-11 takes under a tenth of a second. Ten copies of its tasks take about 10 s in the same window, and nearly 3 minutes in a window of 24 hours, where 36 of the 110 fit and the later searches are all cut short.
+Choosing takes at least one search for each listed task. HT-11 takes under a tenth of a second. Ten copies of its tasks take about 10 s in the same window, and nearly 3 minutes in a window of 24 hours, where 36 of the 110 fit and the later searches are all cut short. A task with forty breakers among HT-11's tasks takes under 10 s in a window. If forty other tasks each need a different one of its breakers, none are alike, and that takes about 5 s with no window but up to 3 minutes with one.
