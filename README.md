@@ -153,7 +153,7 @@ Each search has a fixed budget: it stops once it has tried 40 million moves divi
 
 Such a pack passes the same check, and climbs no more than the first and second halves of its task list would as two visits. But it can still have needless climbs, and listing the tasks in another order may give a better one. It never has preparation or restoration that could be struck out, leaving the other steps safe in the same order.
 
-Five or more states that are alike count as one in a search, so a task with forty breakers on one to four levels is planned in full, at once. States are alike if their steps are on the same levels and have the same needs, and the visit only ever needs them together. Their words, times and tools may differ.
+Five or more states that are alike count as one in a search, so a task with forty breakers on one to four levels is searched in full, in under a second. States are alike if their steps are on the same levels and have the same needs, and the visit only ever needs them together. Their words, times and tools may differ.
 
 If the budget runs out on a single task before any way is found, a second search with the same budget looks for any safe order, which may climb far more than it has to. **That's the limit:** if it runs out too, the task is refused with "it may be possible", and no pack is written. That has been seen with forty breakers that are opened twice, where each needs the one before it or each step needs one more of them. "Can't be done" is only said of a task that's impossible.
 

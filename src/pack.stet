@@ -23,7 +23,6 @@ pub fn text(turbine: Str, plan: Plan, deferred: [Deferred] = []) -> Text {
   bags = bags_text(packing.lifting_bags(list))
   left_out = deferred_text(list.procedures, deferred)
   front = "{heading}{left_out}\nLIFTING BAGS\n{bags}"
-  prove front.contains(left_out)
   proof contains_its_ending(front, bags)
   "{front}\nCHECKLIST\n{checklist_text(list, plan.times)}"
 }

@@ -30,10 +30,14 @@ spread=$(seq -f S%g 40)
   breakers S Nacelle 'Tower base' 'Yaw deck' Hub
   printf 'state indexed\n  at Nacelle\n  undo Clear it\n    takes 1 min\n'
   printf '  enter Index it\n    takes 1 min\n    needs turbine running\n'
-  echo 'task Near'; step Nacelle $near; step Nacelle 'turbine running'; step Nacelle $near
-  echo 'task Spread'; step Nacelle $spread; step 'Tower base' 'turbine running'; step Nacelle $spread
-  echo 'task Indexed'; step Nacelle $near indexed
-  echo 'task Live'; step Nacelle $spread; step Nacelle $spread 'turbine running'
+  echo 'task Near'
+  step Nacelle $near; step Nacelle 'turbine running'; step Nacelle $near
+  echo 'task Spread'
+  step Nacelle $spread; step 'Tower base' 'turbine running'; step Nacelle $spread
+  echo 'task Indexed'
+  step Nacelle $near indexed
+  echo 'task Live'
+  step Nacelle $spread; step Nacelle $spread 'turbine running'
 } > jobs.txt
 
 for job in Near Spread Indexed; do

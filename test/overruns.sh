@@ -1,6 +1,6 @@
 #!/bin/sh
-# Plans sixteen tasks that fit by 12:26. Listed in reverse, their search is cut short before it finds
-# that order, so each overrun has to say that it's unsure.
+# Plans sixteen tasks that fit by 12:26. Listed in reverse, their search is cut short before it
+# finds that order, so each overrun has to say that it's unsure.
 set -eu
 library=$(dirname "$0")/../examples/library.txt
 
