@@ -6,7 +6,7 @@ Merges the maintenance tasks that are due on a wind turbine into one numbered ch
     tmp/main examples/library.txt examples/visits.txt              # prints each turbine's pack
     tmp/main examples/library.txt examples/visits.txt --out packs  # saves packs/HT-03.txt, and so on
 
-[test/HT-03.txt](test/HT-03.txt) is a finished pack, and [test/HT-11.txt](test/HT-11.txt) is one with a window. The exit code is 1 for a mistake in the files, a task that can't be planned or a window that's too short, and then no pack is written. It's 2 for a wrong option, or a file that can't be read or saved.
+[test/packs/HT-03.txt](test/packs/HT-03.txt) is a finished pack, and [test/packs/HT-11.txt](test/packs/HT-11.txt) is one with a window. The exit code is 1 for a mistake in the files, a task that can't be planned or a window that's too short, and then no pack is written. It's 2 for a wrong option, or a file that can't be read or saved.
 
 ## Describing the work
 

@@ -7,7 +7,7 @@ import ./writer
 
 const library: Str = embed "../examples/library.txt"
 const example_visits: Str = embed "../examples/visits.txt"
-const greasing_pack: Str = embed "../test/HT-03.txt"
+const greasing_pack: Str = embed "../test/packs/HT-03.txt"
 const greasing = "visit HT-03\n  task Grease the pitch bearings\n  task Grease the main bearing\n"
 
 const looking = "task Look\n  at Platform\n  step Look around\nvisit Ø1\n  task Look\n"
@@ -30,24 +30,31 @@ const looking_pack = """
 
   """
 
-fn with_visits(visits: Str, scene: fn()) {
-  scenarios.run(main, autostart: false, files: [("library", library), ("visits", visits)], scene)
+// Plays the scene on a machine that has main, site.txt and visits.txt.
+pub fn with_files(site: Str, visits: Str, scene: fn()) {
+  scenarios.run(main, autostart: false, files: [("site.txt", site), ("visits.txt", visits)], scene)
 }
 
-fn refused(exit_code: u8, message: Str) -> CommandResult {
+pub fn run_on(site: Str, visits: Str = "") -> CommandResult {
+  var outcome: CommandResult? = none
+  with_files(site, visits, () => { outcome = run_command("site.txt visits.txt") })
+  outcome else panic("the scene was played")
+}
+
+pub fn refused(exit_code: u8, message: Str) -> CommandResult {
   CommandResult { exit_code, stderr: "workpack: {message}\n" }
 }
 
 test "prints a pack for each turbine" with scenarios {
-  with_visits(greasing + looking, () => {
-    expect run_command("library visits")
+  with_files(library, greasing + looking, () => {
+    expect run_command("site.txt visits.txt")
       == CommandResult { stdout: "{greasing_pack}\n\n{looking_pack}" }
   })
 }
 
 test "HT-07 sails with all three of its bags" with scenarios {
-  with_visits(example_visits, () => {
-    expect run_command("library visits").stdout.contains("""
+  with_files(library, example_visits, () => {
+    expect run_command("site.txt visits.txt").stdout.contains("""
       LIFTING BAGS
 
       Bag 1: keep with the crew
@@ -92,19 +99,18 @@ test "each turbine gets its own pack, however the files are ordered" (seed: u32)
     writer.declarations(edit rng, Catalog { procedures: sample.procedures, visits })
   rng.shuffle(edit declarations)
   cut = rng.below(declarations.size)
-  with_visits(declarations[..cut].join("\n"), () => {
-    write_file("library", declarations[cut..].join("\n"))
-    expect run_command("library visits --out packs") == CommandResult {}
+  with_files(declarations[cut..].join("\n"), declarations[..cut].join("\n"), () => {
+    expect run_command("site.txt visits.txt --out packs") == CommandResult {}
     expect read_file("packs/A1.txt") == expected[0] and read_file("packs/A2.txt") == expected[1]
   })
 }
 
 test "saves a file for each turbine, and replaces an earlier pack" with scenarios {
-  with_visits(greasing + looking, () => {
-    expect run_command("library visits --out packs") == CommandResult {}
+  with_files(library, greasing + looking, () => {
+    expect run_command("site.txt visits.txt --out packs") == CommandResult {}
     write_file("packs/HT-03.txt", "last week's")
     write_file("packs/HT-04.txt", "not due")
-    expect run_command("library visits -o packs") == CommandResult {}
+    expect run_command("site.txt visits.txt -o packs") == CommandResult {}
     expect read_file("packs/HT-04.txt") == "not due"
     expect read_file("packs/HT-03.txt") == greasing_pack
     expect read_file("packs/Ø1.txt") == looking_pack
@@ -112,55 +118,55 @@ test "saves a file for each turbine, and replaces an earlier pack" with scenario
 }
 
 test "a save that fails is reported, and the packs before it stay saved" with scenarios {
-  with_visits(greasing + looking, () => {
+  with_files(library, greasing + looking, () => {
     write_file("packs/Ø1.txt/in the way", "")
-    expect run_command("library visits --out packs").exit_code == 2
+    expect run_command("site.txt visits.txt --out packs").exit_code == 2
     expect read_file("packs/HT-03.txt") == greasing_pack
   })
 }
 
 test "a pack never replaces an input" with scenarios {
-  with_visits(greasing, () => {
+  with_files(library, greasing, () => {
     write_file("Ø1.txt", looking)
-    expect run_command("library visits Ø1.txt --out .")
+    expect run_command("site.txt visits.txt Ø1.txt --out .")
       == refused(1, "Ø1: its pack would replace one of the files that were read")
     expect read_file("Ø1.txt") == looking and read_file("HT-03.txt") is none
   })
 }
 
 test "a turbine's name can't lead out of the folder" with scenarios {
-  with_visits("visit ../A\n task Sample the gear oil", () => {
-    expect run_command("library visits --out packs")
-      == refused(1, "visits:1: a turbine's name can't have a slash, since it names a file")
+  with_files(library, "visit ../A\n task Sample the gear oil", () => {
+    expect run_command("site.txt visits.txt --out packs")
+      == refused(1, "visits.txt:1: a turbine's name can't have a slash, since it names a file")
   })
 }
 
 test "an impossible task stops every pack" with scenarios {
   spin =
     "task Spin\n at Hub\n needs hub hatch open\n needs rotor free\n step Spin\nvisit B\n task Spin"
-  with_visits(greasing + spin, () => {
-    expect run_command("library visits") == refused(
+  with_files(library, greasing + spin, () => {
+    expect run_command("site.txt visits.txt") == refused(
       1,
       "B: 'Spin' can't be done: no order of preparation and restoration meets all that it and its states need",
     )
-    expect run_command("library visits --out packs").exit_code == 1
+    expect run_command("site.txt visits.txt --out packs").exit_code == 1
     expect read_file("packs/HT-03.txt") is none
   })
 }
 
 test "half a brake pad is refused" with scenarios {
   pads = "task Pads\n at Nacelle\n step Fit the pads\n  uses brake pad: 0.5\nvisit H\n task Pads"
-  with_visits(pads, () => {
-    expect run_command("library visits")
-      == refused(1, "visits:4: 'brake pad' has no unit, so it takes a whole number")
+  with_files(library, pads, () => {
+    expect run_command("site.txt visits.txt")
+      == refused(1, "visits.txt:4: 'brake pad' has no unit, so it takes a whole number")
   })
 }
 
 test "says what's wrong with the files" with scenarios {
-  with_visits(greasing, () => {
-    expect run_command("library") == refused(1, "the files describe no visit")
-    expect run_command("visits")
-      == refused(1, "visits:2: there's no task named 'Grease the pitch bearings'")
+  with_files(library, greasing, () => {
+    expect run_command("site.txt") == refused(1, "the files describe no visit")
+    expect run_command("visits.txt")
+      == refused(1, "visits.txt:2: there's no task named 'Grease the pitch bearings'")
     expect run_command("x") == refused(2, "\"x\": no such file or folder")
     write_file("latin1", [u8(0xf8)])
     expect run_command("latin1").exit_code == 2
@@ -173,9 +179,9 @@ test "a damaged file is planned or refused, and never panics" (position: u16, ne
   var damaged = copy library.bytes
   index = Int(position) * 37 % damaged.size
   if new_byte is some(byte) { damaged[index] = byte } else { damaged.truncate(index) }
-  with_visits(greasing, () => {
-    write_file("library", damaged)
-    outcome = run_command("library visits")
+  with_files(library, greasing, () => {
+    write_file("site.txt", damaged)
+    outcome = run_command("site.txt visits.txt")
     expect outcome.exit_code <= 2 and outcome.stdout.is_empty() == (outcome.exit_code != 0)
   })
 }
@@ -196,12 +202,6 @@ const hub = """
     enter Open the hatch
     undo Close the hatch
   """
-
-fn expect_result(site: Str, expected: CommandResult) {
-  scenarios.run(main, autostart: false, files: [("site.txt", site)], () => {
-    expect run_command("site.txt") == expected
-  })
-}
 
 test "the hub is prepared for a task that doesn't name the hatch" with scenarios {
   site = """
@@ -245,7 +245,7 @@ test "the hub is prepared for a task that doesn't name the hatch" with scenarios
     Descend 96 m to the boarding level (0 m) and leave
 
     """
-  expect_result(site, CommandResult { stdout })
+  expect run_on(site) == CommandResult { stdout }
 }
 
 test "a level's needs are printed last, and none is repeated" with scenarios {
@@ -316,7 +316,7 @@ test "a level's needs are printed last, and none is repeated" with scenarios {
     Descend 4 m to the boarding level (0 m) and leave
 
     """
-  expect_result(site, CommandResult { stdout })
+  expect run_on(site) == CommandResult { stdout }
 }
 
 test "a level is prepared for the steps that enter and undo a state too" with scenarios {
@@ -376,7 +376,7 @@ test "a level is prepared for the steps that enter and undo a state too" with sc
     Descend 96 m to the boarding level (0 m) and leave
 
     """
-  expect_result(site, CommandResult { stdout })
+  expect run_on(site) == CommandResult { stdout }
 }
 
 test "tasks that are opposite only through a level don't interleave to save a climb"
@@ -448,7 +448,7 @@ test "tasks that are opposite only through a level don't interleave to save a cl
     Descend 96 m to the boarding level (0 m) and leave
 
     """
-  expect_result(site, CommandResult { stdout })
+  expect run_on(site) == CommandResult { stdout }
 }
 
 test "passing the hub on the way to the roof needs nothing" with scenarios {
@@ -486,7 +486,7 @@ test "passing the hub on the way to the roof needs nothing" with scenarios {
     Descend 101 m to the boarding level (0 m) and leave
 
     """
-  expect_result(site, CommandResult { stdout })
+  expect run_on(site) == CommandResult { stdout }
 }
 
 test "a task that contradicts its level can't be done" with scenarios {
@@ -499,12 +499,9 @@ test "a task that contradicts its level can't be done" with scenarios {
     visit F
       task Listen
     """
-  expect_result(
-    site,
-    refused(
-      1,
-      "F: 'Listen' can't be done: no order of preparation and restoration meets all that it and its states need",
-    ),
+  expect run_on(site) == refused(
+    1,
+    "F: 'Listen' can't be done: no order of preparation and restoration meets all that it and its states need",
   )
 }
 
@@ -524,10 +521,8 @@ test "a hatch that's closed from inside is a mistake, even if no visit uses it" 
     visit G
       task Look
     """
-  expect_result(
-    site,
-    refused(1, "site.txt:7: 'hatch open' can't be changed at 'Hub', whose needs name it"),
-  )
+  expect run_on(site)
+    == refused(1, "site.txt:7: 'hatch open' can't be changed at 'Hub', whose needs name it")
 }
 
 test "the library opens a hatch for a task that forgets to name it" with scenarios {
@@ -541,8 +536,8 @@ test "the library opens a hatch for a task that forgets to name it" with scenari
       task Labels
       task Replace the brake pads
     """
-  with_visits(visits, () => {
-    (earlier, some(later)) = run_command("library visits").stdout.cut_text("Read the labels\n")
+  with_files(library, visits, () => {
+    (earlier, some(later)) = run_command("site.txt visits.txt").stdout.cut_text("Read the labels\n")
       else panic("the step is missing")
     expect earlier.contains("Prepare: rotor locked") and earlier.contains("Prepare: {hatch} open")
     expect later.trim_start().starts_with("Needs: {hatch} open\n")
@@ -704,7 +699,7 @@ test "tasks that end just as the window does are all done" with scenarios {
     Descend 4 m to the boarding level (0 m) and leave
 
     """
-  expect_result(site, CommandResult { stdout })
+  expect run_on(site) == CommandResult { stdout }
 }
 
 test "with a minute less, the last task is deferred and its rag isn't packed" with scenarios {
@@ -788,7 +783,7 @@ test "with a minute less, the last task is deferred and its rag isn't packed" wi
     Descend 4 m to the boarding level (0 m) and leave
 
     """
-  expect_result(site, CommandResult { stdout })
+  expect run_on(site) == CommandResult { stdout }
 }
 
 test "a must task displaces a more urgent one, and its preparation" with scenarios {
@@ -850,7 +845,7 @@ test "a must task displaces a more urgent one, and its preparation" with scenari
     Descend 4 m to the boarding level (0 m) and leave
 
     """
-  expect_result(site, CommandResult { stdout })
+  expect run_on(site) == CommandResult { stdout }
 }
 
 test "must tasks that overrun stop every pack" with scenarios {
@@ -864,7 +859,7 @@ test "must tasks that overrun stop every pack" with scenarios {
       task Grease the pitch
       must Check the yaw
     """
-  expect_result(site, refused(1, "I: the 'must' tasks don't fit in the window: 13 min over"))
+  expect run_on(site) == refused(1, "I: the 'must' tasks don't fit in the window: 13 min over")
 }
 
 test "a window that's too short for every task is refused" with scenarios {
@@ -876,7 +871,7 @@ test "a window that's too short for every task is refused" with scenarios {
       task Check the flanges
       task Check the yaw
     """
-  expect_result(site, refused(1, "J: no task fits in the window"))
+  expect run_on(site) == refused(1, "J: no task fits in the window")
 }
 
 test "an undo step with no time is refused by its line" with scenarios {
@@ -888,10 +883,8 @@ test "an undo step with no time is refused by its line" with scenarios {
       task Check the flanges
       task Check the yaw
     """
-  expect_result(
-    site.replace("    takes 9 min\n", ""),
-    refused(1, "site.txt:30: the step needs a 'takes' line, since 'K' has a window"),
-  )
+  expect run_on(site.replace("    takes 9 min\n", ""))
+    == refused(1, "site.txt:30: the step needs a 'takes' line, since 'K' has a window")
 }
 
 test "an impossible task isn't deferred, or hidden by a must that overruns" with scenarios {
@@ -907,12 +900,9 @@ test "an impossible task isn't deferred, or hidden by a must that overruns" with
       must Check the yaw
       task Spin
     """
-  expect_result(
-    site,
-    refused(
-      1,
-      "L: 'Spin' can't be done: no order of preparation and restoration meets all that it and its states need",
-    ),
+  expect run_on(site) == refused(
+    1,
+    "L: 'Spin' can't be done: no order of preparation and restoration meets all that it and its states need",
   )
 }
 
@@ -996,7 +986,7 @@ test "a visit's own pace counts for it alone, at either end of the day" with sce
     Descend 4 m to the boarding level (0 m) and leave
 
     """
-  expect_result(site, CommandResult { stdout })
+  expect run_on(site) == CommandResult { stdout }
 }
 
 test "only a visit with a window takes more steps to save minutes" with scenarios {
@@ -1151,7 +1141,7 @@ test "only a visit with a window takes more steps to save minutes" with scenario
     Descend 96 m to the boarding level (0 m) and leave
 
     """
-  expect_result(site, CommandResult { stdout })
+  expect run_on(site) == CommandResult { stdout }
 }
 
 const nacelle_tasks = """
@@ -1170,12 +1160,7 @@ const nacelle_tasks = """
       takes 10 min
   """
 
-fn expect_on_tower(visits: Str, expected: CommandResult) {
-  site = "{timed_tower}\n{nacelle_tasks}"
-  scenarios.run(main, autostart: false, files: [("site.txt", site), ("visits.txt", visits)], () => {
-    expect run_command("site.txt visits.txt") == expected
-  })
-}
+const tower = "{timed_tower}\n{nacelle_tasks}"
 
 test "a break within a task repeats its heading, and leaves the next visit alone" with scenarios {
   visits = """
@@ -1275,7 +1260,7 @@ test "a break within a task repeats its heading, and leaves the next visit alone
     Descend 4 m to the boarding level (0 m) and leave
 
     """
-  expect_on_tower(visits, CommandResult { stdout })
+  expect run_on(tower, visits) == CommandResult { stdout }
 }
 
 test "a break after the last step comes before the way out" with scenarios {
@@ -1307,7 +1292,7 @@ test "a break after the last step comes before the way out" with scenarios {
     Descend 96 m to the boarding level (0 m) and leave
 
     """
-  expect_on_tower(visits, CommandResult { stdout })
+  expect run_on(tower, visits) == CommandResult { stdout }
 }
 
 test "a break with no window is refused" with scenarios {
@@ -1316,7 +1301,8 @@ test "a break with no window is refused" with scenarios {
       break 30 min by 12:00
       task Grease the pitch
     """
-  expect_on_tower(visits, refused(1, "visits.txt:2: a break needs its visit to have a window"))
+  expect run_on(tower, visits)
+    == refused(1, "visits.txt:2: a break needs its visit to have a window")
 }
 
 test "a break that's due before boarding is refused" with scenarios {
@@ -1326,7 +1312,8 @@ test "a break that's due before boarding is refused" with scenarios {
       break 30 min by 10:59
       task Grease the pitch
     """
-  expect_on_tower(visits, refused(1, "visits.txt:3: a break's time has to be within the window"))
+  expect run_on(tower, visits)
+    == refused(1, "visits.txt:3: a break's time has to be within the window")
 }
 
 test "a second break is refused" with scenarios {
@@ -1337,7 +1324,7 @@ test "a second break is refused" with scenarios {
       break 30 min by 14:00
       task Grease the pitch
     """
-  expect_on_tower(visits, refused(1, "visits.txt:4: there's already a 'break' line"))
+  expect run_on(tower, visits) == refused(1, "visits.txt:4: there's already a 'break' line")
 }
 
 test "a break follows the last step that ends by its time, before any travel" with scenarios {
@@ -1462,7 +1449,7 @@ test "a break follows the last step that ends by its time, before any travel" wi
     Descend 4 m to the boarding level (0 m) and leave
 
     """
-  expect_on_tower(visits, CommandResult { stdout })
+  expect run_on(tower, visits) == CommandResult { stdout }
 }
 
 test "a crew that leaves by the break's time eats on the boat" with scenarios {
@@ -1585,7 +1572,7 @@ test "a crew that leaves by the break's time eats on the boat" with scenarios {
     Descend 4 m to the boarding level (0 m) and leave
 
     """
-  expect_on_tower(visits, CommandResult { stdout })
+  expect run_on(tower, visits) == CommandResult { stdout }
 }
 
 test "a break may be due as the window opens, or as it ends" with scenarios {
@@ -1696,7 +1683,7 @@ test "a break may be due as the window opens, or as it ends" with scenarios {
     Descend 4 m to the boarding level (0 m) and leave
 
     """
-  expect_on_tower(visits, CommandResult { stdout })
+  expect run_on(tower, visits) == CommandResult { stdout }
 }
 
 // Declares the breakers on these levels in turn, and returns that with a step's needs of them all.
@@ -1713,8 +1700,8 @@ fn breakers(count: Size, levels: [Str]) -> (Text, Text) {
 
 fn expect_converter_pack(states: Str, steps: [Text], summary: Str) {
   task = "task Service\n  at Nacelle" + steps.map(step => "\n  step {step}").join("")
-  with_visits("{states}\n{task}\nvisit V\n  task Service", () => {
-    expect run_command("library visits --out packs") == CommandResult {}
+  with_files(library, "{states}\n{task}\nvisit V\n  task Service", () => {
+    expect run_command("site.txt visits.txt --out packs") == CommandResult {}
     expect read_file("packs/V.txt") is some(saved) and saved.contains("\n{summary} of climbing")
   })
 }
@@ -1836,10 +1823,10 @@ test "that no task fits is unsure if just one task's overrun is" {
 
 test "a remark on a visit's line doesn't give its turbine a second pack" with scenarios {
   task = "\n  task Sample the gear oil\n"
-  with_visits("visit HT-03{task}\nvisit HT-03 # urgent{task}", () => {
-    expect run_command("library visits --out packs") == refused(
+  with_files(library, "visit HT-03{task}\nvisit HT-03 # urgent{task}", () => {
+    expect run_command("site.txt visits.txt --out packs") == refused(
       1,
-      "visits:4: a comment needs its own line: in a turbine's name, '#' has to be followed by a digit",
+      "visits.txt:4: a comment needs its own line: in a turbine's name, '#' has to be followed by a digit",
     )
     expect read_file("packs/HT-03.txt") is none
   })
@@ -1916,5 +1903,5 @@ test "a state's opposite may be its name with 'not', or without" with scenarios 
     Descend 4 m to the boarding level (0 m) and leave
 
     """
-  expect_result(site, CommandResult { stdout })
+  expect run_on(site) == CommandResult { stdout }
 }
