@@ -1,10 +1,7 @@
-import ./outline
-import ./reader
-
-const library: Str = embed "../examples/library.txt"
+import ./helpers { described_with_library }
 
 fn rivals_of(task: Str, more: Str = "") -> List<Text> {
-  procedures = reader.read_catalog(outline.parse("f", "{library}\n{more}")).procedures
+  procedures = described_with_library(more).procedures
   one = procedures.find_where(procedure => procedure.name == task) else panic("no such task")
   var rivals = List<Text>()
   for other, procedure in procedures {

@@ -4,6 +4,12 @@ import ./checklist { Line }
 import ./outline
 import ./reader
 
+pub const library: Str = embed "../examples/library.txt"
+
+pub fn described_with_library(text: Str = "") -> Catalog {
+  reader.read_catalog(outline.parse("library", library) + outline.parse("f", text))
+}
+
 // Reads a description that may use the levels Base, Yaw and Top.
 pub fn described(text: Str) -> Catalog {
   levels = outline.parse("levels", "level Base: 0 m\nlevel Yaw: 90 m\nlevel Top: 100 m")

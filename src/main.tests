@@ -2,10 +2,10 @@
 import random
 import server/scenarios { CommandResult, read_file, run_command, write_file }
 import ./catalog { Catalog, Visit }
+import ./helpers { library }
 import ./model
 import ./writer
 
-const library: Str = embed "../examples/library.txt"
 const example_visits: Str = embed "../examples/visits.txt"
 const greasing_pack: Str = embed "../test/packs/HT-03.txt"
 const greasing = "visit HT-03\n  task Grease the pitch bearings\n  task Grease the main bearing\n"

@@ -1,8 +1,6 @@
-import ./helpers { described }
+import ./helpers { described, described_with_library }
 import ./model
-import ./outline
 import ./pack
-import ./reader
 
 const states = """
   state stopped
@@ -135,12 +133,10 @@ test "a level's needs give the same pack as writing them under each step, howeve
   }
 }
 
-const library: Str = embed "../examples/library.txt"
-
 // The library has more states, and longer chains of them, than the random visits do.
 test "any two of the library's tasks climb and prepare as little as trying every order does" {
   set_time_limit(120s)
-  procedures = reader.read_catalog(outline.parse("library", library)).procedures
+  procedures = described_with_library().procedures
   first_task = procedures.count(procedure => procedure.kind is not :task)  // States come first.
   for one in first_task..procedures.size {
     for other in first_task..one {
@@ -179,7 +175,7 @@ test "a search that's cut short is still safe, and only calls its climb the leas
 }
 
 test "a search that's cut short doesn't restart the turbine just to stop it again" {
-  procedures = reader.read_catalog(outline.parse("library", library)).procedures
+  procedures = described_with_library().procedures
   first_task = procedures.count(procedure => procedure.kind is not :task)
   due = List.filled_by(procedures.size - first_task, task => ProcedureId(first_task + task))
   list = plan(procedures, due, budget: 1000).checklist
