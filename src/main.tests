@@ -7,7 +7,6 @@ import ./model
 import ./writer
 
 const example_visits: Str = embed "../examples/visits.txt"
-const greasing_pack: Str = embed "../test/packs/HT-03.txt"
 const greasing = "visit HT-03\n  task Grease the pitch bearings\n  task Grease the main bearing\n"
 
 const looking = "task Look\n  at Platform\n  step Look around\nvisit Ø1\n  task Look\n"
@@ -41,6 +40,20 @@ pub fn run_on(site: Str, visits: Str = "") -> CommandResult {
   outcome else panic("the scene was played")
 }
 
+// Returns the packs from a run that has to succeed.
+pub fn printed_for(site: Str, visits: Str = "") -> Text {
+  outcome = run_on(site, visits)
+  expect outcome == CommandResult { stdout: outcome.stdout }
+  outcome.stdout
+}
+
+const saved_packs: [(Str, Str)] = embed "../test/packs/"
+
+// Returns the text of test/packs/NAME.txt.
+pub fn saved_pack(name: Str) -> Text {
+  (saved_packs.first_where(((path, _)) => path == "{name}.txt") else panic("no such pack")).1
+}
+
 pub fn refused(exit_code: u8, message: Str) -> CommandResult {
   CommandResult { exit_code, stderr: "workpack: {message}\n" }
 }
@@ -48,7 +61,7 @@ pub fn refused(exit_code: u8, message: Str) -> CommandResult {
 test "prints a pack for each turbine" with scenarios {
   with_files(library, greasing + looking, () => {
     expect run_command("site.txt visits.txt")
-      == CommandResult { stdout: "{greasing_pack}\n\n{looking_pack}" }
+      == CommandResult { stdout: "{saved_pack("HT-03")}\n\n{looking_pack}" }
   })
 }
 
@@ -112,7 +125,7 @@ test "saves a file for each turbine, and replaces an earlier pack" with scenario
     write_file("packs/HT-04.txt", "not due")
     expect run_command("site.txt visits.txt -o packs") == CommandResult {}
     expect read_file("packs/HT-04.txt") == "not due"
-    expect read_file("packs/HT-03.txt") == greasing_pack
+    expect read_file("packs/HT-03.txt") == saved_pack("HT-03")
     expect read_file("packs/Ø1.txt") == looking_pack
   })
 }
@@ -121,7 +134,7 @@ test "a save that fails is reported, and the packs before it stay saved" with sc
   with_files(library, greasing + looking, () => {
     write_file("packs/Ø1.txt/in the way", "")
     expect run_command("site.txt visits.txt --out packs").exit_code == 2
-    expect read_file("packs/HT-03.txt") == greasing_pack
+    expect read_file("packs/HT-03.txt") == saved_pack("HT-03")
   })
 }
 
@@ -183,365 +196,6 @@ test "a damaged file is planned or refused, and never panics" (position: u16, ne
     write_file("site.txt", damaged)
     outcome = run_command("site.txt visits.txt")
     expect outcome.exit_code <= 2 and outcome.stdout.is_empty() == (outcome.exit_code != 0)
-  })
-}
-
-const hub = """
-  level Nacelle: 96 m
-  level Hub: 97.5 m
-    needs hatch open
-  state rotor locked
-    opposite rotor free
-    at Nacelle
-    enter Insert the lock pin
-    undo Withdraw the lock pin
-  state hatch open
-    opposite hatch closed
-    at Nacelle
-    needs rotor locked
-    enter Open the hatch
-    undo Close the hatch
-  """
-
-test "the hub is prepared for a task that doesn't name the hatch" with scenarios {
-  site = """
-    {hub}
-    task Read labels
-      at Hub
-      step Read the battery labels
-    visit A
-      task Read labels
-    """
-  stdout = """
-    WORK PACK: A
-    5 steps, with 97.5 m of climbing (the least possible)
-      - Read labels
-
-    LIFTING BAGS
-
-    Nothing to pack
-
-    CHECKLIST
-
-    Climb 96 m to Nacelle (96 m)
-      Prepare: rotor locked
-        1. [ ] Insert the lock pin
-      Prepare: hatch open
-        2. [ ] Open the hatch
-               Needs: rotor locked
-
-    Climb 1.5 m to Hub (97.5 m)
-      Task: Read labels
-        3. [ ] Read the battery labels
-               Needs: hatch open
-
-    Descend 1.5 m to Nacelle (96 m)
-      Restore: hatch closed
-        4. [ ] Close the hatch
-               Needs: rotor locked
-      Restore: rotor free
-        5. [ ] Withdraw the lock pin
-
-    Descend 96 m to the boarding level (0 m) and leave
-
-    """
-  expect run_on(site) == CommandResult { stdout }
-}
-
-test "a level's needs are printed last, and none is repeated" with scenarios {
-  site = """
-    level Base: 4 m
-    level Yaw deck: 92 m
-    level Nacelle: 96 m
-    level Roof: 101 m
-      needs not crane out
-      needs yaw locked
-      needs turbine stopped
-    state turbine stopped
-      at Base
-      enter Stop the turbine
-      undo Restart the turbine
-    state yaw locked
-      at Yaw deck
-      enter Lock the yaw
-      undo Unlock the yaw
-    state crane out
-      opposite crane stowed
-      at Nacelle
-      enter Swing the crane out
-      undo Stow the crane
-    task Sensors
-      at Roof
-      needs turbine stopped
-      step Clean the vane
-      step Align the vane
-        needs yaw locked
-    visit B
-      task Sensors
-    """
-  stdout = """
-    WORK PACK: B
-    6 steps, with 101 m of climbing (the least possible)
-      - Sensors
-
-    LIFTING BAGS
-
-    Nothing to pack
-
-    CHECKLIST
-
-    Climb 4 m to Base (4 m)
-      Prepare: turbine stopped
-        1. [ ] Stop the turbine
-
-    Climb 88 m to Yaw deck (92 m)
-      Prepare: yaw locked
-        2. [ ] Lock the yaw
-
-    Climb 9 m to Roof (101 m)
-      Task: Sensors
-        3. [ ] Clean the vane
-               Needs: turbine stopped, crane stowed, yaw locked
-        4. [ ] Align the vane
-               Needs: turbine stopped, yaw locked, crane stowed
-
-    Descend 9 m to Yaw deck (92 m)
-      Restore: not yaw locked
-        5. [ ] Unlock the yaw
-
-    Descend 88 m to Base (4 m)
-      Restore: not turbine stopped
-        6. [ ] Restart the turbine
-
-    Descend 4 m to the boarding level (0 m) and leave
-
-    """
-  expect run_on(site) == CommandResult { stdout }
-}
-
-test "a level is prepared for the steps that enter and undo a state too" with scenarios {
-  site = """
-    {hub}
-    state pitch isolated
-      at Hub
-      enter Open the pitch breaker
-      undo Close the pitch breaker
-    task Slip ring
-      at Nacelle
-      needs pitch isolated
-      step Clean the slip ring
-    visit C
-      task Slip ring
-    """
-  stdout = """
-    WORK PACK: C
-    7 steps, with 99 m of climbing (the least possible)
-      - Slip ring
-
-    LIFTING BAGS
-
-    Nothing to pack
-
-    CHECKLIST
-
-    Climb 96 m to Nacelle (96 m)
-      Prepare: rotor locked
-        1. [ ] Insert the lock pin
-      Prepare: hatch open
-        2. [ ] Open the hatch
-               Needs: rotor locked
-
-    Climb 1.5 m to Hub (97.5 m)
-      Prepare: pitch isolated
-        3. [ ] Open the pitch breaker
-               Needs: hatch open
-
-    Descend 1.5 m to Nacelle (96 m)
-      Task: Slip ring
-        4. [ ] Clean the slip ring
-               Needs: pitch isolated
-
-    Climb 1.5 m to Hub (97.5 m)
-      Restore: not pitch isolated
-        5. [ ] Close the pitch breaker
-               Needs: hatch open
-
-    Descend 1.5 m to Nacelle (96 m)
-      Restore: hatch closed
-        6. [ ] Close the hatch
-               Needs: rotor locked
-      Restore: rotor free
-        7. [ ] Withdraw the lock pin
-
-    Descend 96 m to the boarding level (0 m) and leave
-
-    """
-  expect run_on(site) == CommandResult { stdout }
-}
-
-test "tasks that are opposite only through a level don't interleave to save a climb"
-    with scenarios {
-  site = """
-    level Base: 4 m
-    level Yaw deck: 92 m
-    level Bedplate: 95 m
-    {hub}
-    task Batteries
-      step Note the charger's reading
-        at Yaw deck
-      step Read the battery labels
-        at Hub
-    task Listen
-      step Start idling
-        at Base
-      step Listen to the main bearing
-        at Bedplate
-        needs rotor free
-    visit D
-      task Batteries
-      task Listen
-    """
-  stdout = """
-    WORK PACK: D
-    8 steps, with 100.5 m of climbing (the least possible)
-      - Batteries
-      - Listen
-
-    LIFTING BAGS
-
-    Nothing to pack
-
-    CHECKLIST
-
-    Climb 4 m to Base (4 m)
-      Task: Listen
-        1. [ ] Start idling
-
-    Climb 91 m to Bedplate (95 m)
-      Task: Listen
-        2. [ ] Listen to the main bearing
-               Needs: rotor free
-
-    Descend 3 m to Yaw deck (92 m)
-      Task: Batteries
-        3. [ ] Note the charger's reading
-
-    Climb 4 m to Nacelle (96 m)
-      Prepare: rotor locked
-        4. [ ] Insert the lock pin
-      Prepare: hatch open
-        5. [ ] Open the hatch
-               Needs: rotor locked
-
-    Climb 1.5 m to Hub (97.5 m)
-      Task: Batteries
-        6. [ ] Read the battery labels
-               Needs: hatch open
-
-    Descend 1.5 m to Nacelle (96 m)
-      Restore: hatch closed
-        7. [ ] Close the hatch
-               Needs: rotor locked
-      Restore: rotor free
-        8. [ ] Withdraw the lock pin
-
-    Descend 96 m to the boarding level (0 m) and leave
-
-    """
-  expect run_on(site) == CommandResult { stdout }
-}
-
-test "passing the hub on the way to the roof needs nothing" with scenarios {
-  site = """
-    level Roof: 101 m
-    {hub}
-    consumable rag
-    consumable cleaner: l
-    task Light
-      at Roof
-      step Clean the aviation light
-        uses rag: 2.0
-        uses cleaner: 0.5 l
-    visit E
-      task Light
-    """
-  stdout = """
-    WORK PACK: E
-    1 step, with 101 m of climbing (the least possible)
-      - Light
-
-    LIFTING BAGS
-
-    Bag 1: lift to Roof (101 m)
-      [ ] 2 x rag
-      [ ] 0.5 l cleaner
-
-    CHECKLIST
-
-    Climb 101 m to Roof (101 m)
-      Task: Light
-        1. [ ] Clean the aviation light
-               Uses: 2 x rag, 0.5 l cleaner
-
-    Descend 101 m to the boarding level (0 m) and leave
-
-    """
-  expect run_on(site) == CommandResult { stdout }
-}
-
-test "a task that contradicts its level can't be done" with scenarios {
-  site = """
-    {hub}
-    task Listen
-      at Hub
-      step Listen to the pitch drives
-        needs rotor free
-    visit F
-      task Listen
-    """
-  expect run_on(site) == refused(
-    1,
-    "F: 'Listen' can't be done: no order of preparation and restoration meets all that it and its states need",
-  )
-}
-
-test "a hatch that's closed from inside is a mistake, even if no visit uses it" with scenarios {
-  site = """
-    level Nacelle: 96 m
-    level Hub: 97.5 m
-      needs hatch open
-    state hatch open
-      at Nacelle
-      enter Open the hatch
-      undo Close the hatch
-        at Hub
-    task Look
-      at Nacelle
-      step Look round
-    visit G
-      task Look
-    """
-  expect run_on(site)
-    == refused(1, "site.txt:7: 'hatch open' can't be changed at 'Hub', whose needs name it")
-}
-
-test "the library opens a hatch for a task that forgets to name it" with scenarios {
-  (level, hatch) = each(("Hub", "hub hatch"), ("Roof", "roof hatch"))
-  visits = """
-    task Labels
-      at {level}
-      step Read the labels
-    visit A
-      task Grease the main bearing
-      task Labels
-      task Replace the brake pads
-    """
-  with_files(library, visits, () => {
-    (earlier, some(later)) = run_command("site.txt visits.txt").stdout.cut_text("Read the labels\n")
-      else panic("the step is missing")
-    expect earlier.contains("Prepare: rotor locked") and earlier.contains("Prepare: {hatch} open")
-    expect later.trim_start().starts_with("Needs: {hatch} open\n")
-    expect later.contains("Restore: {hatch} closed") and later.contains("Restore: rotor free")
   })
 }
 
