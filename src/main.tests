@@ -2,7 +2,7 @@
 import random
 import server/scenarios { CommandResult, read_file, run_command, write_file }
 import ./catalog { Catalog, Visit }
-import ./helpers { library }
+import ./helpers { library, tower }
 import ./model
 import ./writer
 
@@ -198,623 +198,6 @@ test "a damaged file is planned or refused, and never panics" (position: u16, ne
     expect outcome.exit_code <= 2 and outcome.stdout.is_empty() == (outcome.exit_code != 0)
   })
 }
-
-const timed_tower = """
-  level Base: 4 m
-  level Low flange: 24.5 m
-  level High flange: 50 m
-  level Cable loop: 85.25 m
-  level Yaw deck: 92 m
-  level Nacelle: 96 m
-  level Hub: 97.5 m
-    needs hatch open
-  ascent 10 s/m
-  descent 6 s/m
-  tool padlock
-  tool wrench
-  consumable rag
-  consumable grease: kg
-  state stopped
-    opposite running
-    at Base
-    keeps padlock
-    enter Stop the turbine
-      takes 5 min
-    undo Restart the turbine
-      takes 8 min
-  state hatch open
-    opposite hatch closed
-    at Nacelle
-    needs stopped
-    keeps padlock
-    enter Open the hatch
-      takes 12 min
-    undo Close the hatch
-      takes 9 min
-  task Grease the pitch
-    at Hub
-    step Grease the bearings
-      takes 40 min
-      uses grease: 1.8 kg
-      uses rag: 6
-      uses wrench: 2
-  task Check the flanges
-    needs stopped
-    needs hatch closed
-    uses wrench
-    step Check the low flange
-      at Low flange
-      takes 15 min
-    step Check the high flange
-      at High flange
-      takes 15 min
-      uses rag: 2
-  task Check the yaw
-    needs stopped
-    needs hatch closed
-    step Wipe the teeth
-      at Yaw deck
-      takes 7 min
-      uses rag
-    step Look at the cable twist
-      at Cable loop
-      takes 3 min
-  """
-
-test "tasks that end just as the window does are all done" with scenarios {
-  site = """
-    {timed_tower}
-    visit A
-      window 08:30-10:50
-      task Grease the pitch
-      task Check the flanges
-      task Check the yaw
-    """
-  stdout = """
-    WORK PACK: A
-    9 steps, with 97.5 m of climbing (the least possible)
-    Board at 08:30, leave at 10:50, with 0 min to spare
-      - Grease the pitch
-      - Check the flanges
-      - Check the yaw
-
-    LIFTING BAGS
-
-    Bag 1: keep with the crew
-      [ ] 2 x padlock  for Base, Nacelle
-      [ ] 2 x wrench   for Low flange, High flange, Hub
-      [ ] 9 x rag      for High flange, Hub, Yaw deck
-
-    Bag 2: lift to Hub (97.5 m)
-      [ ] 1.8 kg grease
-
-    CHECKLIST
-
-    Climb 4 m to Base (4 m)
-      Prepare: stopped
-        1. [ ] Stop the turbine
-               Start: 08:31, for 5 min
-               Ties up: 1 x padlock
-
-    Climb 20.5 m to Low flange (24.5 m)
-      Task: Check the flanges
-        2. [ ] Check the low flange
-               Start: 08:40, for 15 min
-               Needs: stopped, hatch closed
-               Uses: 1 x wrench
-
-    Climb 25.5 m to High flange (50 m)
-      Task: Check the flanges
-        3. [ ] Check the high flange
-               Start: 08:59, for 15 min
-               Needs: stopped, hatch closed
-               Uses: 1 x wrench, 2 x rag
-
-    Climb 46 m to Nacelle (96 m)
-      Prepare: hatch open
-        4. [ ] Open the hatch
-               Start: 09:21, for 12 min
-               Needs: stopped
-               Ties up: 1 x padlock
-
-    Climb 1.5 m to Hub (97.5 m)
-      Task: Grease the pitch
-        5. [ ] Grease the bearings
-               Start: 09:34, for 40 min
-               Needs: hatch open
-               Uses: 1.8 kg grease, 6 x rag, 2 x wrench
-
-    Descend 1.5 m to Nacelle (96 m)
-      Restore: hatch closed
-        6. [ ] Close the hatch
-               Start: 10:14, for 9 min
-               Needs: stopped
-               Frees: 1 x padlock
-
-    Descend 4 m to Yaw deck (92 m)
-      Task: Check the yaw
-        7. [ ] Wipe the teeth
-               Start: 10:23, for 7 min
-               Needs: stopped, hatch closed
-               Uses: 1 x rag
-
-    Descend 6.75 m to Cable loop (85.25 m)
-      Task: Check the yaw
-        8. [ ] Look at the cable twist
-               Start: 10:31, for 3 min
-               Needs: stopped, hatch closed
-
-    Descend 81.25 m to Base (4 m)
-      Restore: running
-        9. [ ] Restart the turbine
-               Start: 10:42, for 8 min
-               Frees: 1 x padlock
-
-    Descend 4 m to the boarding level (0 m) and leave
-
-    """
-  expect run_on(site) == CommandResult { stdout }
-}
-
-test "with a minute less, the last task is deferred and its rag isn't packed" with scenarios {
-  site = """
-    {timed_tower}
-    visit B
-      window 08:30-10:49
-      task Grease the pitch
-      task Check the flanges
-      task Check the yaw
-    """
-  stdout = """
-    WORK PACK: B
-    7 steps, with 97.5 m of climbing (the least possible)
-    Board at 08:30, leave at 10:40, with 9 min to spare
-      - Grease the pitch
-      - Check the flanges
-
-    DEFERRED
-      - Check the yaw (1 min over)
-
-    LIFTING BAGS
-
-    Bag 1: keep with the crew
-      [ ] 2 x padlock  for Base, Nacelle
-      [ ] 2 x wrench   for Low flange, High flange, Hub
-      [ ] 8 x rag      for High flange, Hub
-
-    Bag 2: lift to Hub (97.5 m)
-      [ ] 1.8 kg grease
-
-    CHECKLIST
-
-    Climb 4 m to Base (4 m)
-      Prepare: stopped
-        1. [ ] Stop the turbine
-               Start: 08:31, for 5 min
-               Ties up: 1 x padlock
-
-    Climb 20.5 m to Low flange (24.5 m)
-      Task: Check the flanges
-        2. [ ] Check the low flange
-               Start: 08:40, for 15 min
-               Needs: stopped, hatch closed
-               Uses: 1 x wrench
-
-    Climb 25.5 m to High flange (50 m)
-      Task: Check the flanges
-        3. [ ] Check the high flange
-               Start: 08:59, for 15 min
-               Needs: stopped, hatch closed
-               Uses: 1 x wrench, 2 x rag
-
-    Climb 46 m to Nacelle (96 m)
-      Prepare: hatch open
-        4. [ ] Open the hatch
-               Start: 09:21, for 12 min
-               Needs: stopped
-               Ties up: 1 x padlock
-
-    Climb 1.5 m to Hub (97.5 m)
-      Task: Grease the pitch
-        5. [ ] Grease the bearings
-               Start: 09:34, for 40 min
-               Needs: hatch open
-               Uses: 1.8 kg grease, 6 x rag, 2 x wrench
-
-    Descend 1.5 m to Nacelle (96 m)
-      Restore: hatch closed
-        6. [ ] Close the hatch
-               Start: 10:14, for 9 min
-               Needs: stopped
-               Frees: 1 x padlock
-
-    Descend 92 m to Base (4 m)
-      Restore: running
-        7. [ ] Restart the turbine
-               Start: 10:32, for 8 min
-               Frees: 1 x padlock
-
-    Descend 4 m to the boarding level (0 m) and leave
-
-    """
-  expect run_on(site) == CommandResult { stdout }
-}
-
-test "a must task displaces a more urgent one, and its preparation" with scenarios {
-  site = """
-    {timed_tower}
-    visit C
-      task Grease the pitch
-      must Check the flanges
-      window 09:00-11:00
-    """
-  stdout = """
-    WORK PACK: C
-    4 steps, with 50 m of climbing (the least possible)
-    Board at 09:00, leave at 09:57, with 63 min to spare
-      - Check the flanges
-
-    DEFERRED
-      - Grease the pitch (10 min over)
-
-    LIFTING BAGS
-
-    Bag 1: keep with the crew
-      [ ] 1 x wrench  for Low flange, High flange
-
-    Bag 2: lift to Base (4 m)
-      [ ] 1 x padlock
-
-    Bag 3: lift to High flange (50 m)
-      [ ] 2 x rag
-
-    CHECKLIST
-
-    Climb 4 m to Base (4 m)
-      Prepare: stopped
-        1. [ ] Stop the turbine
-               Start: 09:01, for 5 min
-               Ties up: 1 x padlock
-
-    Climb 20.5 m to Low flange (24.5 m)
-      Task: Check the flanges
-        2. [ ] Check the low flange
-               Start: 09:10, for 15 min
-               Needs: stopped, hatch closed
-               Uses: 1 x wrench
-
-    Climb 25.5 m to High flange (50 m)
-      Task: Check the flanges
-        3. [ ] Check the high flange
-               Start: 09:29, for 15 min
-               Needs: stopped, hatch closed
-               Uses: 1 x wrench, 2 x rag
-
-    Descend 46 m to Base (4 m)
-      Restore: running
-        4. [ ] Restart the turbine
-               Start: 09:48, for 8 min
-               Frees: 1 x padlock
-
-    Descend 4 m to the boarding level (0 m) and leave
-
-    """
-  expect run_on(site) == CommandResult { stdout }
-}
-
-test "must tasks that overrun stop every pack" with scenarios {
-  site = """
-    {timed_tower}
-    visit H
-      task Check the yaw
-    visit I
-      window 08:00-09:05
-      must Check the flanges
-      task Grease the pitch
-      must Check the yaw
-    """
-  expect run_on(site) == refused(1, "I: the 'must' tasks don't fit in the window: 13 min over")
-}
-
-test "a window that's too short for every task is refused" with scenarios {
-  site = """
-    {timed_tower}
-    visit J
-      window 08:00-08:47
-      task Grease the pitch
-      task Check the flanges
-      task Check the yaw
-    """
-  expect run_on(site) == refused(1, "J: no task fits in the window")
-}
-
-test "an undo step with no time is refused by its line" with scenarios {
-  site = """
-    {timed_tower}
-    visit K
-      window 08:00-16:00
-      task Grease the pitch
-      task Check the flanges
-      task Check the yaw
-    """
-  expect run_on(site.replace("    takes 9 min\n", ""))
-    == refused(1, "site.txt:30: the step needs a 'takes' line, since 'K' has a window")
-}
-
-test "an impossible task isn't deferred, or hidden by a must that overruns" with scenarios {
-  site = """
-    {timed_tower}
-    task Spin
-      at Hub
-      step Spin
-        needs running
-        takes 1440 min
-    visit L
-      window {each("08:00-08:01", "08:00-16:00")}
-      must Check the yaw
-      task Spin
-    """
-  expect run_on(site) == refused(
-    1,
-    "L: 'Spin' can't be done: no order of preparation and restoration meets all that it and its states need",
-  )
-}
-
-test "a visit's own pace counts for it alone, at either end of the day" with scenarios {
-  site = """
-    level Sump: -6.1 m
-    level Deck: 4 m
-    ascent 10 s/m
-    descent 6 s/m
-    task Look for water
-      at Sump
-      step Dip the sump
-        takes 20 min
-    task Paint the deck
-      at Deck
-      step Paint
-        takes 1440 min
-    task Oil the davit
-      at Deck
-      step Oil the slewing ring
-        takes 26 min
-    task Not due
-      at Deck
-      step Sweep
-    visit D
-      window 23:30-23:59
-      ascent 60 s/m
-      task Paint the deck
-      task Oil the davit
-      task Look for water
-    visit E
-      window 00:00-00:29
-      task Paint the deck
-      task Oil the davit
-      task Look for water
-    """
-  stdout = """
-    WORK PACK: D
-    1 step, with 6.1 m of climbing (the least possible)
-    Board at 23:30, leave at 23:57, with 2 min to spare
-      - Look for water
-
-    DEFERRED
-      - Paint the deck (1443 min over)
-      - Oil the davit (29 min over)
-
-    LIFTING BAGS
-
-    Nothing to pack
-
-    CHECKLIST
-
-    Descend 6.1 m to Sump (-6.1 m)
-      Task: Look for water
-        1. [ ] Dip the sump
-               Start: 23:31, for 20 min
-
-    Climb 6.1 m to the boarding level (0 m) and leave
-
-
-    WORK PACK: E
-    1 step, with 4 m of climbing (the least possible)
-    Board at 00:00, leave at 00:28, with 1 min to spare
-      - Oil the davit
-
-    DEFERRED
-      - Paint the deck (1439 min over)
-      - Look for water (20 min over)
-
-    LIFTING BAGS
-
-    Nothing to pack
-
-    CHECKLIST
-
-    Climb 4 m to Deck (4 m)
-      Task: Oil the davit
-        1. [ ] Oil the slewing ring
-               Start: 00:01, for 26 min
-
-    Descend 4 m to the boarding level (0 m) and leave
-
-    """
-  expect run_on(site) == CommandResult { stdout }
-}
-
-test "only a visit with a window takes more steps to save minutes" with scenarios {
-  site = """
-    level Nacelle: 96 m
-    state rotor locked
-      opposite rotor free
-      at Nacelle
-      enter Insert the pin
-        takes 10 min
-      undo Withdraw the pin
-        takes 10 min
-    state rotor turning
-      opposite rotor still
-      at Nacelle
-      needs rotor free
-      enter Engage the turning gear
-        takes 1 min
-      enter Start its motor
-        takes 1 min
-      undo Stop and disengage it
-        takes 1 min
-    task Service the coupling
-      at Nacelle
-      step Torque the coupling
-        needs rotor locked
-        takes 20 min
-      step Measure its run-out
-        needs rotor turning
-        takes 5 min
-    task Service the slip ring
-      at Nacelle
-      step Watch for sparks
-        needs rotor turning
-        takes 5 min
-      step Change the brushes
-        needs rotor locked
-        takes 25 min
-    visit F
-      window 07:00-12:00
-      ascent 4 s/m
-      descent 4 s/m
-      task Service the coupling
-      task Service the slip ring
-    visit G
-      must Service the slip ring
-      task Service the coupling
-    """
-  stdout = """
-    WORK PACK: F
-    12 steps, with 96 m of climbing (the least possible)
-    Board at 07:00, leave at 08:34, with 206 min to spare
-      - Service the coupling
-      - Service the slip ring
-
-    LIFTING BAGS
-
-    Nothing to pack
-
-    CHECKLIST
-
-    Climb 96 m to Nacelle (96 m)
-      Prepare: rotor turning
-         1. [ ] Engage the turning gear
-                Start: 07:07, for 1 min
-                Needs: rotor free
-         2. [ ] Start its motor
-                Start: 07:08, for 1 min
-                Needs: rotor free
-      Task: Service the slip ring
-         3. [ ] Watch for sparks
-                Start: 07:09, for 5 min
-                Needs: rotor turning
-      Restore: rotor still
-         4. [ ] Stop and disengage it
-                Start: 07:14, for 1 min
-                Needs: rotor free
-      Prepare: rotor locked
-         5. [ ] Insert the pin
-                Start: 07:15, for 10 min
-      Task: Service the slip ring
-         6. [ ] Change the brushes
-                Start: 07:25, for 25 min
-                Needs: rotor locked
-      Task: Service the coupling
-         7. [ ] Torque the coupling
-                Start: 07:50, for 20 min
-                Needs: rotor locked
-      Restore: rotor free
-         8. [ ] Withdraw the pin
-                Start: 08:10, for 10 min
-      Prepare: rotor turning
-         9. [ ] Engage the turning gear
-                Start: 08:20, for 1 min
-                Needs: rotor free
-        10. [ ] Start its motor
-                Start: 08:21, for 1 min
-                Needs: rotor free
-      Task: Service the coupling
-        11. [ ] Measure its run-out
-                Start: 08:22, for 5 min
-                Needs: rotor turning
-      Restore: rotor still
-        12. [ ] Stop and disengage it
-                Start: 08:27, for 1 min
-                Needs: rotor free
-
-    Descend 96 m to the boarding level (0 m) and leave
-
-
-    WORK PACK: G
-    11 steps, with 96 m of climbing (the least possible)
-      - Service the slip ring
-      - Service the coupling
-
-    LIFTING BAGS
-
-    Nothing to pack
-
-    CHECKLIST
-
-    Climb 96 m to Nacelle (96 m)
-      Prepare: rotor locked
-         1. [ ] Insert the pin
-      Task: Service the coupling
-         2. [ ] Torque the coupling
-                Needs: rotor locked
-      Restore: rotor free
-         3. [ ] Withdraw the pin
-      Prepare: rotor turning
-         4. [ ] Engage the turning gear
-                Needs: rotor free
-         5. [ ] Start its motor
-                Needs: rotor free
-      Task: Service the coupling
-         6. [ ] Measure its run-out
-                Needs: rotor turning
-      Task: Service the slip ring
-         7. [ ] Watch for sparks
-                Needs: rotor turning
-      Restore: rotor still
-         8. [ ] Stop and disengage it
-                Needs: rotor free
-      Prepare: rotor locked
-         9. [ ] Insert the pin
-      Task: Service the slip ring
-        10. [ ] Change the brushes
-                Needs: rotor locked
-      Restore: rotor free
-        11. [ ] Withdraw the pin
-
-    Descend 96 m to the boarding level (0 m) and leave
-
-    """
-  expect run_on(site) == CommandResult { stdout }
-}
-
-const nacelle_tasks = """
-  task Service the cooler
-    at Nacelle
-    needs stopped
-    step Clean the fins
-      takes 20 min
-      uses rag: 3
-    step Tighten the fan
-      takes 25 min
-      uses wrench
-  task Read the gauges
-    at Nacelle
-    step Note each reading
-      takes 10 min
-  """
-
-const tower = "{timed_tower}\n{nacelle_tasks}"
 
 test "a break within a task repeats its heading, and leaves the next visit alone" with scenarios {
   visits = """
