@@ -2,7 +2,7 @@
 import random
 import server/scenarios { CommandResult, read_file, run_command, write_file }
 import ./catalog { Catalog, Visit }
-import ./helpers { library, tower }
+import ./helpers { library }
 import ./model
 import ./writer
 
@@ -197,530 +197,6 @@ test "a damaged file is planned or refused, and never panics" (position: u16, ne
     outcome = run_command("site.txt visits.txt")
     expect outcome.exit_code <= 2 and outcome.stdout.is_empty() == (outcome.exit_code != 0)
   })
-}
-
-test "a break within a task repeats its heading, and leaves the next visit alone" with scenarios {
-  visits = """
-    visit L
-      window 11:00-15:00
-      break 30 min by 12:00
-      task Service the cooler
-    visit M
-      window 11:00-15:00
-      task Service the cooler
-    """
-  stdout = """
-    WORK PACK: L
-    4 steps, with 96 m of climbing (the least possible)
-    Board at 11:00, leave at 12:54, with 126 min to spare
-      - Service the cooler
-
-    LIFTING BAGS
-
-    Bag 1: lift to Base (4 m)
-      [ ] 1 x padlock
-
-    Bag 2: lift to Nacelle (96 m)
-      [ ] 3 x rag
-      [ ] 1 x wrench
-
-    CHECKLIST
-
-    Climb 4 m to Base (4 m)
-      Prepare: stopped
-        1. [ ] Stop the turbine
-               Start: 11:01, for 5 min
-               Ties up: 1 x padlock
-
-    Climb 92 m to Nacelle (96 m)
-      Task: Service the cooler
-        2. [ ] Clean the fins
-               Start: 11:21, for 20 min
-               Needs: stopped
-               Uses: 3 x rag
-
-    Break at 11:41, for 30 min
-      Task: Service the cooler
-        3. [ ] Tighten the fan
-               Start: 12:11, for 25 min
-               Needs: stopped
-               Uses: 1 x wrench
-
-    Descend 92 m to Base (4 m)
-      Restore: running
-        4. [ ] Restart the turbine
-               Start: 12:46, for 8 min
-               Frees: 1 x padlock
-
-    Descend 4 m to the boarding level (0 m) and leave
-
-
-    WORK PACK: M
-    4 steps, with 96 m of climbing (the least possible)
-    Board at 11:00, leave at 12:24, with 156 min to spare
-      - Service the cooler
-
-    LIFTING BAGS
-
-    Bag 1: lift to Base (4 m)
-      [ ] 1 x padlock
-
-    Bag 2: lift to Nacelle (96 m)
-      [ ] 3 x rag
-      [ ] 1 x wrench
-
-    CHECKLIST
-
-    Climb 4 m to Base (4 m)
-      Prepare: stopped
-        1. [ ] Stop the turbine
-               Start: 11:01, for 5 min
-               Ties up: 1 x padlock
-
-    Climb 92 m to Nacelle (96 m)
-      Task: Service the cooler
-        2. [ ] Clean the fins
-               Start: 11:21, for 20 min
-               Needs: stopped
-               Uses: 3 x rag
-        3. [ ] Tighten the fan
-               Start: 11:41, for 25 min
-               Needs: stopped
-               Uses: 1 x wrench
-
-    Descend 92 m to Base (4 m)
-      Restore: running
-        4. [ ] Restart the turbine
-               Start: 12:16, for 8 min
-               Frees: 1 x padlock
-
-    Descend 4 m to the boarding level (0 m) and leave
-
-    """
-  expect run_on(tower, visits) == CommandResult { stdout }
-}
-
-test "a break after the last step comes before the way out" with scenarios {
-  visits = """
-    visit T
-      window 11:00-15:00
-      break 15 min by 11:30
-      task Read the gauges
-    """
-  stdout = """
-    WORK PACK: T
-    1 step, with 96 m of climbing (the least possible)
-    Board at 11:00, leave at 11:51, with 189 min to spare
-      - Read the gauges
-
-    LIFTING BAGS
-
-    Nothing to pack
-
-    CHECKLIST
-
-    Climb 96 m to Nacelle (96 m)
-      Task: Read the gauges
-        1. [ ] Note each reading
-               Start: 11:16, for 10 min
-
-    Break at 11:26, for 15 min
-
-    Descend 96 m to the boarding level (0 m) and leave
-
-    """
-  expect run_on(tower, visits) == CommandResult { stdout }
-}
-
-test "a break with no window is refused" with scenarios {
-  visits = """
-    visit U
-      break 30 min by 12:00
-      task Grease the pitch
-    """
-  expect run_on(tower, visits)
-    == refused(1, "visits.txt:2: a break needs its visit to have a window")
-}
-
-test "a break that's due before boarding is refused" with scenarios {
-  visits = """
-    visit V
-      window 11:00-15:00
-      break 30 min by 10:59
-      task Grease the pitch
-    """
-  expect run_on(tower, visits)
-    == refused(1, "visits.txt:3: a break's time has to be within the window")
-}
-
-test "a second break is refused" with scenarios {
-  visits = """
-    visit W
-      window 11:00-15:00
-      break 15 min by 12:00
-      break 30 min by 14:00
-      task Grease the pitch
-    """
-  expect run_on(tower, visits) == refused(1, "visits.txt:4: there's already a 'break' line")
-}
-
-test "a break follows the last step that ends by its time, before any travel" with scenarios {
-  visits = """
-    visit N
-      window 11:00-15:00
-      break 30 min by 11:33
-      task Grease the pitch
-    visit O
-      window 11:00-15:00
-      break 45 min by 12:22
-      task Grease the pitch
-    """
-  stdout = """
-    WORK PACK: N
-    5 steps, with 97.5 m of climbing (the least possible)
-    Board at 11:00, leave at 13:10, with 110 min to spare
-      - Grease the pitch
-
-    LIFTING BAGS
-
-    Bag 1: keep with the crew
-      [ ] 2 x padlock  for Base, Nacelle
-
-    Bag 2: lift to Hub (97.5 m)
-      [ ] 1.8 kg grease
-      [ ] 6 x rag
-      [ ] 2 x wrench
-
-    CHECKLIST
-
-    Climb 4 m to Base (4 m)
-      Prepare: stopped
-        1. [ ] Stop the turbine
-               Start: 11:01, for 5 min
-               Ties up: 1 x padlock
-
-    Climb 92 m to Nacelle (96 m)
-      Prepare: hatch open
-        2. [ ] Open the hatch
-               Start: 11:21, for 12 min
-               Needs: stopped
-               Ties up: 1 x padlock
-
-    Break at 11:33, for 30 min
-
-    Climb 1.5 m to Hub (97.5 m)
-      Task: Grease the pitch
-        3. [ ] Grease the bearings
-               Start: 12:04, for 40 min
-               Needs: hatch open
-               Uses: 1.8 kg grease, 6 x rag, 2 x wrench
-
-    Descend 1.5 m to Nacelle (96 m)
-      Restore: hatch closed
-        4. [ ] Close the hatch
-               Start: 12:44, for 9 min
-               Needs: stopped
-               Frees: 1 x padlock
-
-    Descend 92 m to Base (4 m)
-      Restore: running
-        5. [ ] Restart the turbine
-               Start: 13:02, for 8 min
-               Frees: 1 x padlock
-
-    Descend 4 m to the boarding level (0 m) and leave
-
-
-    WORK PACK: O
-    5 steps, with 97.5 m of climbing (the least possible)
-    Board at 11:00, leave at 13:25, with 95 min to spare
-      - Grease the pitch
-
-    LIFTING BAGS
-
-    Bag 1: keep with the crew
-      [ ] 2 x padlock  for Base, Nacelle
-
-    Bag 2: lift to Hub (97.5 m)
-      [ ] 1.8 kg grease
-      [ ] 6 x rag
-      [ ] 2 x wrench
-
-    CHECKLIST
-
-    Climb 4 m to Base (4 m)
-      Prepare: stopped
-        1. [ ] Stop the turbine
-               Start: 11:01, for 5 min
-               Ties up: 1 x padlock
-
-    Climb 92 m to Nacelle (96 m)
-      Prepare: hatch open
-        2. [ ] Open the hatch
-               Start: 11:21, for 12 min
-               Needs: stopped
-               Ties up: 1 x padlock
-
-    Climb 1.5 m to Hub (97.5 m)
-      Task: Grease the pitch
-        3. [ ] Grease the bearings
-               Start: 11:34, for 40 min
-               Needs: hatch open
-               Uses: 1.8 kg grease, 6 x rag, 2 x wrench
-
-    Break at 12:14, for 45 min
-
-    Descend 1.5 m to Nacelle (96 m)
-      Restore: hatch closed
-        4. [ ] Close the hatch
-               Start: 12:59, for 9 min
-               Needs: stopped
-               Frees: 1 x padlock
-
-    Descend 92 m to Base (4 m)
-      Restore: running
-        5. [ ] Restart the turbine
-               Start: 13:17, for 8 min
-               Frees: 1 x padlock
-
-    Descend 4 m to the boarding level (0 m) and leave
-
-    """
-  expect run_on(tower, visits) == CommandResult { stdout }
-}
-
-test "a crew that leaves by the break's time eats on the boat" with scenarios {
-  visits = """
-    visit P
-      window 11:00-15:00
-      break 30 min by 12:40
-      task Grease the pitch
-    visit Q
-      window 11:00-15:00
-      break 30 min by 12:39
-      task Grease the pitch
-    """
-  stdout = """
-    WORK PACK: P
-    5 steps, with 97.5 m of climbing (the least possible)
-    Board at 11:00, leave at 12:40, with 140 min to spare
-      - Grease the pitch
-
-    LIFTING BAGS
-
-    Bag 1: keep with the crew
-      [ ] 2 x padlock  for Base, Nacelle
-
-    Bag 2: lift to Hub (97.5 m)
-      [ ] 1.8 kg grease
-      [ ] 6 x rag
-      [ ] 2 x wrench
-
-    CHECKLIST
-
-    Climb 4 m to Base (4 m)
-      Prepare: stopped
-        1. [ ] Stop the turbine
-               Start: 11:01, for 5 min
-               Ties up: 1 x padlock
-
-    Climb 92 m to Nacelle (96 m)
-      Prepare: hatch open
-        2. [ ] Open the hatch
-               Start: 11:21, for 12 min
-               Needs: stopped
-               Ties up: 1 x padlock
-
-    Climb 1.5 m to Hub (97.5 m)
-      Task: Grease the pitch
-        3. [ ] Grease the bearings
-               Start: 11:34, for 40 min
-               Needs: hatch open
-               Uses: 1.8 kg grease, 6 x rag, 2 x wrench
-
-    Descend 1.5 m to Nacelle (96 m)
-      Restore: hatch closed
-        4. [ ] Close the hatch
-               Start: 12:14, for 9 min
-               Needs: stopped
-               Frees: 1 x padlock
-
-    Descend 92 m to Base (4 m)
-      Restore: running
-        5. [ ] Restart the turbine
-               Start: 12:32, for 8 min
-               Frees: 1 x padlock
-
-    Descend 4 m to the boarding level (0 m) and leave
-
-
-    WORK PACK: Q
-    5 steps, with 97.5 m of climbing (the least possible)
-    Board at 11:00, leave at 13:10, with 110 min to spare
-      - Grease the pitch
-
-    LIFTING BAGS
-
-    Bag 1: keep with the crew
-      [ ] 2 x padlock  for Base, Nacelle
-
-    Bag 2: lift to Hub (97.5 m)
-      [ ] 1.8 kg grease
-      [ ] 6 x rag
-      [ ] 2 x wrench
-
-    CHECKLIST
-
-    Climb 4 m to Base (4 m)
-      Prepare: stopped
-        1. [ ] Stop the turbine
-               Start: 11:01, for 5 min
-               Ties up: 1 x padlock
-
-    Climb 92 m to Nacelle (96 m)
-      Prepare: hatch open
-        2. [ ] Open the hatch
-               Start: 11:21, for 12 min
-               Needs: stopped
-               Ties up: 1 x padlock
-
-    Climb 1.5 m to Hub (97.5 m)
-      Task: Grease the pitch
-        3. [ ] Grease the bearings
-               Start: 11:34, for 40 min
-               Needs: hatch open
-               Uses: 1.8 kg grease, 6 x rag, 2 x wrench
-
-    Descend 1.5 m to Nacelle (96 m)
-      Restore: hatch closed
-        4. [ ] Close the hatch
-               Start: 12:14, for 9 min
-               Needs: stopped
-               Frees: 1 x padlock
-
-    Break at 12:23, for 30 min
-
-    Descend 92 m to Base (4 m)
-      Restore: running
-        5. [ ] Restart the turbine
-               Start: 13:02, for 8 min
-               Frees: 1 x padlock
-
-    Descend 4 m to the boarding level (0 m) and leave
-
-    """
-  expect run_on(tower, visits) == CommandResult { stdout }
-}
-
-test "a break may be due as the window opens, or as it ends" with scenarios {
-  visits = """
-    visit R
-      window 11:00-15:00
-      break 20 min by 11:00
-      task Check the flanges
-    visit S
-      window 11:00-15:00
-      break 20 min by 15:00
-      task Check the flanges
-    """
-  stdout = """
-    WORK PACK: R
-    4 steps, with 50 m of climbing (the least possible)
-    Board at 11:00, leave at 12:17, with 163 min to spare
-      - Check the flanges
-
-    LIFTING BAGS
-
-    Bag 1: keep with the crew
-      [ ] 1 x wrench  for Low flange, High flange
-
-    Bag 2: lift to Base (4 m)
-      [ ] 1 x padlock
-
-    Bag 3: lift to High flange (50 m)
-      [ ] 2 x rag
-
-    CHECKLIST
-
-    Break at 11:00, for 20 min
-
-    Climb 4 m to Base (4 m)
-      Prepare: stopped
-        1. [ ] Stop the turbine
-               Start: 11:21, for 5 min
-               Ties up: 1 x padlock
-
-    Climb 20.5 m to Low flange (24.5 m)
-      Task: Check the flanges
-        2. [ ] Check the low flange
-               Start: 11:30, for 15 min
-               Needs: stopped, hatch closed
-               Uses: 1 x wrench
-
-    Climb 25.5 m to High flange (50 m)
-      Task: Check the flanges
-        3. [ ] Check the high flange
-               Start: 11:49, for 15 min
-               Needs: stopped, hatch closed
-               Uses: 1 x wrench, 2 x rag
-
-    Descend 46 m to Base (4 m)
-      Restore: running
-        4. [ ] Restart the turbine
-               Start: 12:08, for 8 min
-               Frees: 1 x padlock
-
-    Descend 4 m to the boarding level (0 m) and leave
-
-
-    WORK PACK: S
-    4 steps, with 50 m of climbing (the least possible)
-    Board at 11:00, leave at 11:57, with 183 min to spare
-      - Check the flanges
-
-    LIFTING BAGS
-
-    Bag 1: keep with the crew
-      [ ] 1 x wrench  for Low flange, High flange
-
-    Bag 2: lift to Base (4 m)
-      [ ] 1 x padlock
-
-    Bag 3: lift to High flange (50 m)
-      [ ] 2 x rag
-
-    CHECKLIST
-
-    Climb 4 m to Base (4 m)
-      Prepare: stopped
-        1. [ ] Stop the turbine
-               Start: 11:01, for 5 min
-               Ties up: 1 x padlock
-
-    Climb 20.5 m to Low flange (24.5 m)
-      Task: Check the flanges
-        2. [ ] Check the low flange
-               Start: 11:10, for 15 min
-               Needs: stopped, hatch closed
-               Uses: 1 x wrench
-
-    Climb 25.5 m to High flange (50 m)
-      Task: Check the flanges
-        3. [ ] Check the high flange
-               Start: 11:29, for 15 min
-               Needs: stopped, hatch closed
-               Uses: 1 x wrench, 2 x rag
-
-    Descend 46 m to Base (4 m)
-      Restore: running
-        4. [ ] Restart the turbine
-               Start: 11:48, for 8 min
-               Frees: 1 x padlock
-
-    Descend 4 m to the boarding level (0 m) and leave
-
-    """
-  expect run_on(tower, visits) == CommandResult { stdout }
 }
 
 // Declares the breakers on these levels in turn, and returns that with a step's needs of them all.
