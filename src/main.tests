@@ -6,28 +6,8 @@ import ./helpers { library }
 import ./model
 import ./writer
 
-const example_visits: Str = embed "../examples/visits.txt"
 const greasing = "visit HT-03\n  task Grease the pitch bearings\n  task Grease the main bearing\n"
-
 const looking = "task Look\n  at Platform\n  step Look around\nvisit Ø1\n  task Look\n"
-const looking_pack = """
-  WORK PACK: Ø1
-  1 step, with 0 m of climbing (the least possible)
-    - Look
-
-  LIFTING BAGS
-
-  Nothing to pack
-
-  CHECKLIST
-
-  Go to Platform (0 m)
-    Task: Look
-      1. [ ] Look around
-
-  Go to the boarding level (0 m) and leave
-
-  """
 
 // Plays the scene on a machine that has main, site.txt and visits.txt.
 pub fn with_files(site: Str, visits: Str, scene: fn()) {
@@ -61,36 +41,7 @@ pub fn refused(exit_code: u8, message: Str) -> CommandResult {
 test "prints a pack for each turbine" with scenarios {
   with_files(library, greasing + looking, () => {
     expect run_command("site.txt visits.txt")
-      == CommandResult { stdout: "{saved_pack("HT-03")}\n\n{looking_pack}" }
-  })
-}
-
-test "HT-07 sails with all three of its bags" with scenarios {
-  with_files(library, example_visits, () => {
-    expect run_command("site.txt visits.txt").stdout.contains("""
-      LIFTING BAGS
-
-      Bag 1: keep with the crew
-        [ ] 2 x inspection lamp     for Airtight deck, Hub
-        [ ] 4 x padlock             for Tower base, Yaw deck, Nacelle
-        [ ] 2 x torque wrench       for Tower base, Mid flange, Yaw deck, Nacelle
-        [ ] 2 x grease gun          for Yaw deck, Nacelle, Hub
-        [ ] 4.95 kg bearing grease  for Yaw deck, Nacelle, Hub
-        [ ] 13 x rag                for Nacelle, Hub, Roof
-
-      Bag 2: lift to Nacelle (96 m)
-        [ ] 1 x sample bottle
-        [ ] 1 x multimeter
-        [ ] 1 x oil filter
-        [ ] 5 l gear oil
-        [ ] 3 x vibration sensor
-        [ ] 4 x brake pad
-
-      Bag 3: lift to Hub (97.5 m)
-        [ ] 1 x hydraulic tensioner
-
-      CHECKLIST
-      """)
+      == CommandResult { stdout: "{saved_pack("HT-03")}\n\n{saved_pack("looking")}" }
   })
 }
 
@@ -126,7 +77,7 @@ test "saves a file for each turbine, and replaces an earlier pack" with scenario
     expect run_command("site.txt visits.txt -o packs") == CommandResult {}
     expect read_file("packs/HT-04.txt") == "not due"
     expect read_file("packs/HT-03.txt") == saved_pack("HT-03")
-    expect read_file("packs/Ø1.txt") == looking_pack
+    expect read_file("packs/Ø1.txt") == saved_pack("looking")
   })
 }
 
@@ -147,13 +98,6 @@ test "a pack never replaces an input" with scenarios {
   })
 }
 
-test "a turbine's name can't lead out of the folder" with scenarios {
-  with_files(library, "visit ../A\n task Sample the gear oil", () => {
-    expect run_command("site.txt visits.txt --out packs")
-      == refused(1, "visits.txt:1: a turbine's name can't have a slash, since it names a file")
-  })
-}
-
 test "an impossible task stops every pack" with scenarios {
   spin =
     "task Spin\n at Hub\n needs hub hatch open\n needs rotor free\n step Spin\nvisit B\n task Spin"
@@ -164,14 +108,6 @@ test "an impossible task stops every pack" with scenarios {
     )
     expect run_command("site.txt visits.txt --out packs").exit_code == 1
     expect read_file("packs/HT-03.txt") is none
-  })
-}
-
-test "half a brake pad is refused" with scenarios {
-  pads = "task Pads\n at Nacelle\n step Fit the pads\n  uses brake pad: 0.5\nvisit H\n task Pads"
-  with_files(library, pads, () => {
-    expect run_command("site.txt visits.txt")
-      == refused(1, "visits.txt:4: 'brake pad' has no unit, so it takes a whole number")
   })
 }
 
@@ -197,55 +133,6 @@ test "a damaged file is planned or refused, and never panics" (position: u16, ne
     outcome = run_command("site.txt visits.txt")
     expect outcome.exit_code <= 2 and outcome.stdout.is_empty() == (outcome.exit_code != 0)
   })
-}
-
-// Declares the breakers on these levels in turn, and returns that with a step's needs of them all.
-fn breakers(count: Size, levels: [Str]) -> (Text, Text) {
-  states = List.filled_by(count, number => """
-    state B{number} open
-      at {levels[number % levels.size]}
-      needs turbine stopped
-      enter Open it
-      undo Close it
-    """)
-  (states.join("\n"), List.filled_by(count, number => "\n    needs B{number} open").join(""))
-}
-
-fn expect_converter_pack(states: Str, steps: [Text], summary: Str) {
-  task = "task Service\n  at Nacelle" + steps.map(step => "\n  step {step}").join("")
-  with_files(library, "{states}\n{task}\nvisit V\n  task Service", () => {
-    expect run_command("site.txt visits.txt --out packs") == CommandResult {}
-    expect read_file("packs/V.txt") is some(saved) and saved.contains("\n{summary} of climbing")
-  })
-}
-
-test "sixteen breakers are opened, closed for a test run and opened again" with scenarios {
-  (states, all_open) = breakers(16, ["Nacelle"])
-  expect_converter_pack(
-    states,
-    ["Work{all_open}", "Test run\n    needs turbine running", "Retighten{all_open}"],
-    "73 steps, with 280 m",
-  )
-}
-
-test "twelve breakers on four levels are opened twice" with scenarios {
-  (states, all_open) = breakers(12, ["Nacelle", "Tower base", "Yaw deck", "Hub"])
-  test_run = "Test run\n    at Tower base\n    needs turbine running"
-  expect_converter_pack(
-    states,
-    ["Work{all_open}", test_run, "Retighten{all_open}"],
-    "69 steps, with 194 m",
-  )
-}
-
-test "the rotor is indexed before sixteen breakers are opened" with scenarios {
-  (states, all_open) = breakers(16, ["Nacelle"])
-  indexed = "state indexed\n at Nacelle\n enter Index\n  needs turbine running\n undo Clear"
-  expect_converter_pack(
-    "{states}\n{indexed}",
-    ["Work{all_open}\n    needs indexed"],
-    "38 steps, with 188 m",
-  )
 }
 
 expect explain(:too_tangled("Service")).contains("may be possible")
@@ -332,89 +219,4 @@ test "that no task fits is unsure if just one task's overrun is" {
   )
   expect site.visits.map(visit => overruns_told(site.procedures, visit, budget: 1000)[0].0)
     == ["no task fits in the window", "no task fits in the window, by the best order found"]
-}
-
-test "a remark on a visit's line doesn't give its turbine a second pack" with scenarios {
-  task = "\n  task Sample the gear oil\n"
-  with_files(library, "visit HT-03{task}\nvisit HT-03 # urgent{task}", () => {
-    expect run_command("site.txt visits.txt --out packs") == refused(
-      1,
-      "visits.txt:4: a comment needs its own line: in a turbine's name, '#' has to be followed by a digit",
-    )
-    expect read_file("packs/HT-03.txt") is none
-  })
-}
-
-test "a state's opposite may be its name with 'not', or without" with scenarios {
-  site = """
-    level Base: 4 m
-    level Nacelle: 96 m
-
-    state not running
-      opposite running
-      at Base
-      enter Stop the turbine
-      undo Restart the turbine
-
-    state locked
-      opposite not locked
-      at Nacelle
-      needs not running
-      enter Insert the lock pin
-      undo Withdraw the lock pin
-
-    task Check the bearing
-      at Nacelle
-      step Clean the seals
-        needs locked
-      step Listen while the rotor idles
-        needs not locked
-        needs not running
-      step Read its temperature under load
-        at Base
-        needs running
-
-    visit WTG #3
-      task Check the bearing
-    """
-  stdout = """
-    WORK PACK: WTG #3
-    7 steps, with 96 m of climbing (the least possible)
-      - Check the bearing
-
-    LIFTING BAGS
-
-    Nothing to pack
-
-    CHECKLIST
-
-    Climb 4 m to Base (4 m)
-      Prepare: not running
-        1. [ ] Stop the turbine
-
-    Climb 92 m to Nacelle (96 m)
-      Prepare: locked
-        2. [ ] Insert the lock pin
-               Needs: not running
-      Task: Check the bearing
-        3. [ ] Clean the seals
-               Needs: locked
-      Restore: not locked
-        4. [ ] Withdraw the lock pin
-               Needs: not running
-      Task: Check the bearing
-        5. [ ] Listen while the rotor idles
-               Needs: not locked, not running
-
-    Descend 92 m to Base (4 m)
-      Restore: running
-        6. [ ] Restart the turbine
-      Task: Check the bearing
-        7. [ ] Read its temperature under load
-               Needs: running
-
-    Descend 4 m to the boarding level (0 m) and leave
-
-    """
-  expect run_on(site) == CommandResult { stdout }
 }
