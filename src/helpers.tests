@@ -6,8 +6,9 @@ import ./reader
 
 pub const library: Str = embed "../examples/library.txt"
 
-// A smaller site, which also has paces and a time for every step.
+// Smaller sites, which also have paces and a time for every step.
 pub const tower: Str = embed "../test/sites/tower.txt"
+pub const oil_and_hoist: Str = embed "../test/sites/oil_and_hoist.txt"
 
 pub fn described_with_library(text: Str = "") -> Catalog {
   reader.read_catalog(outline.parse("library", library) + outline.parse("f", text))

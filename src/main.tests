@@ -2,7 +2,7 @@
 import random
 import server/scenarios { CommandResult, read_file, run_command, write_file }
 import ./catalog { Catalog, Visit }
-import ./helpers { library }
+import ./helpers { library, oil_and_hoist }
 import ./model
 import ./writer
 
@@ -98,6 +98,16 @@ test "a pack never replaces an input" with scenarios {
   })
 }
 
+test "a pack doesn't replace the only file of visits either" with scenarios {
+  visit = "visit H\n  task Sample the oil\n"
+  with_files(oil_and_hoist, "", () => {
+    write_file("H.txt", visit)
+    expect run_command("site.txt H.txt --out .")
+      == refused(1, "H: its pack would replace one of the files that were read")
+    expect read_file("H.txt") == visit
+  })
+}
+
 test "an impossible task stops every pack" with scenarios {
   spin =
     "task Spin\n at Hub\n needs hub hatch open\n needs rotor free\n step Spin\nvisit B\n task Spin"
@@ -120,6 +130,13 @@ test "says what's wrong with the files" with scenarios {
     write_file("latin1", [u8(0xf8)])
     expect run_command("latin1").exit_code == 2
     expect run_command("").exit_code == 2
+  })
+}
+
+test "a missing file is named, though those before it were read" with scenarios {
+  with_files(oil_and_hoist, "", () => {
+    expect run_command("site.txt week/visits.txt")
+      == refused(2, "\"week/visits.txt\": no such file or folder")
   })
 }
 

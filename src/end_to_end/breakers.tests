@@ -1,7 +1,7 @@
 // Converter jobs that need many breakers open. test/breakers.sh has the same with forty.
 import server/scenarios { CommandResult, read_file, run_command }
 import ../helpers { library }
-import ../main { with_files }
+import ../main { printed_for, saved_pack, with_files }
 
 // Declares the breakers on these levels in turn, and returns that with a step's needs of them all.
 fn breakers(count: Size, levels: [Str]) -> (Text, Text) {
@@ -50,4 +50,14 @@ test "the rotor is indexed before sixteen breakers are opened" with scenarios {
     ["Work{all_open}\n    needs indexed"],
     "38 steps, with 188 m",
   )
+}
+
+const five_breakers: Str = embed "../../test/sites/five_breakers.txt"
+
+// Several orders are equally good here, and the saved pack says which is printed.
+test "breakers that are planned as one keep their own words, times and tools" with scenarios {
+  printed = printed_for(five_breakers)
+  expect printed.contains("Close Q5\n            Start: 09:15, for 7 min\n")
+  expect printed.contains("[ ] 4 x padlock\n  [ ] 5 x tag\n  [ ] 1 x racking handle\n")
+  expect printed == saved_pack("breakers/five_alike")
 }

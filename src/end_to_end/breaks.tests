@@ -1,6 +1,6 @@
 // Where the meal break is printed, and which breaks are refused.
 import server/scenarios
-import ../helpers { tower }
+import ../helpers { oil_and_hoist, tower }
 import ../main { printed_for, refused, run_on, saved_pack }
 
 test "a break follows the last step that ends by its time, before any travel" with scenarios {
@@ -80,6 +80,26 @@ test "a break may be due as the window opens, or as it ends" with scenarios {
   expect printed.contains("CHECKLIST\n\nBreak at 11:00, for 20 min\n")
   expect printed.count("Break at") == 1
   expect printed == saved_pack("breaks/at_either_end")
+}
+
+test "a task is deferred for the break that it would call for, even if none is taken"
+    with scenarios {
+  visits = """
+    visit D
+      window 11:00-12:29
+      break 30 min by 11:35
+      task Sample the oil
+      task Test the hoist
+    visit E
+      window 11:00-12:00
+      break 30 min by 11:40
+      task Sample the oil
+      task Test the hoist
+    """
+  printed = printed_for(oil_and_hoist, visits)
+  expect printed.contains("Test the hoist (1 min over)")
+  expect printed.contains("Test the hoist (30 min over)") and printed.count("Break at") == 1
+  expect printed == saved_pack("breaks/defers_a_task")
 }
 
 test "a break with no window is refused" with scenarios {

@@ -1,7 +1,7 @@
 // How things may be named and spelled in the files.
-import server/scenarios { read_file, run_command }
+import server/scenarios { CommandResult, read_file, run_command }
 import ../helpers { library }
-import ../main { printed_for, refused, saved_pack, with_files }
+import ../main { printed_for, refused, run_on, saved_pack, with_files }
 
 test "a turbine's name can't lead out of the folder" with scenarios {
   with_files(library, "visit ../A\n task Sample the gear oil", () => {
@@ -56,4 +56,51 @@ test "a state's opposite may be its name with 'not', or without" with scenarios 
   printed = printed_for(site)
   expect printed.contains("Restore: not locked\n") and printed.contains("Restore: running\n")
   expect printed == saved_pack("names/natural_opposites")
+}
+
+test "two states can't have the same opposite" with scenarios {
+  site = """
+    level Nacelle: 96 m
+    state rotor locked
+      opposite free
+      at Nacelle
+      enter Insert the pin
+      undo Withdraw the pin
+    state yaw locked
+      opposite free
+      at Nacelle
+      enter Lock the yaw
+      undo Unlock the yaw
+    task Listen
+      at Nacelle
+      needs free
+      step Listen to the bearing
+    visit F
+      task Listen
+    """
+  expect run_on(site) == refused(1, "site.txt:8: there's already a state named 'free'")
+}
+
+test "names are printed as declared, from files with other spellings, tabs and CR LF"
+    with scenarios {
+  visits = "# Week 2\r\nvisit Ø7\r\n\ttask CHECK  the\u{a0}davit\r\n"
+  site = """
+    task Check the davit
+    \tstep Fetch pendant #2 # the yellow one
+    \t\tat platform
+    \t# Salt builds up here.
+    \tstep Wipe the wire
+    \t\tat DAVIT
+    \t\tuses Rag: +2
+
+    level Platform: 0 m
+    level Davit: 0 m
+    consumable rag
+
+    """
+  with_files(site.replace("\n", "\r\n"), visits, () => {
+    outcome = run_command("visits.txt site.txt")
+    expect outcome.stdout.contains("Go to Davit (0 m)\n  Task: Check the davit\n")
+    expect outcome == CommandResult { stdout: saved_pack("names/loose_spelling") }
+  })
 }
