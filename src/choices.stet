@@ -2,26 +2,26 @@
 // cheapest route takes it next, and is left out only if no cheapest route does.
 import ./catalog { Metres }
 import ./outlook { Needs }
-import ./site { Cost, JobId, Leg, Site, Situation }
+import ./puzzle { Cost, JobId, Leg, Puzzle, Situation }
 
 // A search for `any_route` has far fewer choices, since it counts every order of the same steps as
 // equally cheap.
 pub type Aim = cheapest_route | any_route
 
 // Returns a leg for each step that's worth trying, carried on until there's another choice to make.
-pub fn next_legs(visit: Site, now: Situation, cost: Cost, aim: Aim) -> List<Leg> {
+pub fn next_legs(puzzle: Puzzle, now: Situation, cost: Cost, aim: Aim) -> List<Leg> {
   jobs = match aim {
-    :cheapest_route => List.filled_by(visit.jobs.size, job => JobId(job))
-    :any_route => pressing_jobs(visit, now)
+    :cheapest_route => List.filled_by(puzzle.jobs.size, job => JobId(job))
+    :any_route => pressing_jobs(puzzle, now)
   }
 
-  ahead = Ahead(visit, now)
+  ahead = Ahead(puzzle, now)
   var legs = List<Leg>()
   for job in jobs {
-    if is_pointless(visit, now, ahead, job) or not visit.can_advance(now, job) { continue }
+    if is_pointless(puzzle, now, ahead, job) or not puzzle.can_advance(now, job) { continue }
     var leg = Leg { end: copy now, cost }
-    work_on(visit, edit leg, job)
-    take_free_steps(visit, edit leg)
+    work_on(puzzle, edit leg, job)
+    take_free_steps(puzzle, edit leg)
     legs.push(leg)
   }
 
@@ -31,17 +31,17 @@ pub fn next_legs(visit: Site, now: Situation, cost: Cost, aim: Aim) -> List<Leg>
 // Returns an unfinished job and some others. For each that has to wait there's one that it waits
 // for, and for each that can go on there are all that depend on it. So the first step that a route
 // takes of any of them could be moved to its start. (This is known as a stubborn set.)
-fn pressing_jobs(visit: Site, now: Situation) -> List<JobId> {
+fn pressing_jobs(puzzle: Puzzle, now: Situation) -> List<JobId> {
   var first = 0, next = 0
-  while not visit.is_unfinished(now, first) { first += 1 }
+  while not puzzle.is_unfinished(now, first) { first += 1 }
   var jobs: List<JobId> = [first]
   while next < jobs.size {
-    obstacles = visit.obstacles(now, jobs[next])
-    if obstacles.min_by(job => (not jobs.has(job), distance_to(visit, now, job))) is some(job) {
+    obstacles = puzzle.obstacles(now, jobs[next])
+    if obstacles.min_by(job => (not jobs.has(job), distance_to(puzzle, now, job))) is some(job) {
       jobs.push_unique(job)
     } else {
-      for id, job in visit.jobs {
-        if job.depends_on(jobs[next]) and phase(visit, now, id) is not :finished {
+      for id, job in puzzle.jobs {
+        if job.depends_on(jobs[next]) and phase(puzzle, now, id) is not :finished {
           jobs.push_unique(id)
         }
       }
@@ -53,33 +53,36 @@ fn pressing_jobs(visit: Site, now: Situation) -> List<JobId> {
   jobs
 }
 
-fn distance_to(visit: Site, now: Situation, job: JobId) -> Metres {
-  level = visit.jobs[job].actions[now.progress[job]].level
-  visit.rise(now.level, level) + visit.rise(level, now.level)
+fn distance_to(puzzle: Puzzle, now: Situation, job: JobId) -> Metres {
+  level = puzzle.jobs[job].actions[now.progress[job]].level
+  puzzle.rise(now.level, level) + puzzle.rise(level, now.level)
 }
 
 type Ahead { certain: Needs, possible: Needs }
 
-fn Ahead.new(visit: Site, now: Situation) -> Ahead {
-  Ahead { certain: outlook.certain_needs(visit, now), possible: outlook.possible_needs(visit, now) }
+fn Ahead.new(puzzle: Puzzle, now: Situation) -> Ahead {
+  Ahead {
+    certain: outlook.certain_needs(puzzle, now),
+    possible: outlook.possible_needs(puzzle, now),
+  }
 }
 
 // Whether the job could get in the way of anything by being under way.
-fn Ahead.is_contested(self, visit: Site, job: JobId) -> Bool {
-  visit.jobs[job].implied.any(need => @possible.has(need.opposite()))
+fn Ahead.is_contested(self, puzzle: Puzzle, job: JobId) -> Bool {
+  puzzle.jobs[job].implied.any(need => @possible.has(need.opposite()))
 }
 
-fn Ahead.is_best_entered(self, visit: Site, state: JobId) -> Bool {
-  @certain.has_entered(state) and not @is_contested(visit, state)
+fn Ahead.is_best_entered(self, puzzle: Puzzle, state: JobId) -> Bool {
+  @certain.has_entered(state) and not @is_contested(puzzle, state)
 }
 
-fn is_pointless(visit: Site, now: Situation, ahead: Ahead, job: JobId) -> Bool {
-  match phase(visit, now, job) {
+fn is_pointless(puzzle: Puzzle, now: Situation, ahead: Ahead, job: JobId) -> Bool {
+  match phase(puzzle, now, job) {
     :undone => not ahead.possible.has_entered(job)
     :entered => {
       // If the first step of undoing the state needs it, that may be the only need that's left.
-      undoing = visit.jobs[job].actions[now.progress[job]]
-      ahead.is_best_entered(visit, job) and not undoing.needs.any(need => need.state == job)
+      undoing = puzzle.jobs[job].actions[now.progress[job]]
+      ahead.is_best_entered(puzzle, job) and not undoing.needs.any(need => need.state == job)
     }
     :unbegun | :partway => false
     :finished => true
@@ -87,17 +90,17 @@ fn is_pointless(visit: Site, now: Situation, ahead: Ahead, job: JobId) -> Bool {
 }
 
 // Takes the steps on the crew's level that nothing is gained by putting off.
-fn take_free_steps(visit: Site, edit leg: Leg) {
+fn take_free_steps(puzzle: Puzzle, edit leg: Leg) {
   loop {
     // This goes stale as steps are taken, but safely: possible needs only get fewer, and a state
     // that's certain to be entered stays so until it is.
-    ahead = Ahead(visit, leg.end)
+    ahead = Ahead(puzzle, leg.end)
     lines_before = leg.lines.size
-    for job in 0..visit.jobs.size {
-      if is_next_here(visit, leg.end, job)
-          and is_free(visit, leg.end, ahead, job)
-          and visit.can_advance(leg.end, job) {
-        work_on(visit, edit leg, job)
+    for job in 0..puzzle.jobs.size {
+      if is_next_here(puzzle, leg.end, job)
+          and is_free(puzzle, leg.end, ahead, job)
+          and puzzle.can_advance(leg.end, job) {
+        work_on(puzzle, edit leg, job)
       }
     }
 
@@ -105,45 +108,45 @@ fn take_free_steps(visit: Site, edit leg: Leg) {
   }
 }
 
-fn is_free(visit: Site, now: Situation, ahead: Ahead, job: JobId) -> Bool {
-  match phase(visit, now, job) {
-    :undone => ahead.is_best_entered(visit, job)
+fn is_free(puzzle: Puzzle, now: Situation, ahead: Ahead, job: JobId) -> Bool {
+  match phase(puzzle, now, job) {
+    :undone => ahead.is_best_entered(puzzle, job)
     :entered => not ahead.possible.has_entered(job)
-    :unbegun => not ahead.is_contested(visit, job) or can_finish_here(visit, now, job)
+    :unbegun => not ahead.is_contested(puzzle, job) or can_finish_here(puzzle, now, job)
     :partway => true
     :finished => false
   }
 }
 
-fn can_finish_here(visit: Site, now: Situation, task: JobId) -> Bool {
-  visit.jobs[task].actions.all(action => {
-    action.level == now.level and action.needs.all(need => visit.is_in_force(now, need))
+fn can_finish_here(puzzle: Puzzle, now: Situation, task: JobId) -> Bool {
+  puzzle.jobs[task].actions.all(action => {
+    action.level == now.level and action.needs.all(need => puzzle.is_in_force(now, need))
   })
 }
 
 // Takes the job's next step, and goes on while it's partway and can continue on that level.
-fn work_on(visit: Site, edit leg: Leg, job: JobId) {
-  visit.advance(edit leg, job)
-  while phase(visit, leg.end, job) is :partway
-      and is_next_here(visit, leg.end, job)
-      and visit.can_advance(leg.end, job) {
-    visit.advance(edit leg, job)
+fn work_on(puzzle: Puzzle, edit leg: Leg, job: JobId) {
+  puzzle.advance(edit leg, job)
+  while phase(puzzle, leg.end, job) is :partway
+      and is_next_here(puzzle, leg.end, job)
+      and puzzle.can_advance(leg.end, job) {
+    puzzle.advance(edit leg, job)
   }
 }
 
-fn is_next_here(visit: Site, now: Situation, job: JobId) -> Bool {
-  visit.jobs[job].actions.get(now.progress[job])?.level == now.level
+fn is_next_here(puzzle: Puzzle, now: Situation, job: JobId) -> Bool {
+  puzzle.jobs[job].actions.get(now.progress[job])?.level == now.level
 }
 
 // A task goes from unbegun to finished, and a state between undone and entered.
 type Phase = unbegun | finished | undone | entered | partway
 
-fn phase(visit: Site, now: Situation, job: JobId) -> Phase {
+fn phase(puzzle: Puzzle, now: Situation, job: JobId) -> Phase {
   progress = now.progress[job]
   if progress == 0 {
-    return if visit.is_task(job) { :unbegun } else { :undone }
+    return if puzzle.is_task(job) { :unbegun } else { :undone }
   }
 
-  if progress == visit.jobs[job].actions.size { return :finished }
-  if visit.jobs[job].entered_at == progress { :entered } else { :partway }
+  if progress == puzzle.jobs[job].actions.size { return :finished }
+  if puzzle.jobs[job].entered_at == progress { :entered } else { :partway }
 }

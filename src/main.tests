@@ -205,7 +205,7 @@ test "however short the search, an overrun is the best order's unless it says ot
 }
 
 test "that no task fits is unsure if just one task's overrun is" {
-  site = reader.read_catalog(
+  sample = reader.read_catalog(
     outline.parse(
       "site",
       """
@@ -234,6 +234,6 @@ test "that no task fits is unsure if just one task's overrun is" {
         """,
     )
   )
-  expect site.visits.map(visit => overruns_told(site.procedures, visit, budget: 1000)[0].0)
+  expect sample.visits.map(visit => overruns_told(sample.procedures, visit, budget: 1000)[0].0)
     == ["no task fits in the window", "no task fits in the window, by the best order found"]
 }

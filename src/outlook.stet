@@ -1,15 +1,15 @@
 // Which needs lie ahead of a situation.
 import ./catalog { Need }
-import ./site { Action, JobId, Site, Situation }
+import ./puzzle { Action, JobId, Puzzle, Situation }
 
 // The needs that every way of finishing the visit has to meet.
-pub fn certain_needs(visit: Site, now: Situation) -> Needs {
-  needs_ahead(visit, now, counts_second_entries: false)
+pub fn certain_needs(puzzle: Puzzle, now: Situation) -> Needs {
+  needs_ahead(puzzle, now, counts_second_entries: false)
 }
 
 // The needs that any sensible way of finishing the visit might meet.
-pub fn possible_needs(visit: Site, now: Situation) -> Needs {
-  needs_ahead(visit, now, counts_second_entries: true)
+pub fn possible_needs(puzzle: Puzzle, now: Situation) -> Needs {
+  needs_ahead(puzzle, now, counts_second_entries: true)
 }
 
 pub type Needs { flags: List<Bool> }
@@ -23,17 +23,17 @@ pub fn slot(need: Need) -> Int {
   2 * need.state + if need.is_entered { 1 } else { 0 }
 }
 
-fn needs_ahead(visit: Site, now: Situation, counts_second_entries: Bool) -> Needs {
-  var found = Needs { flags: List.filled(2 * visit.jobs.size, false) }, to_enter = List<JobId>()
-  for id, job in visit.jobs {
-    if visit.is_unfinished(now, id) {
+fn needs_ahead(puzzle: Puzzle, now: Situation, counts_second_entries: Bool) -> Needs {
+  var found = Needs { flags: List.filled(2 * puzzle.jobs.size, false) }, to_enter = List<JobId>()
+  for id, job in puzzle.jobs {
+    if puzzle.is_unfinished(now, id) {
       found.add_from(job.actions[now.progress[id]..], edit to_enter)
     }
   }
 
   while to_enter.pop() is some(state) {
     if counts_second_entries or now.progress[state] == 0 {
-      found.add_from(visit.jobs[state].actions, edit to_enter)
+      found.add_from(puzzle.jobs[state].actions, edit to_enter)
     }
   }
 

@@ -2,7 +2,7 @@
 import ./catalog { Metres, Procedure, ProcedureId, Window }
 import ./checklist { Checklist, Line, height_at }
 import ./search { Route }
-import ./site { Site }
+import ./puzzle { Puzzle }
 import ./tidy
 import ./timing { Timetable }
 
@@ -60,7 +60,7 @@ pub fn plan(
 }
 
 fn find_route(procedures: [Procedure], tasks: [ProcedureId], budget: Int, is_timed: Bool) -> Route {
-  match search.cheapest_route(Site(procedures, tasks, is_timed), budget) {
+  match search.cheapest_route(Puzzle(procedures, tasks, is_timed), budget) {
     :found(route) => {
       merged = Route { ..route, lines: tidy.improved(procedures, route.lines) }
       if merged.is_least_climb or tasks.size == 1 { return merged }

@@ -329,7 +329,7 @@ test "five twins cost what one state of five times the minutes does, beside one 
 }
 
 test "one state is entered twice to save entering five twins twice" {
-  site = described("""
+  small = described("""
     task A
       at Top
       step a
@@ -353,15 +353,15 @@ test "one state is entered twice to save entering five twins twice" {
       enter finish
       undo off
     """)
-  sample = model.with_copies(model.Sample { procedures: site.procedures, tasks: [0, 1] }, 2, 4)
+  sample = model.with_copies(model.Sample { procedures: small.procedures, tasks: [0, 1] }, 2, 4)
   expect_same_as_model(sample)
 }
 
 test "states that can each only be undone while all are entered aren't planned as one" {
-  site = described(
+  small = described(
     "task A\n at Top\n step a\n  needs lit\nstate lit\n at Top\n enter on\n undo off\n  needs lit"
   )
-  sample = model.with_copies(model.Sample { procedures: site.procedures, tasks: [0] }, 1, 4)
+  sample = model.with_copies(model.Sample { procedures: small.procedures, tasks: [0] }, 1, 4)
   expect plan(sample.procedures, sample.tasks) fails :impossible("A")
 }
 

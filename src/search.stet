@@ -7,7 +7,7 @@ import sorted { SortedMap }
 import ./checklist { Line }
 import ./choices { Aim }
 import ./estimate { Stage }
-import ./site { Cost, Leg, Site, Situation }
+import ./puzzle { Cost, Leg, Puzzle, Situation }
 
 // With `is_best_order`, it's been ruled out that another climbs less, or the same in fewer minutes.
 pub data Route { lines: List<Line>, is_least_climb: Bool = false, is_best_order: Bool = false }
@@ -26,7 +26,7 @@ fn is_more_promising(one: Candidate, other: Candidate) -> Bool {
 }
 
 type Search {
-  visit: read Site,
+  puzzle: read Puzzle,
   aim: Aim,
   nodes: List<Node> = [],
   cheapest: Map<Situation, Cost> = Map(),
@@ -37,22 +37,22 @@ type Search {
 
 // The budget counts the steps that are looked at, and not time, so that the same files always give
 // the same checklist.
-pub fn cheapest_route(visit: Site, budget: Int) -> Outcome {
-  outcome = search_for(:cheapest_route, visit, budget)
+pub fn cheapest_route(puzzle: Puzzle, budget: Int) -> Outcome {
+  outcome = search_for(:cheapest_route, puzzle, budget)
 
   // Several tasks can still be done in turn, but a single one would be refused, so it gets a
   // second search with a budget of its own.
-  if outcome is :gave_up and visit.task_count == 1 {
-    search_for(:any_route, visit, budget)
+  if outcome is :gave_up and puzzle.task_count == 1 {
+    search_for(:any_route, puzzle, budget)
   } else {
     outcome
   }
 }
 
-fn search_for(aim: Aim, visit: Site, budget: Int) -> Outcome {
-  most_legs = budget / visit.jobs.sum(job => job.actions.size)
-  var search = Search { visit, aim }, last_stage: Stage? = none
-  search.offer(none, Leg { end: visit.arrival() })
+fn search_for(aim: Aim, puzzle: Puzzle, budget: Int) -> Outcome {
+  most_legs = budget / puzzle.jobs.sum(job => job.actions.size)
+  var search = Search { puzzle, aim }, last_stage: Stage? = none
+  search.offer(none, Leg { end: puzzle.arrival() })
   while search.legs_tried < most_legs {
     stage = search.stage_after(last_stage) else break
     search.extend_best_of(stage)
@@ -88,7 +88,7 @@ fn Search.extend_best_of(edit self, stage: Stage) {
     return
   }
 
-  legs = choices.next_legs(@visit, @nodes[id].leg.end, @nodes[id].leg.cost, @aim)
+  legs = choices.next_legs(@puzzle, @nodes[id].leg.end, @nodes[id].leg.cost, @aim)
   for leg in take legs { @offer(id, leg) }
 }
 
@@ -106,17 +106,17 @@ fn Search.offer(edit self, parent: NodeId?, take leg: Leg) {
   @legs_tried += 1
   if @cheapest.get(leg.end) is some(known) and known <= leg.cost { return }
   candidate = Candidate {
-    least_total: estimate.least_total(@visit, leg.end, leg.cost),
+    least_total: estimate.least_total(@puzzle, leg.end, leg.cost),
     node: @nodes.size,
   }
 
   if not @could_improve(candidate.least_total) { return }
 
   @cheapest[leg.end] = leg.cost
-  if @visit.is_finished(leg.end) {
+  if @puzzle.is_finished(leg.end) {
     @best = candidate
   } else {
-    stage = estimate.stage(@visit, leg.end)
+    stage = estimate.stage(@puzzle, leg.end)
     @waiting.get_or_insert(stage, Heap()).push(candidate, is_more_promising)
   }
 
@@ -133,5 +133,5 @@ fn Search.could_improve(self, cost: Cost) -> Bool {
 fn Search.lines_to(self, last: NodeId) -> List<Line> {
   var path: List<NodeId> = [last]
   while @nodes[path[path.size - 1]].parent is some(parent) { path.push(parent) }
-  @visit.with_twins(path.reversed().flat_map(id => @nodes[id].leg.lines))
+  @puzzle.with_twins(path.reversed().flat_map(id => @nodes[id].leg.lines))
 }

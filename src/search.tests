@@ -8,8 +8,8 @@ test "a search for any route finds a safe one just if trying every order does" {
       model.random_visit_with_level_needs(seed, states: 2 + seed % 4, tasks: 1),
       model.random_visit_with_clashes(seed, states: 2 + seed % 4, tasks: 1),
     ] {
-      visit = Site(sample.procedures, sample.tasks, is_timed: false)
-      outcome = search_for(:any_route, visit, budget: 1_000_000)
+      puzzle = Puzzle(sample.procedures, sample.tasks, is_timed: false)
+      outcome = search_for(:any_route, puzzle, budget: 1_000_000)
       if outcome is :found(route) {
         expect checklist.check(sample.procedures, sample.tasks, route.lines) succeeds
         expect not route.is_least_climb

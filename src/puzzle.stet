@@ -3,10 +3,10 @@ import ./catalog { Height, Level, Metres, Need, Procedure, ProcedureId }
 import ./checklist { Line }
 import ./twins
 
-// A position in a Site's jobs. Within a Site, a Need names its state by this too.
+// A position in a Puzzle's jobs. Within a Puzzle, a Need names its state by this too.
 pub type JobId = Size
 
-// A position in a Site's heights.
+// A position in a Puzzle's heights.
 pub type LevelId = Size
 const boarding: LevelId = 0
 
@@ -29,7 +29,7 @@ pub fn Job.depends_on(self, other: JobId) -> Bool {
 }
 
 // The first `task_count` jobs are the tasks, and the rest are states.
-pub data Site { jobs: List<Job>, task_count: Size, heights: List<Height> }
+pub data Puzzle { jobs: List<Job>, task_count: Size, heights: List<Height> }
 
 // `progress` counts the steps done of each job. A state's returns to 0 when it has been undone.
 pub data Situation { level: LevelId, progress: List<Size> }
@@ -45,7 +45,7 @@ pub data Cost {
 
 pub Cost is Ordered
 
-pub fn Site.new(procedures: [Procedure], tasks: [ProcedureId], is_timed: Bool) -> Site {
+pub fn Puzzle.new(procedures: [Procedure], tasks: [ProcedureId], is_timed: Bool) -> Puzzle {
   groups = twins.groups(procedures, involved(procedures, tasks))
   ids = groups.map(group => group[0])
   var levels: List<Level> = [Level { name: "", height: catalog.boarding_height }]
@@ -77,7 +77,7 @@ pub fn Site.new(procedures: [Procedure], tasks: [ProcedureId], is_timed: Bool) -
     }
   })
 
-  Site { jobs, task_count: tasks.size, heights: levels.map(level => level.height) }
+  Puzzle { jobs, task_count: tasks.size, heights: levels.map(level => level.height) }
 }
 
 // Returns the tasks, and after them every state that they lead to.
@@ -114,26 +114,26 @@ fn blockers_of(procedures: [Procedure], ids: [ProcedureId], id: ProcedureId) -> 
   blockers
 }
 
-pub fn Site.arrival(self) -> Situation {
+pub fn Puzzle.arrival(self) -> Situation {
   Situation { level: boarding, progress: List.filled(@jobs.size, 0) }
 }
 
-pub fn Site.is_task(self, job: JobId) -> Bool { job < @task_count }
+pub fn Puzzle.is_task(self, job: JobId) -> Bool { job < @task_count }
 
-pub fn Site.is_under_way(self, now: Situation, job: JobId) -> Bool {
+pub fn Puzzle.is_under_way(self, now: Situation, job: JobId) -> Bool {
   0 < now.progress[job] < @jobs[job].actions.size
 }
 
-pub fn Site.is_blocked(self, now: Situation, job: JobId) -> Bool {
+pub fn Puzzle.is_blocked(self, now: Situation, job: JobId) -> Bool {
   @jobs[job].blockers.any(blocker => @is_under_way(now, blocker))
 }
 
 // Whether the job has steps left that have to be done before the crew leaves.
-pub fn Site.is_unfinished(self, now: Situation, job: JobId) -> Bool {
+pub fn Puzzle.is_unfinished(self, now: Situation, job: JobId) -> Bool {
   @is_under_way(now, job) or (@is_task(job) and now.progress[job] == 0)
 }
 
-pub fn Site.is_finished(self, now: Situation) -> Bool {
+pub fn Puzzle.is_finished(self, now: Situation) -> Bool {
   for job in 0..@jobs.size {
     if @is_unfinished(now, job) { return false }
   }
@@ -142,38 +142,38 @@ pub fn Site.is_finished(self, now: Situation) -> Bool {
 }
 
 // The progress of the need's state at which the need is in force.
-pub fn Site.progress_for(self, need: Need) -> Size {
+pub fn Puzzle.progress_for(self, need: Need) -> Size {
   if not need.is_entered { return 0 }
   @jobs[need.state].entered_at else panic("a need names a state")
 }
 
-pub fn Site.is_in_force(self, now: Situation, need: Need) -> Bool {
+pub fn Puzzle.is_in_force(self, now: Situation, need: Need) -> Bool {
   now.progress[need.state] == @progress_for(need)
 }
 
 // Whether the rules allow the job's next step, once the crew has gone to its level.
-pub fn Site.can_advance(self, now: Situation, job: JobId) -> Bool {
+pub fn Puzzle.can_advance(self, now: Situation, job: JobId) -> Bool {
   action = @jobs[job].actions.get(now.progress[job]) else return false
   action.needs.all(need => @is_in_force(now, need)) and not @is_blocked(now, job)
 }
 
 // The jobs that each have to take a step before this one can take its next.
-pub fn Site.obstacles(self, now: Situation, job: JobId) -> List<JobId> {
+pub fn Puzzle.obstacles(self, now: Situation, job: JobId) -> List<JobId> {
   unmet = @jobs[job].actions[now.progress[job]].needs.filter(need => not @is_in_force(now, need))
   unmet.map(need => need.state) + @jobs[job].blockers.filter(blocker => @is_under_way(now, blocker))
 }
 
-pub fn Site.rise(self, from: LevelId, to: LevelId) -> Metres {
+pub fn Puzzle.rise(self, from: LevelId, to: LevelId) -> Metres {
   max(@heights[to] - @heights[from], 0)
 }
 
 // Leaving takes a climb if the crew is below the level where it boarded.
-pub fn Site.rise_to_leave(self, from: LevelId) -> Metres { @rise(from, boarding) }
+pub fn Puzzle.rise_to_leave(self, from: LevelId) -> Metres { @rise(from, boarding) }
 
 // A stretch of work: its lines, the situation after them, and the visit's whole cost until then.
 pub data Leg { lines: List<Line> = [], end: Situation, cost: Cost = Cost {} }
 
-pub fn Site.advance(self, edit leg: Leg, job: JobId) {
+pub fn Puzzle.advance(self, edit leg: Leg, job: JobId) {
   actions = @jobs[job].actions
   step = leg.end.progress[job]
   level = actions[step].level
@@ -191,7 +191,7 @@ pub fn Site.advance(self, edit leg: Leg, job: JobId) {
 }
 
 // A leg has no lines for twins. This has each repeat what its job did before the crew moves on.
-pub fn Site.with_twins(self, lines: [Line]) -> List<Line> {
+pub fn Puzzle.with_twins(self, lines: [Line]) -> List<Line> {
   job_ids = Map.of_pairs(List.filled_by(@jobs.size, job => (@jobs[job].procedure, job)))
   runs = lines.chunks_by(line => {
     (line.procedure, @jobs[job_ids[line.procedure]].actions[line.step].level)
