@@ -32,19 +32,19 @@ pub data Need { state: ProcedureId, is_entered: Bool }
 
 pub fn Need.opposite(self) -> Need { Need { state: @state, is_entered: not @is_entered } }
 
-pub type StepMinutes = Int where 1 <= it <= 1440
+pub type Minutes = Int where 1 <= it <= 1440
 
 pub data Step {
   text: Text,
   level: Level,
   needs: List<Need> = [],
   uses: List<Amount> = [],
-  takes: StepMinutes? = none,
+  takes: Minutes? = none,
 }
 
 pub fn Step.all_needs(self) -> List<Need> { @needs + @level.needs }
 
-pub fn Step.minutes(self) -> StepMinutes {
+pub fn Step.minutes(self) -> Minutes {
   @takes else panic("a visit with a window has a time for every step")
 }
 
@@ -73,7 +73,7 @@ pub type ClockTime = Int where 0 <= it < 24 * 60
 pub type Pace = Int where 1 <= it <= 600
 
 // A crew that's still on the turbine after `due` has begun its break by then.
-pub data Meal { minutes: StepMinutes, due: ClockTime }
+pub data Meal { minutes: Minutes, due: ClockTime }
 
 // When the crew may be on the turbine, how fast it moves there, and when it has to eat.
 pub data Window {

@@ -58,11 +58,11 @@ pub fn fit(procedures: [Procedure], visit: Visit, budget: Int = planner.usual_bu
   whole = planner.plan(procedures, visit.tasks, budget, visit.window)
   if lateness_of(whole) is none { return Fitted { plan: whole } }
 
-  var best: Plan? = none
+  var plan_of_taken: Plan? = none
   if not visit.musts.is_empty() {
     musts = plan_only(procedures, visit, visit.musts, budget)
     if lateness_of(musts) is some(lateness) { fail Overrun.musts_too_long(lateness) }
-    best = musts
+    plan_of_taken = musts
   }
 
   // `overruns` has the tasks that don't fit with those now taken, so the next pass can skip them.
@@ -73,7 +73,9 @@ pub fn fit(procedures: [Procedure], visit: Visit, budget: Int = planner.usual_bu
       can_overrun_by(procedures, visit, with_task(visit, taken, late), lateness)
     }
 
-    invariant if best is some(plan) { is_plan_of(plan, procedures, visit, taken) and fits(plan) }
+    invariant if plan_of_taken is some(plan) {
+      is_plan_of(plan, procedures, visit, taken) and fits(plan)
+    }
 
     for task in visit.tasks {
       invariant every required in visit.musts { taken.has(required) }
@@ -81,7 +83,9 @@ pub fn fit(procedures: [Procedure], visit: Visit, budget: Int = planner.usual_bu
         can_overrun_by(procedures, visit, with_task(visit, taken, late), lateness)
       }
 
-      invariant if best is some(plan) { is_plan_of(plan, procedures, visit, taken) and fits(plan) }
+      invariant if plan_of_taken is some(plan) {
+        is_plan_of(plan, procedures, visit, taken) and fits(plan)
+      }
 
       if taken.has(task) or overruns.has(task) { continue }
       trial = plan_only(procedures, visit, (copy taken) + [task], budget)
@@ -91,7 +95,7 @@ pub fn fit(procedures: [Procedure], visit: Visit, budget: Int = planner.usual_bu
         overruns[task] = lateness
       } else {
         taken.push(task)
-        best = trial
+        plan_of_taken = trial
 
         // A task that didn't fit may fit now, since this one's climb can allow a quicker order.
         overruns.clear()
@@ -106,7 +110,7 @@ pub fn fit(procedures: [Procedure], visit: Visit, budget: Int = planner.usual_bu
 
   left = visit.tasks.filter(task => not taken.has(task))
   Fitted {
-    plan: best else fail Overrun.no_task_fits(left.all(task => overruns[task].is_sure)),
+    plan: plan_of_taken else fail Overrun.no_task_fits(left.all(task => overruns[task].is_sure)),
     deferred: left.map(task => Deferred { task, lateness: overruns[task] }),
   }
 }

@@ -100,7 +100,7 @@ fn levels_by_item(list: Checklist) -> Map<Item, List<Level>> {
     invariant every item: Item {
       every level: Level {
         is_listed(found, item, level)
-          == any past in list.lines[..at] { takes(list.procedures, past, item, level) }
+          == any past in list.lines[..at] { calls_for(list.procedures, past, item, level) }
       }
     }
 
@@ -176,14 +176,14 @@ fn quantity_in(amounts: [Amount], item: Item) -> Quantity {
 }
 
 // Whether the line is done on that level, and uses the item or belongs to something that keeps it.
-spec fn takes(procedures: [Procedure], line: Line, item: Item, level: Level) -> Bool {
+spec fn calls_for(procedures: [Procedure], line: Line, item: Item, level: Level) -> Bool {
   procedure = procedures.get(line.procedure) else return false
   step = procedure.steps.get(line.step) else return false
   step.level == level and any amount in procedure.keeps + step.uses { amount.item == item }
 }
 
 spec fn is_needed_on(list: Checklist, item: Item, level: Level) -> Bool {
-  any line in list.lines { takes(list.procedures, line, item, level) }
+  any line in list.lines { calls_for(list.procedures, line, item, level) }
 }
 
 spec fn is_needed(list: Checklist, item: Item) -> Bool {

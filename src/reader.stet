@@ -2,7 +2,7 @@
 import unicode
 import ./catalog {
   Amount, Catalog, ClockTime, Height, Item, Level, Meal, Metres, Need, Pace, Procedure, ProcedureId,
-  Quantity, StatedQuantity, Step, StepMinutes, Visit, Window,
+  Quantity, StatedQuantity, Step, Minutes, Visit, Window,
 }
 import ./outline { Entry, Mistake }
 
@@ -63,7 +63,7 @@ pub fn read_catalog(entries: [Entry]) -> Catalog {
 
   // No remark is ever taken for part of a turbine's name.
   claim if succeeds {
-    every visit in result.visits { has_only_number_signs(visit.turbine) }
+    every visit in result.visits { has_digit_after_every_hash(visit.turbine) }
   }
 
   var reader = Reader {}, levels = List<Entry>(), procedures = List<Entry>(), visits = List<Entry>()
@@ -74,7 +74,7 @@ pub fn read_catalog(entries: [Entry]) -> Catalog {
     )
     invariant identical(visits, entries[..at].filter(past => past.keyword == "visit"))
     invariant identical(levels, entries[..at].filter(past => past.keyword == "level"))
-    invariant every visit in visits { has_only_number_signs(visit.text) }
+    invariant every visit in visits { has_digit_after_every_hash(visit.text) }
 
     match entry.keyword {
       "level" => {
@@ -255,14 +255,14 @@ fn Reader.read_step(self, procedure: Entry, entry: Entry) -> Step {
   }
 }
 
-fn read_takes(step: Entry) -> StepMinutes? {
+fn read_takes(step: Entry) -> Minutes? {
   line = try only_child(step, "takes")
   minutes = parse_minutes(line.text)
     else fail line.mistake("expected whole minutes from 1 to 1440, as in 'takes 15 min'")
   minutes
 }
 
-fn parse_minutes(measure: Str) -> StepMinutes? { StepMinutes.of(try parse_whole(measure, "min")) }
+fn parse_minutes(measure: Str) -> Minutes? { Minutes.of(try parse_whole(measure, "min")) }
 
 fn parse_whole(measure: Str, unit: Str) -> Int? {
   (try measure.strip_suffix(" {unit}")).parse_digits(10)
@@ -338,7 +338,7 @@ fn parse_quantity(number: Str) -> StatedQuantity? { StatedQuantity.of(try Quanti
 
 // `WTG #3` is a name, but `HT-03 # urgent` would give HT-03 a second pack.
 fn refuse_remark(visit: Entry) {
-  claim succeeds == has_only_number_signs(visit.text)
+  claim succeeds == has_digit_after_every_hash(visit.text)
 
   for at, byte in visit.text.bytes {
     if byte == '#' and visit.text.get(at + 1) is not some('0'..='9') {
@@ -515,7 +515,7 @@ spec fn lines_under(entry: Entry, keyword: Str) -> [Entry] {
   entry.children.filter(line => line.keyword == keyword)
 }
 
-spec fn has_only_number_signs(name: Str) -> Bool {
+spec fn has_digit_after_every_hash(name: Str) -> Bool {
   every at in 0..name.size {
     if name[at] == '#' { at + 1 < name.size and '0' <= name[at + 1] <= '9' }
   }
