@@ -2,14 +2,14 @@
 // cheapest route takes it next, and is left out only if no cheapest route does.
 import ./catalog { Metres }
 import ./outlook { Needs }
-import ./puzzle { Cost, JobId, Leg, Puzzle, Situation }
+import ./puzzle { JobId, Leg, Puzzle, Score, Situation }
 
 // A search for `any_route` has far fewer choices, since it counts every order of the same steps as
 // equally cheap.
 pub type Aim = cheapest_route | any_route
 
 // Returns a leg for each step that's worth trying, carried on until there's another choice to make.
-pub fn next_legs(puzzle: Puzzle, now: Situation, cost: Cost, aim: Aim) -> List<Leg> {
+pub fn next_legs(puzzle: Puzzle, now: Situation, score: Score, aim: Aim) -> List<Leg> {
   jobs = match aim {
     :cheapest_route => List.filled_by(puzzle.jobs.size, job => JobId(job))
     :any_route => pressing_jobs(puzzle, now)
@@ -19,7 +19,7 @@ pub fn next_legs(puzzle: Puzzle, now: Situation, cost: Cost, aim: Aim) -> List<L
   var legs = List<Leg>()
   for job in jobs {
     if is_pointless(puzzle, now, ahead, job) or not puzzle.can_advance(now, job) { continue }
-    var leg = Leg { end: copy now, cost }
+    var leg = Leg { end: copy now, score }
     work_on(puzzle, edit leg, job)
     take_free_steps(puzzle, edit leg)
     legs.push(leg)

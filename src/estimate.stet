@@ -1,14 +1,14 @@
 // Estimates of what's left of a visit, which guide the search.
 import ./catalog { Metres, Need }
 import ./outlook
-import ./puzzle { Action, Cost, Job, JobId, LevelId, Puzzle, Situation }
+import ./puzzle { Action, Job, JobId, LevelId, Puzzle, Situation }
+import ./ranking { Cost }
 
 // A floor under the whole visit's cost. It must never be too high, since a route that meets it is
 // called the least possible.
 pub fn least_total(puzzle: Puzzle, now: Situation, so_far: Cost) -> Cost {
   left = least_state_work(puzzle, now)
   Cost {
-    ..so_far,
     climbed: so_far.climbed + least_climb(puzzle, now),
     state_minutes: so_far.state_minutes + left.minutes,
     state_steps: so_far.state_steps + left.steps,

@@ -1,6 +1,7 @@
 // Merges a visit's tasks into one checklist.
 import ./catalog { Metres, Procedure, ProcedureId, Window }
 import ./checklist { Checklist, Line, height_at }
+import ./ranking { Cost }
 import ./search { Route }
 import ./puzzle { Puzzle }
 import ./tidy
@@ -67,7 +68,7 @@ fn find_route(procedures: [Procedure], tasks: [ProcedureId], budget: Int, is_tim
 
       // A search that's cut short may have found only a poor route.
       in_turn = halves_in_turn(procedures, tasks, budget, is_timed)
-      is_better = effort(procedures, in_turn, is_timed) < effort(procedures, merged, is_timed)
+      is_better = cost_of(procedures, in_turn, is_timed) < cost_of(procedures, merged, is_timed)
       if is_better { in_turn } else { merged }
     }
     :impossible if tasks is [task] => fail Unplannable.impossible(procedures[task].name)
@@ -88,12 +89,15 @@ fn halves_in_turn(
   Route { lines: tidy.improved(procedures, first.lines + second.lines) }
 }
 
-fn effort(procedures: [Procedure], route: Route, is_timed: Bool) -> (Metres, Int, Int) {
-  minutes = route.lines.sum(line => {
-    if is_timed { procedures[line.procedure].steps[line.step].minutes() } else { 0 }
-  })
-
-  (metres_climbed(procedures, route.lines), minutes, route.lines.size)
+fn cost_of(procedures: [Procedure], route: Route, is_timed: Bool) -> Cost {
+  changes = route.lines.filter(line => procedures[line.procedure].kind is not :task)
+  Cost {
+    climbed: metres_climbed(procedures, route.lines),
+    state_minutes: changes.sum(line => {
+      if is_timed { procedures[line.procedure].steps[line.step].minutes() } else { 0 }
+    }),
+    state_steps: changes.size,
+  }
 }
 
 fn metres_climbed(procedures: [Procedure], lines: [Line]) -> Metres {

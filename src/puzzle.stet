@@ -1,6 +1,7 @@
 // One visit as a puzzle: the situations that the crew can be in, and the steps between them.
 import ./catalog { Height, Level, Metres, Need, Procedure, ProcedureId }
 import ./checklist { Line }
+import ./ranking { Cost }
 import ./twins
 
 // A position in a Puzzle's jobs. Within a Puzzle, a Need names its state by this too.
@@ -34,16 +35,10 @@ pub data Puzzle { jobs: List<Job>, task_count: Size, heights: List<Height> }
 // `progress` counts the steps done of each job. A state's returns to 0 when it has been undone.
 pub data Situation { level: LevelId, progress: List<Size> }
 
-// Costs are compared field by field, so nothing makes up for more climbing. Routes that climb the
-// same also descend the same, and do the same tasks, so only their states' minutes can differ.
-pub data Cost {
-  climbed: Metres = 0,
-  state_minutes: Int = 0,
-  state_steps: Int = 0,
-  level_changes: Int = 0,
-}
+// Of two routes that cost the same, the search prefers the one that changes level less often.
+pub data Score { cost: Cost = Cost {}, level_changes: Int = 0 }
 
-pub Cost is Ordered
+pub Score is Ordered
 
 pub fn Puzzle.new(procedures: [Procedure], tasks: [ProcedureId], is_timed: Bool) -> Puzzle {
   groups = twins.groups(procedures, involved(procedures, tasks))
@@ -170,23 +165,23 @@ pub fn Puzzle.rise(self, from: LevelId, to: LevelId) -> Metres {
 // Leaving takes a climb if the crew is below the level where it boarded.
 pub fn Puzzle.rise_to_leave(self, from: LevelId) -> Metres { @rise(from, boarding) }
 
-// A stretch of work: its lines, the situation after them, and the visit's whole cost until then.
-pub data Leg { lines: List<Line> = [], end: Situation, cost: Cost = Cost {} }
+// A stretch of work: its lines, the situation after them, and the visit's whole score until then.
+pub data Leg { lines: List<Line> = [], end: Situation, score: Score = Score {} }
 
 pub fn Puzzle.advance(self, edit leg: Leg, job: JobId) {
   actions = @jobs[job].actions
   step = leg.end.progress[job]
   level = actions[step].level
   leg.lines.push(Line { procedure: @jobs[job].procedure, step })
-  leg.cost.climbed += @rise(leg.end.level, level)
-  if level != leg.end.level { leg.cost.level_changes += 1 }
+  leg.score.cost.climbed += @rise(leg.end.level, level)
+  if level != leg.end.level { leg.score.level_changes += 1 }
   leg.end.level = level
   if @is_task(job) {
     leg.end.progress[job] = step + 1
   } else {
     leg.end.progress[job] = (step + 1) % actions.size
-    leg.cost.state_minutes += actions[step].minutes
-    leg.cost.state_steps += 1 + @jobs[job].twins.size
+    leg.score.cost.state_minutes += actions[step].minutes
+    leg.score.cost.state_steps += 1 + @jobs[job].twins.size
   }
 }
 

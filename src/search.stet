@@ -7,7 +7,7 @@ import sorted { SortedMap }
 import ./checklist { Line }
 import ./choices { Aim }
 import ./estimate { Stage }
-import ./puzzle { Cost, Leg, Puzzle, Situation }
+import ./puzzle { Leg, Puzzle, Score, Situation }
 
 // With `is_best_order`, it's been ruled out that another climbs less, or the same in fewer minutes.
 pub data Route { lines: List<Line>, is_least_climb: Bool = false, is_best_order: Bool = false }
@@ -17,7 +17,7 @@ pub type Outcome = found(Route) | impossible | gave_up
 type NodeId = Size
 type Node { parent: NodeId?, leg: Leg }
 
-type Candidate { least_total: Cost, node: NodeId }
+type Candidate { least_total: Score, node: NodeId }
 
 // Among equals the newest goes first. Otherwise a visit that has many states to enter before a
 // climb would try every subset of them before it tried them all.
@@ -29,7 +29,7 @@ type Search {
   puzzle: read Puzzle,
   aim: Aim,
   nodes: List<Node> = [],
-  cheapest: Map<Situation, Cost> = Map(),
+  cheapest: Map<Situation, Score> = Map(),
   waiting: SortedMap<Stage, Heap<Candidate>> = SortedMap.new(),
   best: Candidate? = none,
   legs_tried: Int = 0,
@@ -64,13 +64,13 @@ fn search_for(aim: Aim, puzzle: Puzzle, budget: Int) -> Outcome {
   if aim is :any_route { return :found(Route { lines }) }
 
   // No route costs less than this.
-  var floor = best.least_total
+  var floor = best.least_total.cost
   for entry in search.waiting.iter() {
-    if entry.value.peek() is some(candidate) { floor = min(floor, candidate.least_total) }
+    if entry.value.peek() is some(candidate) { floor = min(floor, candidate.least_total.cost) }
   }
 
-  is_least_climb = floor.climbed == best.least_total.climbed
-  is_best_order = is_least_climb and floor.state_minutes == best.least_total.state_minutes
+  is_least_climb = floor.climbed == best.least_total.cost.climbed
+  is_best_order = is_least_climb and floor.state_minutes == best.least_total.cost.state_minutes
   :found(Route { lines, is_least_climb, is_best_order })
 }
 
@@ -88,7 +88,7 @@ fn Search.extend_best_of(edit self, stage: Stage) {
     return
   }
 
-  legs = choices.next_legs(@puzzle, @nodes[id].leg.end, @nodes[id].leg.cost, @aim)
+  legs = choices.next_legs(@puzzle, @nodes[id].leg.end, @nodes[id].leg.score, @aim)
   for leg in take legs { @offer(id, leg) }
 }
 
@@ -96,23 +96,26 @@ fn Search.take_best_of(edit self, stage: Stage) -> NodeId? {
   loop {
     edit queue = try @waiting.get(stage)
     candidate = try queue.pop(is_more_promising)
-    if not @could_improve(candidate.least_total) { return none }
+    if not @could_improve(candidate) { return none }
     leg = @nodes[candidate.node].leg
-    if @cheapest.get(leg.end) == leg.cost { return candidate.node }
+    if @cheapest.get(leg.end) == leg.score { return candidate.node }
   }
 }
 
 fn Search.offer(edit self, parent: NodeId?, take leg: Leg) {
   @legs_tried += 1
-  if @cheapest.get(leg.end) is some(known) and known <= leg.cost { return }
+  if @cheapest.get(leg.end) is some(known) and known <= leg.score { return }
   candidate = Candidate {
-    least_total: estimate.least_total(@puzzle, leg.end, leg.cost),
+    least_total: Score {
+      ..leg.score,
+      cost: estimate.least_total(@puzzle, leg.end, leg.score.cost),
+    },
     node: @nodes.size,
   }
 
-  if not @could_improve(candidate.least_total) { return }
+  if not @could_improve(candidate) { return }
 
-  @cheapest[leg.end] = leg.cost
+  @cheapest[leg.end] = leg.score
   if @puzzle.is_finished(leg.end) {
     @best = candidate
   } else {
@@ -124,10 +127,9 @@ fn Search.offer(edit self, parent: NodeId?, take leg: Leg) {
 }
 
 // Changes of level only break ties. It isn't worth searching on to save one.
-fn Search.could_improve(self, cost: Cost) -> Bool {
-  best = @best?.least_total else return true
-  (cost.climbed, cost.state_minutes, cost.state_steps)
-    < (best.climbed, best.state_minutes, best.state_steps)
+fn Search.could_improve(self, candidate: Candidate) -> Bool {
+  best = @best else return true
+  candidate.least_total.cost < best.least_total.cost
 }
 
 fn Search.lines_to(self, last: NodeId) -> List<Line> {
