@@ -1,15 +1,16 @@
 // Chooses which of a visit's tasks are done in its window, and defers the rest.
 import ./catalog { Procedure, ProcedureId, Visit }
 import ./planner { Plan }
+import ./ranking { Certainty }
 import ./timing
 
-// It isn't sure unless every better order of the same tasks has been ruled out.
-pub data Lateness { minutes: Int, is_sure: Bool }
+// How late the crew would leave, by the best order that was found.
+pub data Lateness { minutes: Int, certainty: Certainty }
 
-pub fn Lateness.text(self) -> Text { "{@minutes} min over{caveat(@is_sure)}" }
+pub fn Lateness.text(self) -> Text { "{@minutes} min over{caveat(@certainty)}" }
 
-pub fn caveat(is_sure: Bool) -> Str {
-  if is_sure { "" } else { ", by the best order found" }
+pub fn caveat(certainty: Certainty) -> Str {
+  if certainty is :best_order { "" } else { ", by the best order found" }
 }
 
 // `lateness` is how late the crew would leave if it did this task as well as those planned.
@@ -17,7 +18,7 @@ pub data Deferred { task: ProcedureId, lateness: Lateness }
 
 pub data Fitted { plan: Plan, deferred: List<Deferred> = [] }
 
-pub type Overrun = musts_too_long(Lateness) | no_task_fits(is_sure: Bool)
+pub type Overrun = musts_too_long(Lateness) | no_task_fits(certainty: Certainty)
 
 pub fn fit(procedures: [Procedure], visit: Visit, budget: Int = planner.usual_budget) -> Fitted {
   from procedures
@@ -109,10 +110,10 @@ pub fn fit(procedures: [Procedure], visit: Visit, budget: Int = planner.usual_bu
   }
 
   left = visit.tasks.filter(task => not taken.has(task))
-  Fitted {
-    plan: plan_of_taken else fail Overrun.no_task_fits(left.all(task => overruns[task].is_sure)),
-    deferred: left.map(task => Deferred { task, lateness: overruns[task] }),
-  }
+  deferred = left.map(task => Deferred { task, lateness: overruns[task] })
+  plan = plan_of_taken
+    else fail Overrun.no_task_fits(ranking.weakest(deferred.map(late => late.lateness.certainty)))
+  Fitted { plan, deferred }
 }
 
 // The tasks keep the visit's order, whichever was chosen first.
@@ -126,7 +127,7 @@ fn plan_only(procedures: [Procedure], visit: Visit, chosen: [ProcedureId], budge
 // Returns none if the plan fits, as it always does with no window.
 fn lateness_of(plan: Plan) -> Lateness? {
   minutes = (try plan.times).minutes_over()
-  if minutes > 0 { Lateness { minutes, is_sure: plan.is_best_order } } else { none }
+  if minutes > 0 { Lateness { minutes, certainty: plan.certainty } } else { none }
 }
 
 spec fn is_plan_of(

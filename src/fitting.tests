@@ -137,7 +137,7 @@ test "however short the search, a deferred task fits with just that many more mi
     visit = if has_meal { model.with_meal(seed, plain) } else { plain }
     fitted = fit(procedures, visit, budget: 1000) catch _ { continue }
     list = fitted.plan.checklist
-    if not fitted.plan.is_least_climb { cut_short += 1 }
+    if fitted.plan.certainty is :unsure { cut_short += 1 }
 
     // Nothing is prepared for a deferred task: the checklist is the same if it was never listed.
     expect fit(procedures, Visit { ..visit, tasks: list.tasks }, budget: 1000).plan.checklist.lines

@@ -86,7 +86,7 @@ fn explain(reason: Unplannable) -> Text {
 fn explain_overrun(overrun: Overrun) -> Text {
   match overrun {
     :musts_too_long(lateness) => "the 'must' tasks don't fit in the window: {lateness.text()}"
-    :no_task_fits(is_sure) => "no task fits in the window{fitting.caveat(is_sure)}"
+    :no_task_fits(certainty) => "no task fits in the window{fitting.caveat(certainty)}"
   }
 }
 

@@ -34,9 +34,14 @@ proof fn contains_its_ending(whole: Str, ending: Str) {
 
 fn climb_text(plan: Plan) -> Text {
   claim result.starts_with(metres_text(plan.climbed))
-  claim plan.is_least_climb or result.ends_with("(the least that was found)")
+  claim plan.certainty is not :unsure or result.ends_with("(the least that was found)")
 
-  verdict = if plan.is_least_climb { "the least possible" } else { "the least that was found" }
+  verdict = if plan.certainty is not :unsure {
+    "the least possible"
+  } else {
+    "the least that was found"
+  }
+
   "{metres_text(plan.climbed)} of climbing ({verdict})"
 }
 
@@ -47,7 +52,7 @@ fn hours_text(times: Timetable) -> Text {
 
 fn deferred_text(procedures: [Procedure], deferred: [Deferred]) -> Text {
   claim every late in deferred {
-    doubt = if late.lateness.is_sure { "" } else { ", by the best order found" }
+    doubt = if late.lateness.certainty is :best_order { "" } else { ", by the best order found" }
     result.contains("  - {procedures[late.task].name} ({late.lateness.minutes} min over{doubt})\n")
   }
 

@@ -1,7 +1,7 @@
 // Merges a visit's tasks into one checklist.
 import ./catalog { Metres, Procedure, ProcedureId, Window }
 import ./checklist { Checklist, Line, height_at }
-import ./ranking { Cost }
+import ./ranking { Certainty, Cost }
 import ./search { Route }
 import ./puzzle { Puzzle }
 import ./tidy
@@ -13,8 +13,7 @@ pub const usual_budget = 40_000_000
 pub type Plan {
   pub readonly checklist: Checklist,
   pub readonly climbed: Metres,
-  pub readonly is_least_climb: Bool,
-  pub readonly is_best_order: Bool,  // It's sure of the minutes at that climb too.
+  pub readonly certainty: Certainty,
   pub readonly times: Timetable?,
 }
   claim @climbed.units == whole_climb(@checklist.procedures, @checklist.lines)
@@ -54,8 +53,7 @@ pub fn plan(
   Plan {
     checklist: checked,
     climbed: metres_climbed(procedures, route.lines),
-    is_least_climb: route.is_least_climb,
-    is_best_order: route.is_best_order,
+    certainty: route.certainty,
     times,
   }
 }
@@ -64,7 +62,7 @@ fn find_route(procedures: [Procedure], tasks: [ProcedureId], budget: Int, is_tim
   match search.cheapest_route(Puzzle(procedures, tasks, is_timed), budget) {
     :found(route) => {
       merged = Route { ..route, lines: tidy.improved(procedures, route.lines) }
-      if merged.is_least_climb or tasks.size == 1 { return merged }
+      if merged.certainty is not :unsure or tasks.size == 1 { return merged }
 
       // A search that's cut short may have found only a poor route.
       in_turn = halves_in_turn(procedures, tasks, budget, is_timed)

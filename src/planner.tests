@@ -88,7 +88,7 @@ fn expect_same_as_model(sample: model.Sample) {
   }
 
   changes = found.checklist.lines.count(line => not sample.tasks.has(line.procedure))
-  expect least == (found.climbed, changes) and found.is_least_climb
+  expect least == (found.climbed, changes) and found.certainty is :best_order
 }
 
 test "climbs and prepares as little as trying every order does" (seed: u32) {
@@ -166,7 +166,7 @@ test "a search that's cut short is still safe, and only calls its climb the leas
     for budget in [300, 1000, 3000] {
       found = plan(sample.procedures, sample.tasks, budget) catch :too_tangled(_) { continue }
       if found.climbed == least_climb { continue }
-      expect found.climbed > least_climb and not found.is_least_climb
+      expect found.climbed > least_climb and found.certainty is :unsure
       longer_climbs += 1
     }
   }
@@ -290,7 +290,7 @@ fn expect_same_as_timed_model(sample: model.Sample) -> Bool {
     return false
   }
 
-  expect least == timed_cost(found) and found.is_least_climb
+  expect least == timed_cost(found) and found.certainty is :best_order
   least != timed_cost(plan(sample.procedures, sample.tasks))
 }
 

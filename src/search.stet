@@ -8,9 +8,9 @@ import ./checklist { Line }
 import ./choices { Aim }
 import ./estimate { Stage }
 import ./puzzle { Leg, Puzzle, Score, Situation }
+import ./ranking { Certainty }
 
-// With `is_best_order`, it's been ruled out that another climbs less, or the same in fewer minutes.
-pub data Route { lines: List<Line>, is_least_climb: Bool = false, is_best_order: Bool = false }
+pub data Route { lines: List<Line>, certainty: Certainty = :unsure }
 
 pub type Outcome = found(Route) | impossible | gave_up
 
@@ -69,9 +69,7 @@ fn search_for(aim: Aim, puzzle: Puzzle, budget: Int) -> Outcome {
     if entry.value.peek() is some(candidate) { floor = min(floor, candidate.least_total.cost) }
   }
 
-  is_least_climb = floor.climbed == best.least_total.cost.climbed
-  is_best_order = is_least_climb and floor.state_minutes == best.least_total.cost.state_minutes
-  :found(Route { lines, is_least_climb, is_best_order })
+  :found(Route { lines, certainty: ranking.certainty_of(best.least_total.cost, floor) })
 }
 
 fn Search.stage_after(self, last_stage: Stage?) -> Stage? {

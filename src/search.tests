@@ -12,7 +12,7 @@ test "a search for any route finds a safe one just if trying every order does" {
       outcome = search_for(:any_route, puzzle, budget: 1_000_000)
       if outcome is :found(route) {
         expect checklist.check(sample.procedures, sample.tasks, route.lines) succeeds
-        expect not route.is_least_climb
+        expect route.certainty is :unsure
       } else {
         expect outcome is :impossible and model.least_cost(sample) is none
       }
