@@ -7,12 +7,6 @@ import ./timing
 // How late the crew would leave, by the best order that was found.
 pub data Lateness { minutes: Int, certainty: Certainty }
 
-pub fn Lateness.text(self) -> Text { "{@minutes} min over{caveat(@certainty)}" }
-
-pub fn caveat(certainty: Certainty) -> Str {
-  if certainty is :best_order { "" } else { ", by the best order found" }
-}
-
 // `lateness` is how late the crew would leave if it did this task as well as those planned.
 pub data Deferred { task: ProcedureId, lateness: Lateness }
 

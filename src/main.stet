@@ -7,6 +7,7 @@ import ./outline { Entry, Mistake }
 import ./pack
 import ./planner { Unplannable }
 import ./reader
+import ./verdicts
 
 // Merges the tasks that are due on each turbine into one checklist, with its lifting bag lists.
 data Options {
@@ -44,8 +45,8 @@ fn run(options: Options) {
   packs = described.visits.map(visit => {
     fitted = fitting.fit(described.procedures, visit) catch failure {
       why = match failure {
-        Unplannable(reason) => explain(reason)
-        Overrun(overrun) => explain_overrun(overrun)
+        Unplannable(reason) => verdicts.unplannable_text(reason)
+        Overrun(overrun) => verdicts.overrun_text(overrun)
       }
 
       fail Refusal { message: "{visit.turbine}: {why}" }
@@ -73,21 +74,6 @@ fn save_packs(folder: Path, packs: [Pack], inputs: [cli.File]) {
 
   io.make_folders(folder)
   for made in packs { io.save(made.path_in(folder), made.text) }
-}
-
-fn explain(reason: Unplannable) -> Text {
-  match reason {
-    :impossible(task) => "'{task}' can't be done: no order of preparation and restoration meets all that it and its states need"
-    :too_tangled(task) =>
-      "no way to prepare for '{task}' was found in a long search, though it may be possible"
-  }
-}
-
-fn explain_overrun(overrun: Overrun) -> Text {
-  match overrun {
-    :musts_too_long(lateness) => "the 'must' tasks don't fit in the window: {lateness.text()}"
-    :no_task_fits(certainty) => "no task fits in the window{fitting.caveat(certainty)}"
-  }
 }
 
 fn report(exit_code: u8, message: Str) -> u8 {

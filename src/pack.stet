@@ -6,6 +6,7 @@ import ./fitting { Deferred }
 import ./packing { Bag, Packed }
 import ./planner { Plan }
 import ./timing { Timetable }
+import ./verdicts
 
 pub fn text(turbine: Str, plan: Plan, deferred: [Deferred] = []) -> Text {
   claim result.starts_with("WORK PACK: {turbine}\n")
@@ -34,15 +35,9 @@ proof fn contains_its_ending(whole: Str, ending: Str) {
 
 fn climb_text(plan: Plan) -> Text {
   claim result.starts_with(metres_text(plan.climbed))
-  claim plan.certainty is not :unsure or result.ends_with("(the least that was found)")
+  claim if plan.certainty is :unsure { result.ends_with("(the least that was found)") }
 
-  verdict = if plan.certainty is not :unsure {
-    "the least possible"
-  } else {
-    "the least that was found"
-  }
-
-  "{metres_text(plan.climbed)} of climbing ({verdict})"
+  "{metres_text(plan.climbed)} of climbing ({verdicts.climb_verdict(plan.certainty)})"
 }
 
 fn hours_text(times: Timetable) -> Text {
@@ -59,7 +54,7 @@ fn deferred_text(procedures: [Procedure], deferred: [Deferred]) -> Text {
   if deferred.is_empty() { return "" }
   var out = "\nDEFERRED\n"
   for late in deferred {
-    out.add("  - {procedures[late.task].name} ({late.lateness.text()})\n")
+    out.add("  - {procedures[late.task].name} ({verdicts.lateness_text(late.lateness)})\n")
   }
 
   out
