@@ -1,45 +1,39 @@
 // Estimates of what's left of a visit, which guide the search.
 import ./catalog { Metres, Need }
 import ./outlook
-import ./puzzle { Action, Job, JobId, LevelId, Puzzle, Situation }
+import ./puzzle { Action, JobId, LevelId, Puzzle, Situation }
 import ./ranking { Cost }
 
 // A floor under the whole visit's cost. It must never be too high, since a route that meets it is
 // called the least possible.
 pub fn least_total(puzzle: Puzzle, now: Situation, so_far: Cost) -> Cost {
-  left = least_state_work(puzzle, now)
-  Cost {
-    climbed: so_far.climbed + least_climb(puzzle, now),
-    state_minutes: so_far.state_minutes + left.minutes,
-    state_steps: so_far.state_steps + left.steps,
-  }
-}
-
-type Work { minutes: Int = 0, steps: Int = 0 }
-
-fn Work.add(edit self, job: Job, first_step: Size) {
-  actions = job.actions[first_step..]
-  @minutes += actions.sum(action => action.minutes)
-  @steps += actions.size * (1 + job.twins.size)
+  var total = least_state_work(puzzle, now)
+  total.climbed = least_climb(puzzle, now)
+  total.add(so_far)
+  total
 }
 
 // A state that's under way has to finish its round. One that's sure to be needed, and is undone or
 // being undone, has a whole round to come.
-fn least_state_work(puzzle: Puzzle, now: Situation) -> Work {
+fn least_state_work(puzzle: Puzzle, now: Situation) -> Cost {
   certain = outlook.certain_needs(puzzle, now)
-  var total = Work {}
+  var total = Cost {}
   for state in puzzle.task_count..puzzle.jobs.size {
-    job = puzzle.jobs[state]
+    actions = puzzle.jobs[state].actions
     progress = now.progress[state]
-    if progress > 0 { total.add(job, progress) }
+    if progress > 0 { add_costs(edit total, actions[progress..]) }
 
     entered = Need { state, is_entered: true }
     if certain.has(entered) and (progress == 0 or progress > puzzle.progress_for(entered)) {
-      total.add(job, 0)
+      add_costs(edit total, actions)
     }
   }
 
   total
+}
+
+fn add_costs(edit total: Cost, actions: [Action]) {
+  for action in actions { total.add(action.cost) }
 }
 
 // The most climbing along any one chain of steps that have to follow each other.
@@ -105,7 +99,7 @@ pub fn stage(puzzle: Puzzle, now: Situation) -> Stage {
 
   Stage {
     task_steps_left,
-    state_steps_first: preparations.min() else least_state_work(puzzle, now).steps,
+    state_steps_first: preparations.min() else least_state_work(puzzle, now).state_steps,
   }
 }
 

@@ -88,14 +88,12 @@ fn halves_in_turn(
 }
 
 fn cost_of(procedures: [Procedure], route: Route, is_timed: Bool) -> Cost {
-  changes = route.lines.filter(line => procedures[line.procedure].kind is not :task)
-  Cost {
-    climbed: metres_climbed(procedures, route.lines),
-    state_minutes: changes.sum(line => {
-      if is_timed { procedures[line.procedure].steps[line.step].minutes() } else { 0 }
-    }),
-    state_steps: changes.size,
+  var total = Cost { climbed: metres_climbed(procedures, route.lines) }
+  for line in route.lines {
+    total.add(ranking.step_cost(procedures[line.procedure], line.step, is_timed))
   }
+
+  total
 }
 
 fn metres_climbed(procedures: [Procedure], lines: [Line]) -> Metres {

@@ -11,9 +11,9 @@ pub type JobId = Size
 pub type LevelId = Size
 const boarding: LevelId = 0
 
-// A step's level, and its needs together with its level's and what its job holds. Unless the visit
-// is timed its minutes are 0, so that they can't affect the order.
-pub data Action { level: LevelId, needs: List<Need>, minutes: Int }
+// A step's level, its needs together with its level's and what its job holds, and what it costs
+// once the crew is on that level.
+pub data Action { level: LevelId, needs: List<Need>, cost: Cost }
 
 // A task that's due, or a state that one may depend on. A state's actions are its twins' too.
 pub data Job {
@@ -60,11 +60,7 @@ pub fn Puzzle.new(procedures: [Procedure], tasks: [ProcedureId], is_timed: Bool)
         Action {
           level: levels.find(step.level) else panic("every step's level was listed"),
           needs: renumbered(procedure.holds, ids) + renumbered(step.all_needs(), ids),
-          minutes: if is_timed {
-            group.sum(twin => procedures[twin].steps[at].minutes())
-          } else {
-            0
-          },
+          cost: step_cost(procedures, group, at, is_timed),
         }
       }),
       blockers: blockers_of(procedures, ids, id),
@@ -73,6 +69,13 @@ pub fn Puzzle.new(procedures: [Procedure], tasks: [ProcedureId], is_timed: Bool)
   })
 
   Puzzle { jobs, task_count: tasks.size, heights: levels.map(level => level.height) }
+}
+
+// What it costs for each member of a group to take that step.
+fn step_cost(procedures: [Procedure], members: [ProcedureId], at: Size, is_timed: Bool) -> Cost {
+  var total = Cost {}
+  for id in members { total.add(ranking.step_cost(procedures[id], at, is_timed)) }
+  total
 }
 
 // Returns the tasks, and after them every state that they lead to.
@@ -174,14 +177,13 @@ pub fn Puzzle.advance(self, edit leg: Leg, job: JobId) {
   level = actions[step].level
   leg.lines.push(Line { procedure: @jobs[job].procedure, step })
   leg.score.cost.climbed += @rise(leg.end.level, level)
+  leg.score.cost.add(actions[step].cost)
   if level != leg.end.level { leg.score.level_changes += 1 }
   leg.end.level = level
   if @is_task(job) {
     leg.end.progress[job] = step + 1
   } else {
     leg.end.progress[job] = (step + 1) % actions.size
-    leg.score.cost.state_minutes += actions[step].minutes
-    leg.score.cost.state_steps += 1 + @jobs[job].twins.size
   }
 }
 

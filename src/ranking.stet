@@ -1,13 +1,23 @@
 // How good an order of steps is, and how sure it is that no other is better.
-import ./catalog { Metres }
+import ./catalog { Metres, Procedure }
 
 // Costs are compared field by field, so nothing makes up for more climbing. Orders that climb the
-// same also descend the same, and do the same tasks, so only their states' minutes and steps can
-// differ. Unless the visit has a window its minutes count as 0, so that they can't affect the
-// order.
+// same also descend the same, and do the same tasks, so only their states' steps can differ.
 pub data Cost { climbed: Metres = 0, state_minutes: Int = 0, state_steps: Int = 0 }
 
 pub Cost is Ordered
+
+pub fn Cost.add(edit self, more: Cost) {
+  @climbed += more.climbed
+  @state_minutes += more.state_minutes
+  @state_steps += more.state_steps
+}
+
+// Leaves out the climb to the step. Minutes only affect the order if the visit has a window.
+pub fn step_cost(procedure: Procedure, step: Size, is_timed: Bool) -> Cost {
+  if procedure.kind is :task { return Cost {} }
+  Cost { state_minutes: if is_timed { procedure.steps[step].minutes() } else { 0 }, state_steps: 1 }
+}
 
 // Each case rules out all that those before it do.
 pub type Certainty =
