@@ -6,6 +6,7 @@ import ./search { Route }
 import ./puzzle { Puzzle }
 import ./tidy
 import ./timing { Timetable }
+import ./twins { Groups }
 
 // A search with this budget takes a few seconds at most.
 pub const usual_budget = 40_000_000
@@ -59,9 +60,11 @@ pub fn plan(
 }
 
 fn find_route(procedures: [Procedure], tasks: [ProcedureId], budget: Int, is_timed: Bool) -> Route {
-  match search.cheapest_route(Puzzle(procedures, tasks, is_timed), budget) {
+  groups = Groups(procedures, tasks)
+  match search.cheapest_route(Puzzle(procedures, groups, is_timed), budget) {
     :found(route) => {
-      merged = Route { ..route, lines: tidy.improved(procedures, route.lines) }
+      lines = groups.with_twins(procedures, route.lines)
+      merged = Route { ..route, lines: tidy.improved(procedures, lines) }
       if merged.certainty is not :unsure or tasks.size == 1 { return merged }
 
       // A search that's cut short may have found only a poor route.

@@ -2,7 +2,7 @@
 import ./catalog { Height, Level, Metres, Need, Procedure, ProcedureId }
 import ./checklist { Line }
 import ./ranking { Cost }
-import ./twins
+import ./twins { Groups }
 
 // A position in a Puzzle's jobs. Within a Puzzle, a Need names its state by this too.
 pub type JobId = Size
@@ -15,10 +15,9 @@ const boarding: LevelId = 0
 // once the crew is on that level.
 pub data Action { level: LevelId, needs: List<Need>, cost: Cost }
 
-// A task that's due, or a state that one may depend on. A state's actions are its twins' too.
+// A task that's due, or a state that one may depend on. A state stands for its twins too.
 pub data Job {
   procedure: ProcedureId,
-  twins: List<ProcedureId>,
   entered_at: Size?,  // A state's progress when it's entered. A task has none.
   actions: List<Action>,
   blockers: List<JobId>,  // The jobs that stop this one for as long as they're under way.
@@ -40,58 +39,61 @@ pub data Score { cost: Cost = Cost {}, level_changes: Int = 0 }
 
 pub Score is Ordered
 
-pub fn Puzzle.new(procedures: [Procedure], tasks: [ProcedureId], is_timed: Bool) -> Puzzle {
-  groups = twins.groups(procedures, involved(procedures, tasks))
-  ids = groups.map(group => group[0])
+pub fn Puzzle.new(procedures: [Procedure], groups: Groups, is_timed: Bool) -> Puzzle {
+  ids = groups.leaders()
+  builder = Builder { procedures, groups, ids, levels: levels_of(procedures, ids), is_timed }
+  Puzzle {
+    jobs: ids.map(id => builder.job(id)),
+    task_count: ids.count(id => procedures[id].kind is :task),
+    heights: builder.levels.map(level => level.height),
+  }
+}
+
+// The boarding level comes first.
+fn levels_of(procedures: [Procedure], ids: [ProcedureId]) -> List<Level> {
   var levels: List<Level> = [Level { name: "", height: catalog.boarding_height }]
   for id in ids {
     for step in procedures[id].steps { levels.push_unique(step.level) }
   }
 
-  jobs = groups.map(group => {
-    id = group[0]
-    procedure = procedures[id]
-    Job {
-      procedure: id,
-      twins: group[1..],
-      entered_at: if procedure.kind is :state(entering_steps, _) { entering_steps } else { none },
-      actions: List.filled_by(procedure.steps.size, at => {
-        step = procedure.steps[at]
-        Action {
-          level: levels.find(step.level) else panic("every step's level was listed"),
-          needs: renumbered(procedure.holds, ids) + renumbered(step.all_needs(), ids),
-          cost: step_cost(procedures, group, at, is_timed),
-        }
-      }),
-      blockers: blockers_of(procedures, ids, id),
-      implied: renumbered(implied_by(procedures, id), ids),
-    }
-  })
-
-  Puzzle { jobs, task_count: tasks.size, heights: levels.map(level => level.height) }
+  levels
 }
 
-// What it costs for each member of a group to take that step.
-fn step_cost(procedures: [Procedure], members: [ProcedureId], at: Size, is_timed: Bool) -> Cost {
-  var total = Cost {}
-  for id in members { total.add(ranking.step_cost(procedures[id], at, is_timed)) }
-  total
+type Builder {
+  procedures: [Procedure],
+  groups: read Groups,
+  ids: [ProcedureId],   // By JobId.
+  levels: List<Level>,  // By LevelId.
+  is_timed: Bool,
 }
 
-// Returns the tasks, and after them every state that they lead to.
-fn involved(procedures: [Procedure], tasks: [ProcedureId]) -> List<ProcedureId> {
-  var ids = copy tasks, next = 0
-  while next < ids.size {
-    for need in procedures[ids[next]].all_needs() { ids.push_unique(need.state) }
-    next += 1
+fn Builder.job(self, id: ProcedureId) -> Job {
+  procedure = @procedures[id]
+  Job {
+    procedure: id,
+    entered_at: if procedure.kind is :state(entering_steps, _) { entering_steps } else { none },
+    actions: List.filled_by(procedure.steps.size, at => @action(id, at)),
+    blockers: blockers_of(@procedures, @ids, id),
+    implied: @renumbered(@groups.of_leaders(implied_by(@procedures, id))),
+  }
+}
+
+fn Builder.action(self, id: ProcedureId, at: Size) -> Action {
+  step = @procedures[id].steps[at]
+  var cost = Cost {}
+  for member in @groups.members(id) {
+    cost.add(ranking.step_cost(@procedures[member], at, @is_timed))
   }
 
-  ids
+  Action {
+    level: @levels.find(step.level) else panic("every step's level was listed"),
+    needs: @renumbered(@groups.of_leaders(@procedures[id].holds + step.all_needs())),
+    cost,
+  }
 }
 
-// Drops the needs of a job's twins, since its own state is always needed with them.
-fn renumbered(needs: [Need], ids: [ProcedureId]) -> List<Need> {
-  needs.filter_map(need => ids.find(need.state).map(job => Need { ..need, state: job }))
+fn Builder.renumbered(self, needs: [Need]) -> List<Need> {
+  needs.map(need => Need { ..need, state: @ids.find(need.state) else panic("a leader has a job") })
 }
 
 fn implied_by(procedures: [Procedure], id: ProcedureId) -> List<Need> {
@@ -185,17 +187,4 @@ pub fn Puzzle.advance(self, edit leg: Leg, job: JobId) {
   } else {
     leg.end.progress[job] = (step + 1) % actions.size
   }
-}
-
-// A leg has no lines for twins. This has each repeat what its job did before the crew moves on.
-pub fn Puzzle.with_twins(self, lines: [Line]) -> List<Line> {
-  job_ids = Map.of_pairs(List.filled_by(@jobs.size, job => (@jobs[job].procedure, job)))
-  runs = lines.chunks_by(line => {
-    (line.procedure, @jobs[job_ids[line.procedure]].actions[line.step].level)
-  })
-
-  runs.flat_map(run => {
-    job = @jobs[job_ids[run[0].procedure]]
-    (copy run) + job.twins.flat_map(twin => run.map(line => Line { ..line, procedure: twin }))
-  })
 }

@@ -133,5 +133,5 @@ fn Search.could_improve(self, candidate: Candidate) -> Bool {
 fn Search.lines_to(self, last: NodeId) -> List<Line> {
   var path: List<NodeId> = [last]
   while @nodes[path[path.size - 1]].parent is some(parent) { path.push(parent) }
-  @puzzle.with_twins(path.reversed().flat_map(id => @nodes[id].leg.lines))
+  path.reversed().flat_map(id => @nodes[id].leg.lines)
 }

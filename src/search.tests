@@ -1,4 +1,5 @@
 import ./model
+import ./twins { Groups }
 
 test "a search for any route finds a safe one just if trying every order does" {
   set_time_limit(120s)
@@ -8,10 +9,12 @@ test "a search for any route finds a safe one just if trying every order does" {
       model.random_visit_with_level_needs(seed, states: 2 + seed % 4, tasks: 1),
       model.random_visit_with_clashes(seed, states: 2 + seed % 4, tasks: 1),
     ] {
-      puzzle = Puzzle(sample.procedures, sample.tasks, is_timed: false)
+      groups = Groups(sample.procedures, sample.tasks)
+      puzzle = Puzzle(sample.procedures, groups, is_timed: false)
       outcome = search_for(:any_route, puzzle, budget: 1_000_000)
       if outcome is :found(route) {
-        expect checklist.check(sample.procedures, sample.tasks, route.lines) succeeds
+        lines = groups.with_twins(sample.procedures, route.lines)
+        expect checklist.check(sample.procedures, sample.tasks, lines) succeeds
         expect route.certainty is :unsure
       } else {
         expect outcome is :impossible and model.least_cost(sample) is none

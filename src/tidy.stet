@@ -1,15 +1,15 @@
 // Improves a route that the search found, in ways that never add to its climb.
-import ./catalog { Level, Procedure, ProcedureId }
+import ./catalog { Procedure, ProcedureId }
 import ./checklist { Line }
+import ./runs { Run, split_into_runs }
 import ./striking { has_need_of }
 
-// No line is put off past one that it involves, so doing that makes none needless.
+// Strikes out needless preparation and restoration, and then puts off the steps that open a state
+// or a task. Striking once is enough: a step is never put off past one that depends on it, or that
+// it depends on, so the second pass leaves nothing new to strike out.
 pub fn improved(procedures: [Procedure], lines: [Line]) -> List<Line> {
   postpone_openings(procedures, striking.without_needless_lines(procedures, lines))
 }
-
-// Consecutive lines of one procedure, on one level.
-type Run { procedure: ProcedureId, level: Level, lines: List<Line> }
 
 // The search opens things as soon as it can. People would rather not have a hatch open, or a task
 // half done, for longer than they need, so this puts such steps off where that costs no travel.
@@ -23,20 +23,6 @@ fn postpone_openings(procedures: [Procedure], lines: [Line]) -> List<Line> {
   }
 
   runs.flat_map(run => run.lines)
-}
-
-fn split_into_runs(procedures: [Procedure], lines: [Line]) -> List<Run> {
-  var runs = List<Run>()
-  for line in lines {
-    level = procedures[line.procedure].steps[line.step].level
-    if runs.last() is some(run) and run.procedure == line.procedure and run.level == level {
-      runs[runs.size - 1].lines.push(line)
-    } else {
-      runs.push(Run { procedure: line.procedure, level, lines: [line] })
-    }
-  }
-
-  runs
 }
 
 fn is_opening(procedures: [Procedure], run: Run) -> Bool {
