@@ -1,20 +1,11 @@
 // Narrows a search to the choices that matter. A step is taken without a choice only if some
 // cheapest route takes it next, and is left out only if no cheapest route does.
-import ./catalog { Metres }
 import ./outlook { Needs }
 import ./puzzle { JobId, Leg, Puzzle, Score, Situation }
 
-// A search for `any_route` has far fewer choices, since it counts every order of the same steps as
-// equally cheap.
-pub type Aim = cheapest_route | any_route
-
-// Returns a leg for each step that's worth trying, carried on until there's another choice to make.
-pub fn next_legs(puzzle: Puzzle, now: Situation, score: Score, aim: Aim) -> List<Leg> {
-  jobs = match aim {
-    :cheapest_route => List.filled_by(puzzle.jobs.size, job => JobId(job))
-    :any_route => pressing_jobs(puzzle, now)
-  }
-
+// Returns a leg for each of the jobs whose next step is worth trying, carried on until there's
+// another choice to make.
+pub fn next_legs(puzzle: Puzzle, now: Situation, score: Score, jobs: [JobId]) -> List<Leg> {
   ahead = Ahead(puzzle, now)
   var legs = List<Leg>()
   for job in jobs {
@@ -26,36 +17,6 @@ pub fn next_legs(puzzle: Puzzle, now: Situation, score: Score, aim: Aim) -> List
   }
 
   legs
-}
-
-// Returns an unfinished job and some others. For each that has to wait there's one that it waits
-// for, and for each that can go on there are all that depend on it. So the first step that a route
-// takes of any of them could be moved to its start. (This is known as a stubborn set.)
-fn pressing_jobs(puzzle: Puzzle, now: Situation) -> List<JobId> {
-  var first = 0, next = 0
-  while not puzzle.is_unfinished(now, first) { first += 1 }
-  var jobs: List<JobId> = [first]
-  while next < jobs.size {
-    obstacles = puzzle.obstacles(now, jobs[next])
-    if obstacles.min_by(job => (not jobs.has(job), distance_to(puzzle, now, job))) is some(job) {
-      jobs.push_unique(job)
-    } else {
-      for id, job in puzzle.jobs {
-        if job.depends_on(jobs[next]) and phase(puzzle, now, id) is not :finished {
-          jobs.push_unique(id)
-        }
-      }
-    }
-
-    next += 1
-  }
-
-  jobs
-}
-
-fn distance_to(puzzle: Puzzle, now: Situation, job: JobId) -> Metres {
-  level = puzzle.jobs[job].actions[now.progress[job]].level
-  puzzle.rise(now.level, level) + puzzle.rise(level, now.level)
 }
 
 type Ahead { certain: Needs, possible: Needs }
@@ -77,7 +38,7 @@ fn Ahead.is_best_entered(self, puzzle: Puzzle, state: JobId) -> Bool {
 }
 
 fn is_pointless(puzzle: Puzzle, now: Situation, ahead: Ahead, job: JobId) -> Bool {
-  match phase(puzzle, now, job) {
+  match puzzle.phase(now, job) {
     :undone => not ahead.possible.has_entered(job)
     :entered => {
       // If the first step of undoing the state needs it, that may be the only need that's left.
@@ -109,7 +70,7 @@ fn take_free_steps(puzzle: Puzzle, edit leg: Leg) {
 }
 
 fn is_free(puzzle: Puzzle, now: Situation, ahead: Ahead, job: JobId) -> Bool {
-  match phase(puzzle, now, job) {
+  match puzzle.phase(now, job) {
     :undone => ahead.is_best_entered(puzzle, job)
     :entered => not ahead.possible.has_entered(job)
     :unbegun => not ahead.is_contested(puzzle, job) or can_finish_here(puzzle, now, job)
@@ -127,7 +88,7 @@ fn can_finish_here(puzzle: Puzzle, now: Situation, task: JobId) -> Bool {
 // Takes the job's next step, and goes on while it's partway and can continue on that level.
 fn work_on(puzzle: Puzzle, edit leg: Leg, job: JobId) {
   puzzle.advance(edit leg, job)
-  while phase(puzzle, leg.end, job) is :partway
+  while puzzle.phase(leg.end, job) is :partway
       and is_next_here(puzzle, leg.end, job)
       and puzzle.can_advance(leg.end, job) {
     puzzle.advance(edit leg, job)
@@ -136,17 +97,4 @@ fn work_on(puzzle: Puzzle, edit leg: Leg, job: JobId) {
 
 fn is_next_here(puzzle: Puzzle, now: Situation, job: JobId) -> Bool {
   puzzle.jobs[job].actions.get(now.progress[job])?.level == now.level
-}
-
-// A task goes from unbegun to finished, and a state between undone and entered.
-type Phase = unbegun | finished | undone | entered | partway
-
-fn phase(puzzle: Puzzle, now: Situation, job: JobId) -> Phase {
-  progress = now.progress[job]
-  if progress == 0 {
-    return if puzzle.is_task(job) { :unbegun } else { :undone }
-  }
-
-  if progress == puzzle.jobs[job].actions.size { return :finished }
-  if puzzle.jobs[job].entered_at == progress { :entered } else { :partway }
 }

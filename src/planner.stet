@@ -2,7 +2,7 @@
 import ./catalog { Metres, Procedure, ProcedureId, Window }
 import ./checklist { Checklist, Line, height_at }
 import ./ranking { Certainty, Cost }
-import ./search { Route }
+import ./search { Outcome, Route }
 import ./puzzle { Puzzle }
 import ./tidy
 import ./timing { Timetable }
@@ -61,7 +61,7 @@ pub fn plan(
 
 fn find_route(procedures: [Procedure], tasks: [ProcedureId], budget: Int, is_timed: Bool) -> Route {
   groups = Groups(procedures, tasks)
-  match search.cheapest_route(Puzzle(procedures, groups, is_timed), budget) {
+  match solve(Puzzle(procedures, groups, is_timed), budget) {
     :found(route) => {
       lines = groups.with_twins(procedures, route.lines)
       merged = Route { ..route, lines: tidy.improved(procedures, lines) }
@@ -77,6 +77,14 @@ fn find_route(procedures: [Procedure], tasks: [ProcedureId], budget: Int, is_tim
     :gave_up if tasks is [task] => fail Unplannable.too_tangled(procedures[task].name)
     :gave_up => halves_in_turn(procedures, tasks, budget, is_timed)
   }
+}
+
+// If the search gives up, several tasks can still be done in turn. A single one would be refused,
+// so it gets a second search, for any safe route, with a budget of its own.
+fn solve(puzzle: Puzzle, budget: Int) -> Outcome {
+  outcome = search.cheapest_route(puzzle, budget)
+  if outcome is :gave_up and puzzle.task_count == 1 { return search.any_route(puzzle, budget) }
+  outcome
 }
 
 fn halves_in_turn(

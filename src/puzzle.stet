@@ -120,6 +120,19 @@ pub fn Puzzle.arrival(self) -> Situation {
 
 pub fn Puzzle.is_task(self, job: JobId) -> Bool { job < @task_count }
 
+// A task goes from unbegun to finished, and a state between undone and entered.
+pub type Phase = unbegun | finished | undone | entered | partway
+
+pub fn Puzzle.phase(self, now: Situation, job: JobId) -> Phase {
+  progress = now.progress[job]
+  if progress == 0 {
+    return if @is_task(job) { :unbegun } else { :undone }
+  }
+
+  if progress == @jobs[job].actions.size { return :finished }
+  if @jobs[job].entered_at == progress { :entered } else { :partway }
+}
+
 pub fn Puzzle.is_under_way(self, now: Situation, job: JobId) -> Bool {
   0 < now.progress[job] < @jobs[job].actions.size
 }

@@ -5,9 +5,10 @@
 // route, and then improves on it until no waiting route could be cheaper.
 import sorted { SortedMap }
 import ./checklist { Line }
-import ./choices { Aim }
+import ./choices
 import ./estimate { Stage }
-import ./puzzle { Leg, Puzzle, Score, Situation }
+import ./pressing { pressing_jobs }
+import ./puzzle { JobId, Leg, Puzzle, Score, Situation }
 import ./ranking { Certainty }
 
 pub data Route { lines: List<Line>, certainty: Certainty = :unsure }
@@ -25,6 +26,8 @@ fn is_more_promising(one: Candidate, other: Candidate) -> Bool {
   (one.least_total, -one.node) < (other.least_total, -other.node)
 }
 
+type Aim = cheapest_route | any_route
+
 type Search {
   puzzle: read Puzzle,
   aim: Aim,
@@ -38,16 +41,11 @@ type Search {
 // The budget counts the steps that are looked at, and not time, so that the same files always give
 // the same checklist.
 pub fn cheapest_route(puzzle: Puzzle, budget: Int) -> Outcome {
-  outcome = search_for(:cheapest_route, puzzle, budget)
-
-  // Several tasks can still be done in turn, but a single one would be refused, so it gets a
-  // second search with a budget of its own.
-  if outcome is :gave_up and puzzle.task_count == 1 {
-    search_for(:any_route, puzzle, budget)
-  } else {
-    outcome
-  }
+  search_for(:cheapest_route, puzzle, budget)
 }
+
+// Tries so few orders that it seldom gives up, but its route may be a poor one.
+pub fn any_route(puzzle: Puzzle, budget: Int) -> Outcome { search_for(:any_route, puzzle, budget) }
 
 fn search_for(aim: Aim, puzzle: Puzzle, budget: Int) -> Outcome {
   most_legs = budget / puzzle.jobs.sum(job => job.actions.size)
@@ -86,8 +84,16 @@ fn Search.extend_best_of(edit self, stage: Stage) {
     return
   }
 
-  legs = choices.next_legs(@puzzle, @nodes[id].leg.end, @nodes[id].leg.score, @aim)
+  so_far = @nodes[id].leg
+  legs = choices.next_legs(@puzzle, so_far.end, so_far.score, @jobs_to_try(so_far.end))
   for leg in take legs { @offer(id, leg) }
+}
+
+fn Search.jobs_to_try(self, now: Situation) -> List<JobId> {
+  match @aim {
+    :cheapest_route => List.filled_by(@puzzle.jobs.size, job => JobId(job))
+    :any_route => pressing_jobs(@puzzle, now)
+  }
 }
 
 fn Search.take_best_of(edit self, stage: Stage) -> NodeId? {

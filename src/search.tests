@@ -11,7 +11,7 @@ test "a search for any route finds a safe one just if trying every order does" {
     ] {
       groups = Groups(sample.procedures, sample.tasks)
       puzzle = Puzzle(sample.procedures, groups, is_timed: false)
-      outcome = search_for(:any_route, puzzle, budget: 1_000_000)
+      outcome = any_route(puzzle, budget: 1_000_000)
       if outcome is :found(route) {
         lines = groups.with_twins(sample.procedures, route.lines)
         expect checklist.check(sample.procedures, sample.tasks, lines) succeeds
