@@ -13,6 +13,10 @@ pub data Level { name: Text, height: Height, needs: List<Need> = [] }
 pub type ItemKind = tool | consumable(unit: Text?)
 pub data Item { name: Text, kind: ItemKind }
 
+pub fn Item.unit(self) -> Str? {
+  if @kind is :consumable(some(unit)) { unit } else { none }
+}
+
 pub type Quantity = Decimal(3)
 
 // The range leaves room to add up far more lines than fit in memory.

@@ -221,7 +221,7 @@ fn amounts_text(amounts: [Amount]) -> Text {
 }
 
 fn quantity_text(item: Item, quantity: Quantity) -> Text {
-  unit = if item.kind is :consumable(some(declared)) { declared } else { "x" }
+  unit = item.unit() else "x"
   "{quantity.text().without_trailing_zeros()} {unit} {item.name}"
 }
 

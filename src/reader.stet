@@ -19,6 +19,16 @@ fn Names.declare<T: Copy + Owned>(edit self, entry: Entry, name: Str, take value
   @by_key[key] = value
 }
 
+// Also accepts a name that has been declared with this same meaning.
+fn Names.declare_or_repeat<T: Copy + Owned + Equal>(
+  edit self,
+  entry: Entry,
+  name: Str,
+  take value: T,
+) {
+  if @by_key.get(key_of(name)) != value { @declare(entry, name, value) }
+}
+
 fn Names.find<T: Copy + Owned>(self, entry: Entry, name: Str) -> T {
   @by_key.get(key_of(name)) else fail entry.mistake("there's no {@noun} named '{name}'")
 }
@@ -67,6 +77,7 @@ pub fn read_catalog(entries: [Entry]) -> Catalog {
   }
 
   var reader = Reader {}, levels = List<Entry>(), procedures = List<Entry>(), visits = List<Entry>()
+  var bare_levels = List<Level>()
   for at, entry in entries {
     invariant identical(
       procedures,
@@ -74,11 +85,14 @@ pub fn read_catalog(entries: [Entry]) -> Catalog {
     )
     invariant identical(visits, entries[..at].filter(past => past.keyword == "visit"))
     invariant identical(levels, entries[..at].filter(past => past.keyword == "level"))
+    invariant are_named_by(bare_levels, levels)
     invariant every visit in visits { has_digit_after_every_hash(visit.text) }
 
     match entry.keyword {
       "level" => {
-        reader.level_ids.declare(entry, read_level(entry).name, levels.size)
+        level = read_level(entry)
+        reader.level_ids.declare(entry, level.name, levels.size)
+        bare_levels.push(level)
         levels.push(entry)
       }
       "tool" | "consumable" => {
@@ -109,21 +123,24 @@ pub fn read_catalog(entries: [Entry]) -> Catalog {
   }
 
   // A level's needs can't be read until every state has been declared.
-  reader.levels = reader.read_levels(levels)
+  reader.levels = reader.with_needs(bare_levels, levels)
+  found = reader.read_procedures(procedures)
   Catalog {
-    procedures: reader.read_procedures(procedures),
-    visits: visits.map(entry => reader.read_visit(entry, procedures)),
+    procedures: found,
+    visits: visits.map(entry => reader.read_visit(entry, found, procedures)),
   }
 }
 
-fn Reader.read_levels(self, entries: [Entry]) -> List<Level> {
+fn Reader.with_needs(self, levels: [Level], entries: [Entry]) -> List<Level> {
+  proved require are_named_by(levels, entries)
   claim if succeeds {
     result.size == entries.size and every at, level in result { is_level_of(level, entries[at]) }
   }
 
-  entries.map(entry => Level { ..read_level(entry), needs: @read_needs(entry) })
+  List.filled_by(levels.size, at => Level { ..levels[at], needs: @read_needs(entries[at]) })
 }
 
+// Reads a level's name and height, but not its needs.
 fn read_level(entry: Entry) -> Level {
   claim if succeeds { result.name == entry.text.cut_last(':').0.trim() }
 
@@ -162,14 +179,10 @@ fn Reader.declare_state(edit self, entry: Entry, state: ProcedureId) {
   if only_child(entry, "opposite") is some(line) { @declare_need(line, entered.opposite()) }
 }
 
-fn Reader.declare_need(edit self, entry: Entry, need: Need) {
-  @name_need(entry, entry.text, need)
-  @name_need(entry, "not {entry.text}", need.opposite())
-}
-
 // `opposite not locked` under `state locked` only repeats what that name already means.
-fn Reader.name_need(edit self, entry: Entry, name: Str, need: Need) {
-  if @needs.by_key.get(key_of(name)) != need { @needs.declare(entry, name, need) }
+fn Reader.declare_need(edit self, entry: Entry, need: Need) {
+  @needs.declare_or_repeat(entry, entry.text, need)
+  @needs.declare_or_repeat(entry, "not {entry.text}", need.opposite())
 }
 
 fn Reader.read_procedures(self, entries: [Entry]) -> List<Procedure> {
@@ -316,22 +329,16 @@ fn read_quantity(line: Entry, item: Item, measure: Str) -> StatedQuantity {
   quantity = parse_quantity(number) else fail line.mistake(
     "expected a number from 0.001 to 1000000, such as 2 or 0.25, not '{number}'"
   )
-  match item.kind {
-    :tool => if unit is not none or quantity % 1 != 0 {
-      fail line.mistake("'{item.name}' is a tool, so it takes a whole number and no unit")
-    }
-    :consumable(none) => {
-      if unit is not none { fail line.mistake("'{item.name}' has no unit") }
-      if quantity % 1 != 0 {
-        fail line.mistake("'{item.name}' has no unit, so it takes a whole number")
-      }
-    }
-    :consumable(some(declared)) => if unit != declared {
-      fail line.mistake("'{item.name}' takes a quantity in {declared}")
-    }
+  if unit == item.unit() and catalog.can_issue(item, quantity) { return quantity }
+
+  rule = match item.kind {
+    :tool => "is a tool, so it takes a whole number and no unit"
+    :consumable(none) if unit is not none => "has no unit"
+    :consumable(none) => "has no unit, so it takes a whole number"
+    :consumable(some(declared)) => "takes a quantity in {declared}"
   }
 
-  quantity
+  fail line.mistake("'{item.name}' {rule}")
 }
 
 fn parse_quantity(number: Str) -> StatedQuantity? { StatedQuantity.of(try Quantity.read(number)) }
@@ -349,7 +356,8 @@ fn refuse_remark(visit: Entry) {
   }
 }
 
-fn Reader.read_visit(self, entry: Entry, procedures: [Entry]) -> Visit {
+// `sources` are the entries that the procedures were read from.
+fn Reader.read_visit(self, entry: Entry, procedures: [Procedure], sources: [Entry]) -> Visit {
   claim if succeeds { is_visit_of(result, entry) }
 
   allow_only(entry, ["task", "must", "window", "break", "ascent", "descent"])
@@ -371,7 +379,7 @@ fn Reader.read_visit(self, entry: Entry, procedures: [Entry]) -> Visit {
   }
 
   window = @read_window(entry)
-  if window is not none { require_takes(entry, tasks, procedures) }
+  if window is not none { require_takes(entry, tasks, procedures, sources) }
   Visit { turbine: entry.text, tasks, musts, window }
 }
 
@@ -441,15 +449,21 @@ fn read_pace(line: Entry) -> Pace {
 fn parse_pace(measure: Str) -> Pace? { Pace.of(try parse_whole(measure, "s/m")) }
 
 // Every state has to be timed, even one that the visit's tasks don't need.
-fn require_takes(visit: Entry, tasks: [ProcedureId], procedures: [Entry]) {
+fn require_takes(visit: Entry, tasks: [ProcedureId], procedures: [Procedure], sources: [Entry]) {
   for id, procedure in procedures {
-    if procedure.keyword == "task" and not tasks.has(id) { continue }
-    for line in procedure.children {
-      if line.keyword is "step" | "enter" | "undo" and read_takes(line) is none {
-        fail line.mistake("the step needs a 'takes' line, since '{visit.text}' has a window")
-      }
+    if procedure.kind is :task and not tasks.has(id) { continue }
+    if procedure.steps.any(step => step.takes is none) {
+      line = first_untimed_line(sources[id])
+      fail line.mistake("the step needs a 'takes' line, since '{visit.text}' has a window")
     }
   }
+}
+
+// This goes by the file's order, where an `undo` may come before an `enter`.
+fn first_untimed_line(procedure: Entry) -> Entry {
+  procedure.children.first_where(line => {
+    line.keyword is "step" | "enter" | "undo" and children(line, "takes").is_empty()
+  }) else panic("a step with no time has no 'takes' line")
 }
 
 // Refuses any line that wouldn't be read, since it might be a need. Of the lines that are allowed,
@@ -505,6 +519,11 @@ spec fn is_step_of(step: Step, line: Entry) -> Bool {
 spec fn is_level_of(level: Level, entry: Entry) -> Bool {
   level.name == entry.text.cut_last(':').0.trim()
     and level.needs.size == lines_under(entry, "needs").size
+}
+
+spec fn are_named_by(levels: [Level], entries: [Entry]) -> Bool {
+  levels.size == entries.size
+    and every at, level in levels { level.name == entries[at].text.cut_last(':').0.trim() }
 }
 
 spec fn are_on(steps: [Step], levels: [Level]) -> Bool {

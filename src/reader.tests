@@ -454,6 +454,11 @@ test "a window needs times for its own tasks, and for every state" {
     == "f:{line}: the step needs a 'takes' line, since 'a' has a window"
 }
 
+test "of a state's untimed steps, the first in the file is reported, even if it's an undo" {
+  expect mistake_in_visit(" window 08:00-09:00\nstate s\n at Top\n undo u\n enter e\n{paces}")
+    .starts_with("f:6: the step needs a 'takes' line")
+}
+
 test "a break may be due at either end of its window, and is its own visit's alone" {
   (written, meal) = each(
     ("1 min by 08:30", Meal { minutes: 1, due: 510 }),
