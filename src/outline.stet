@@ -10,6 +10,34 @@ pub data Mistake { place: Place, message: Text }
 
 pub fn Entry.mistake(self, message: Str) -> Mistake { Mistake { place: @place, message } }
 
+pub fn Entry.repeated(self) -> Mistake {
+  article = if "aeiou".has(@keyword[0]) { "an" } else { "a" }
+  @mistake("there's already {article} '{@keyword}' line")
+}
+
+pub fn Entry.children_with(self, keyword: Str) -> List<Entry> {
+  @children.filter(line => line.keyword == keyword)
+}
+
+pub fn Entry.only_child(self, keyword: Str) -> Entry? {
+  lines = @children_with(keyword)
+  if lines.get(1) is some(second) { fail second.repeated() }
+  lines.first()
+}
+
+// Refuses any line that wouldn't be read, since it might be a need. Of the lines that are allowed,
+// only steps may have more lines under them.
+pub fn Entry.allow_only(self, details: [Str], steps: [Str] = []) {
+  for line in @children {
+    if steps.has(line.keyword) { continue }
+    if not details.has(line.keyword) {
+      fail line.mistake("'{line.keyword}' doesn't belong under '{@keyword}'")
+    }
+
+    line.allow_only([])
+  }
+}
+
 // The deepest lines describe a step, which is under a task or a state.
 const deepest = 3
 

@@ -1,51 +1,19 @@
 // Turns an outline into a catalog. A name may be used before the line that declares it.
-import unicode
 import ./catalog {
   Amount, Catalog, ClockTime, Height, Item, Level, Meal, Metres, Need, Pace, Procedure, ProcedureId,
   Quantity, StatedQuantity, Step, Minutes, Visit, Window,
 }
-import ./outline { Entry, Mistake }
-
-// The things of one kind that have been declared, by name.
-type Names<T> { noun: Text, by_key: Map<Text, T> = Map() }
-
-fn Names.declare<T: Copy + Owned>(edit self, entry: Entry, name: Str, take value: T) {
-  key = key_of(name)
-  if key.is_empty() { fail entry.mistake("a {@noun} needs a name") }
-  if @by_key.has(key) {
-    fail entry.mistake("there's already a {@noun} named '{name}'")
-  }
-
-  @by_key[key] = value
-}
-
-// Also accepts a name that has been declared with this same meaning.
-fn Names.declare_or_repeat<T: Copy + Owned + Equal>(
-  edit self,
-  entry: Entry,
-  name: Str,
-  take value: T,
-) {
-  if @by_key.get(key_of(name)) != value { @declare(entry, name, value) }
-}
-
-fn Names.find<T: Copy + Owned>(self, entry: Entry, name: Str) -> T {
-  @by_key.get(key_of(name)) else fail entry.mistake("there's no {@noun} named '{name}'")
-}
-
-// Pasted text may have no-break spaces and soft hyphens, which a planner can't see.
-fn key_of(name: Str) -> Text {
-  visible = Text.from_chars(name.char_list().filter(char => not unicode.is_default_ignorable(char)))
-  unicode.name_key(unicode.words(visible).join(" "))
-}
+import ./outline { Entry }
+import ./reader/names { Names }
+import ./reader/numbers { parse_clock, parse_height, parse_minutes, parse_pace, parse_quantity }
 
 type Reader {
   levels: List<Level> = [],
-  level_ids: Names<Size> = Names { noun: "level" },  // Positions in `levels`.
-  items: Names<Item> = Names { noun: "tool or consumable" },
-  needs: Names<Need> = Names { noun: "state" },
-  tasks: Names<ProcedureId> = Names { noun: "task" },
-  turbines: Names<()> = Names { noun: "visit" },
+  level_ids: Names<Size> = Names("level"),  // Positions in `levels`.
+  items: Names<Item> = Names("tool or consumable"),
+  needs: Names<Need> = Names("state"),
+  tasks: Names<ProcedureId> = Names("task"),
+  turbines: Names<()> = Names("visit"),
   paces: Map<Text, Pace> = Map(),  // Those for all visits, by keyword.
 }
 
@@ -113,7 +81,7 @@ pub fn read_catalog(entries: [Entry]) -> Catalog {
         visits.push(entry)
       }
       "ascent" | "descent" => {
-        if reader.paces.has(entry.keyword) { fail repeated(entry) }
+        if reader.paces.has(entry.keyword) { fail entry.repeated() }
         reader.paces[entry.keyword] = read_pace(entry)
       }
       else => fail entry.mistake(
@@ -144,7 +112,7 @@ fn Reader.with_needs(self, levels: [Level], entries: [Entry]) -> List<Level> {
 fn read_level(entry: Entry) -> Level {
   claim if succeeds { result.name == entry.text.cut_last(':').0.trim() }
 
-  allow_only(entry, ["needs"])
+  entry.allow_only(["needs"])
   (name, measure) = entry.text.cut_last(':')
   height = parse_height(measure) else fail entry.mistake(
     "expected a name and a height from -1000 to 1000 m, as in 'level Nacelle: 105.5 m'"
@@ -152,13 +120,8 @@ fn read_level(entry: Entry) -> Level {
   Level { name: name.trim(), height }
 }
 
-fn parse_height(measure: Str?) -> Height? {
-  number = try (try measure).strip_suffix("m")
-  Height.of(try Metres.read(number.trim()))
-}
-
 fn read_item(entry: Entry) -> Item {
-  allow_only(entry, [])
+  entry.allow_only([])
   (name, after_colon) = entry.text.cut(':')
   unit: Text? = after_colon?.trim()
   if entry.keyword == "tool" {
@@ -176,7 +139,7 @@ fn read_item(entry: Entry) -> Item {
 fn Reader.declare_state(edit self, entry: Entry, state: ProcedureId) {
   entered = Need { state, is_entered: true }
   @declare_need(entry, entered)
-  if only_child(entry, "opposite") is some(line) { @declare_need(line, entered.opposite()) }
+  if entry.only_child("opposite") is some(line) { @declare_need(line, entered.opposite()) }
 }
 
 // `opposite not locked` under `state locked` only repeats what that name already means.
@@ -203,9 +166,9 @@ fn Reader.read_state(self, entry: Entry) -> Procedure {
   claim if succeeds and entry.keyword == "state" { is_read_from(result, entry) }
   claim if succeeds { are_on(result.steps, @levels) }
 
-  allow_only(entry, ["opposite", "at", "needs", "uses", "keeps"], steps: ["enter", "undo"])
+  entry.allow_only(["opposite", "at", "needs", "uses", "keeps"], steps: ["enter", "undo"])
   entering = @read_steps(entry, "enter")
-  opposite_name = only_child(entry, "opposite")?.text else "not {entry.text}"
+  opposite_name = entry.only_child("opposite")?.text else "not {entry.text}"
   state = Procedure {
     name: entry.text,
     kind: :state(entering_steps: entering.size, opposite_name),
@@ -216,7 +179,7 @@ fn Reader.read_state(self, entry: Entry) -> Procedure {
 
   // The crew mustn't be told to close the hub hatch from inside.
   id = @needs.find(entry, entry.text).state
-  for at, line in children(entry, "enter") + children(entry, "undo") {
+  for at, line in entry.children_with("enter") + entry.children_with("undo") {
     level = state.steps[at].level
     if level.needs.any(need => need.state == id) {
       fail line.mistake("'{state.name}' can't be changed at '{level.name}', whose needs name it")
@@ -230,7 +193,7 @@ fn Reader.read_task(self, entry: Entry) -> Procedure {
   claim if succeeds and entry.keyword == "task" { is_read_from(result, entry) }
   claim if succeeds { are_on(result.steps, @levels) }
 
-  allow_only(entry, ["at", "needs", "uses", "keeps"], steps: ["step"])
+  entry.allow_only(["at", "needs", "uses", "keeps"], steps: ["step"])
   Procedure {
     name: entry.text,
     kind: :task,
@@ -244,7 +207,7 @@ fn Reader.read_steps(self, procedure: Entry, keyword: Str) -> List<Step> {
   claim if succeeds { are_read_from(result, lines_under(procedure, keyword)) }
   claim if succeeds { are_on(result, @levels) }
 
-  steps = children(procedure, keyword)
+  steps = procedure.children_with(keyword)
   if steps.is_empty() {
     fail procedure.mistake("'{procedure.text}' has no '{keyword}' line")
   }
@@ -255,7 +218,7 @@ fn Reader.read_steps(self, procedure: Entry, keyword: Str) -> List<Step> {
 fn Reader.read_step(self, procedure: Entry, entry: Entry) -> Step {
   claim if succeeds { is_step_of(result, entry) and @levels.has(result.level) }
 
-  allow_only(entry, ["at", "needs", "uses", "takes"])
+  entry.allow_only(["at", "needs", "uses", "takes"])
   usual_level = @read_at(procedure)
   level = @read_at(entry) else usual_level
   Step {
@@ -269,25 +232,19 @@ fn Reader.read_step(self, procedure: Entry, entry: Entry) -> Step {
 }
 
 fn read_takes(step: Entry) -> Minutes? {
-  line = try only_child(step, "takes")
+  line = try step.only_child("takes")
   minutes = parse_minutes(line.text)
     else fail line.mistake("expected whole minutes from 1 to 1440, as in 'takes 15 min'")
   minutes
 }
 
-fn parse_minutes(measure: Str) -> Minutes? { Minutes.of(try parse_whole(measure, "min")) }
-
-fn parse_whole(measure: Str, unit: Str) -> Int? {
-  (try measure.strip_suffix(" {unit}")).parse_digits(10)
-}
-
 fn Reader.read_at(self, entry: Entry) -> Level? {
-  line = try only_child(entry, "at")
+  line = try entry.only_child("at")
   @levels[@level_ids.find(line, line.text)]
 }
 
 fn Reader.read_needs(self, entry: Entry) -> List<Need> {
-  children(entry, "needs").map(line => @needs.find(line, line.text))
+  entry.children_with("needs").map(line => @needs.find(line, line.text))
 }
 
 // A step uses what it names, and its procedure's tools. If both name a tool, the larger number
@@ -307,7 +264,7 @@ fn Reader.read_uses(self, procedure: Entry, step: Entry) -> List<Amount> {
 
 fn Reader.read_amounts(self, entry: Entry, keyword: Str, are_tools: Bool = false) -> List<Amount> {
   var amounts = List<Amount>()
-  for line in children(entry, keyword) {
+  for line in entry.children_with(keyword) {
     (name, measure) = line.text.cut(':')
     item = @items.find(line, name.trim())
     if are_tools and item.kind is not :tool {
@@ -341,8 +298,6 @@ fn read_quantity(line: Entry, item: Item, measure: Str) -> StatedQuantity {
   fail line.mistake("'{item.name}' {rule}")
 }
 
-fn parse_quantity(number: Str) -> StatedQuantity? { StatedQuantity.of(try Quantity.read(number)) }
-
 // `WTG #3` is a name, but `HT-03 # urgent` would give HT-03 a second pack.
 fn refuse_remark(visit: Entry) {
   claim succeeds == has_digit_after_every_hash(visit.text)
@@ -360,7 +315,7 @@ fn refuse_remark(visit: Entry) {
 fn Reader.read_visit(self, entry: Entry, procedures: [Procedure], sources: [Entry]) -> Visit {
   claim if succeeds { is_visit_of(result, entry) }
 
-  allow_only(entry, ["task", "must", "window", "break", "ascent", "descent"])
+  entry.allow_only(["task", "must", "window", "break", "ascent", "descent"])
   if entry.text.has('/') or entry.text.has('\\') {
     fail entry.mistake("a turbine's name can't have a slash, since it names a file")
   }
@@ -387,8 +342,8 @@ fn Reader.read_window(self, visit: Entry) -> Window? {
   // A wrong pace is a mistake even with no window.
   ascent = @pace_for(visit, "ascent")
   descent = @pace_for(visit, "descent")
-  meal_line = only_child(visit, "break")
-  line = only_child(visit, "window") else {
+  meal_line = visit.only_child("break")
+  line = visit.only_child("window") else {
     if meal_line is some(stray) {
       fail stray.mistake("a break needs its visit to have a window")
     }
@@ -429,24 +384,16 @@ fn parse_hours(text: Str) -> (ClockTime, ClockTime)? {
   (try parse_clock(opens), try parse_clock(try closes))
 }
 
-fn parse_clock(text: Str) -> ClockTime? {
-  (hours, some(minutes)) = text.cut(':') else return none
-  if hours.size != 2 or minutes.size != 2 { return none }
-  60 * (try hours.parse_digits_max(10, 23)) + (try minutes.parse_digits_max(10, 59))
-}
-
 fn Reader.pace_for(self, visit: Entry, keyword: Str) -> Pace? {
-  if only_child(visit, keyword) is some(line) { read_pace(line) } else { @paces.get(keyword) }
+  if visit.only_child(keyword) is some(line) { read_pace(line) } else { @paces.get(keyword) }
 }
 
 fn read_pace(line: Entry) -> Pace {
-  allow_only(line, [])
+  line.allow_only([])
   parse_pace(line.text) else fail line.mistake(
     "expected whole seconds per metre from 1 to 600, as in '{line.keyword} 10 s/m'"
   )
 }
-
-fn parse_pace(measure: Str) -> Pace? { Pace.of(try parse_whole(measure, "s/m")) }
 
 // Every state has to be timed, even one that the visit's tasks don't need.
 fn require_takes(visit: Entry, tasks: [ProcedureId], procedures: [Procedure], sources: [Entry]) {
@@ -462,36 +409,8 @@ fn require_takes(visit: Entry, tasks: [ProcedureId], procedures: [Procedure], so
 // This goes by the file's order, where an `undo` may come before an `enter`.
 fn first_untimed_line(procedure: Entry) -> Entry {
   procedure.children.first_where(line => {
-    line.keyword is "step" | "enter" | "undo" and children(line, "takes").is_empty()
+    line.keyword is "step" | "enter" | "undo" and line.children_with("takes").is_empty()
   }) else panic("a step with no time has no 'takes' line")
-}
-
-// Refuses any line that wouldn't be read, since it might be a need. Of the lines that are allowed,
-// only steps may have more lines under them.
-fn allow_only(entry: Entry, details: [Str], steps: [Str] = []) {
-  for line in entry.children {
-    if steps.has(line.keyword) { continue }
-    if not details.has(line.keyword) {
-      fail line.mistake("'{line.keyword}' doesn't belong under '{entry.keyword}'")
-    }
-
-    allow_only(line, [])
-  }
-}
-
-fn children(entry: Entry, keyword: Str) -> List<Entry> {
-  entry.children.filter(line => line.keyword == keyword)
-}
-
-fn only_child(entry: Entry, keyword: Str) -> Entry? {
-  lines = children(entry, keyword)
-  if lines.get(1) is some(second) { fail repeated(second) }
-  lines.first()
-}
-
-fn repeated(line: Entry) -> Mistake {
-  article = if "aeiou".has(line.keyword[0]) { "an" } else { "a" }
-  line.mistake("there's already {article} '{line.keyword}' line")
 }
 
 // The procedure has the entry's steps in their order, and a need for each of its `needs` lines.
