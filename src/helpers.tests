@@ -20,6 +20,11 @@ pub fn described(text: Str) -> Catalog {
   reader.read_catalog(levels + outline.parse("f", text))
 }
 
+pub fn mistake_in(text: Str) -> Text {
+  _ = described(text) catch mistake { return "{mistake.place}: {mistake.message}" }
+  "none"
+}
+
 // Finds the lines for steps that each have one word of their own, as in "lock grease unlock".
 pub fn lines_of(sample: Catalog, words: Str) -> List<Line> {
   words.words().map(word => {

@@ -4,6 +4,8 @@ import ./catalog {
   Quantity, StatedQuantity, Step, Minutes, Visit, Window,
 }
 import ./outline { Entry }
+import ./reader/amounts { read_amounts, read_item, read_uses }
+import ./reader/hours { UsualPaces, read_window }
 import ./reader/names { Names }
 import ./reader/numbers { parse_clock, parse_height, parse_minutes, parse_pace, parse_quantity }
 
@@ -14,7 +16,7 @@ type Reader {
   needs: Names<Need> = Names("state"),
   tasks: Names<ProcedureId> = Names("task"),
   turbines: Names<()> = Names("visit"),
-  paces: Map<Text, Pace> = Map(),  // Those for all visits, by keyword.
+  paces: UsualPaces = UsualPaces(),
 }
 
 pub fn read_catalog(entries: [Entry]) -> Catalog {
@@ -80,10 +82,7 @@ pub fn read_catalog(entries: [Entry]) -> Catalog {
         reader.turbines.declare(entry, entry.text, ())
         visits.push(entry)
       }
-      "ascent" | "descent" => {
-        if reader.paces.has(entry.keyword) { fail entry.repeated() }
-        reader.paces[entry.keyword] = read_pace(entry)
-      }
+      "ascent" | "descent" => reader.paces.declare(entry)
       else => fail entry.mistake(
         "expected level, tool, consumable, state, task, visit, ascent or descent"
       )
@@ -118,22 +117,6 @@ fn read_level(entry: Entry) -> Level {
     "expected a name and a height from -1000 to 1000 m, as in 'level Nacelle: 105.5 m'"
   )
   Level { name: name.trim(), height }
-}
-
-fn read_item(entry: Entry) -> Item {
-  entry.allow_only([])
-  (name, after_colon) = entry.text.cut(':')
-  unit: Text? = after_colon?.trim()
-  if entry.keyword == "tool" {
-    if unit is not none {
-      fail entry.mistake("a tool has no unit, and its name has no colon")
-    }
-
-    return Item { name: name.trim(), kind: :tool }
-  }
-
-  if unit == "" { fail entry.mistake("expected a unit after the colon") }
-  Item { name: name.trim(), kind: :consumable(unit) }
 }
 
 fn Reader.declare_state(edit self, entry: Entry, state: ProcedureId) {
@@ -173,7 +156,7 @@ fn Reader.read_state(self, entry: Entry) -> Procedure {
     name: entry.text,
     kind: :state(entering_steps: entering.size, opposite_name),
     holds: @read_needs(entry),
-    keeps: @read_amounts(entry, "keeps", are_tools: true),
+    keeps: read_amounts(@items, entry, "keeps", are_tools: true),
     steps: entering + @read_steps(entry, "undo"),
   }
 
@@ -198,7 +181,7 @@ fn Reader.read_task(self, entry: Entry) -> Procedure {
     name: entry.text,
     kind: :task,
     holds: @read_needs(entry),
-    keeps: @read_amounts(entry, "keeps", are_tools: true),
+    keeps: read_amounts(@items, entry, "keeps", are_tools: true),
     steps: @read_steps(entry, "step"),
   }
 }
@@ -226,7 +209,7 @@ fn Reader.read_step(self, procedure: Entry, entry: Entry) -> Step {
     level: level
       else fail entry.mistake("neither the step nor its {procedure.keyword} has an 'at' line"),
     needs: @read_needs(entry),
-    uses: @read_uses(procedure, entry),
+    uses: read_uses(@items, procedure, entry),
     takes: read_takes(entry),
   }
 }
@@ -245,57 +228,6 @@ fn Reader.read_at(self, entry: Entry) -> Level? {
 
 fn Reader.read_needs(self, entry: Entry) -> List<Need> {
   entry.children_with("needs").map(line => @needs.find(line, line.text))
-}
-
-// A step uses what it names, and its procedure's tools. If both name a tool, the larger number
-// counts.
-fn Reader.read_uses(self, procedure: Entry, step: Entry) -> List<Amount> {
-  var amounts = @read_amounts(procedure, "uses", are_tools: true)
-  for amount in @read_amounts(step, "uses") {
-    if edit amounts.first_where(usual => usual.item == amount.item) is some(usual) {
-      usual.quantity = max(usual.quantity, amount.quantity)
-    } else {
-      amounts.push(amount)
-    }
-  }
-
-  amounts
-}
-
-fn Reader.read_amounts(self, entry: Entry, keyword: Str, are_tools: Bool = false) -> List<Amount> {
-  var amounts = List<Amount>()
-  for line in entry.children_with(keyword) {
-    (name, measure) = line.text.cut(':')
-    item = @items.find(line, name.trim())
-    if are_tools and item.kind is not :tool {
-      fail line.mistake("'{item.name}' is a consumable, so it goes under the step that uses it up")
-    }
-
-    if amounts.any(amount => amount.item == item) {
-      fail line.mistake("'{item.name}' is listed twice")
-    }
-
-    amounts.push(Amount { item, quantity: read_quantity(line, item, measure else "1") })
-  }
-
-  amounts
-}
-
-fn read_quantity(line: Entry, item: Item, measure: Str) -> StatedQuantity {
-  (number, unit) = measure.trim().cut(' ')
-  quantity = parse_quantity(number) else fail line.mistake(
-    "expected a number from 0.001 to 1000000, such as 2 or 0.25, not '{number}'"
-  )
-  if unit == item.unit() and catalog.can_issue(item, quantity) { return quantity }
-
-  rule = match item.kind {
-    :tool => "is a tool, so it takes a whole number and no unit"
-    :consumable(none) if unit is not none => "has no unit"
-    :consumable(none) => "has no unit, so it takes a whole number"
-    :consumable(some(declared)) => "takes a quantity in {declared}"
-  }
-
-  fail line.mistake("'{item.name}' {rule}")
 }
 
 // `WTG #3` is a name, but `HT-03 # urgent` would give HT-03 a second pack.
@@ -333,66 +265,9 @@ fn Reader.read_visit(self, entry: Entry, procedures: [Procedure], sources: [Entr
     if line.keyword == "must" { musts.push(task) }
   }
 
-  window = @read_window(entry)
+  window = read_window(@paces, entry)
   if window is not none { require_takes(entry, tasks, procedures, sources) }
   Visit { turbine: entry.text, tasks, musts, window }
-}
-
-fn Reader.read_window(self, visit: Entry) -> Window? {
-  // A wrong pace is a mistake even with no window.
-  ascent = @pace_for(visit, "ascent")
-  descent = @pace_for(visit, "descent")
-  meal_line = visit.only_child("break")
-  line = visit.only_child("window") else {
-    if meal_line is some(stray) {
-      fail stray.mistake("a break needs its visit to have a window")
-    }
-
-    return none
-  }
-
-  (opens, closes) = parse_hours(line.text)
-    else fail line.mistake("expected two times from 00:00 to 23:59, as in 'window 08:30-13:00'")
-  if closes <= opens { fail line.mistake("a window has to end after it begins") }
-  Window {
-    opens,
-    closes,
-    ascent: ascent else fail line.mistake("a window needs a pace such as 'ascent 10 s/m'"),
-    descent: descent else fail line.mistake("a window needs a pace such as 'descent 6 s/m'"),
-    meal: meal_line.map(given => read_meal(given, opens, closes)),
-  }
-}
-
-fn read_meal(line: Entry, opens: ClockTime, closes: ClockTime) -> Meal {
-  meal = parse_meal(line.text) else fail line.mistake(
-    "expected whole minutes from 1 to 1440 and a time, as in 'break 30 min by 12:00'"
-  )
-  if not (opens <= meal.due <= closes) {
-    fail line.mistake("a break's time has to be within the window")
-  }
-
-  meal
-}
-
-fn parse_meal(text: Str) -> Meal? {
-  (minutes, due) = text.cut_text(" by ")
-  Meal { minutes: try parse_minutes(minutes), due: try parse_clock(try due) }
-}
-
-fn parse_hours(text: Str) -> (ClockTime, ClockTime)? {
-  (opens, closes) = text.cut('-')
-  (try parse_clock(opens), try parse_clock(try closes))
-}
-
-fn Reader.pace_for(self, visit: Entry, keyword: Str) -> Pace? {
-  if visit.only_child(keyword) is some(line) { read_pace(line) } else { @paces.get(keyword) }
-}
-
-fn read_pace(line: Entry) -> Pace {
-  line.allow_only([])
-  parse_pace(line.text) else fail line.mistake(
-    "expected whole seconds per metre from 1 to 600, as in '{line.keyword} 10 s/m'"
-  )
 }
 
 // Every state has to be timed, even one that the visit's tasks don't need.
