@@ -100,3 +100,7 @@ fn add_at_depth(edit entries: List<Entry>, depth: Int, take entry: Entry) {
   if depth == 0 { return entries.push(entry) }
   add_at_depth(edit entries[entries.size - 1].children, depth - 1, entry)
 }
+
+pub spec fn lines_under(entry: Entry, keyword: Str) -> [Entry] {
+  entry.children.filter(line => line.keyword == keyword)
+}

@@ -1,4 +1,5 @@
 import random
+import ./catalog { Need, Procedure, Step, Visit }
 import ./helpers { described, mistake_in }
 import ./model
 import ./writer
