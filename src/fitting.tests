@@ -1,6 +1,7 @@
 import ./catalog { Meal, Window }
 import ./helpers { described }
 import ./model { Choice }
+import ./samples
 
 // Fits the tasks, which come first in the description, at a second for each metre.
 fn chosen(site: Str, minutes: Int, musts: [ProcedureId] = [], meal: Meal? = none) -> Choice {
@@ -114,8 +115,8 @@ test "chooses just what the slow model does" {
   has_meal = each(false, true)
   var outcomes = List<Choice>()
   for seed in 0..1000 {
-    (procedures, plain) = model.random_visit_with_window(seed, states: 2 + seed % 2, tasks: 4)
-    visit = if has_meal { model.with_meal(seed, plain) } else { plain }
+    (procedures, plain) = samples.random_visit_with_window(seed, states: 2 + seed % 2, tasks: 4)
+    visit = if has_meal { samples.with_meal(seed, plain) } else { plain }
     outcome = choice_for(procedures, visit)
     expect outcome == model.choose(procedures, visit)
     outcomes.push(outcome)
@@ -133,8 +134,8 @@ test "however short the search, a deferred task fits with just that many more mi
   has_meal = each(false, true)
   var cut_short = 0
   for seed in 0..400 {
-    (procedures, plain) = model.random_visit_with_window(seed, states: 3, tasks: 6)
-    visit = if has_meal { model.with_meal(seed, plain) } else { plain }
+    (procedures, plain) = samples.random_visit_with_window(seed, states: 3, tasks: 6)
+    visit = if has_meal { samples.with_meal(seed, plain) } else { plain }
     fitted = fit(procedures, visit, budget: 1000) catch _ { continue }
     list = fitted.plan.checklist
     if fitted.plan.certainty is :unsure { cut_short += 1 }

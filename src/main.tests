@@ -4,7 +4,7 @@ import random
 import server/scenarios { CommandResult, read_file, run_command, write_file }
 import ./catalog { Catalog, Visit }
 import ./helpers { library, oil_and_hoist }
-import ./model
+import ./samples
 import ./writer
 
 const greasing = "visit HT-03\n  task Grease the pitch bearings\n  task Grease the main bearing\n"
@@ -47,7 +47,7 @@ test "prints a pack for each turbine" with scenarios {
 }
 
 test "each turbine gets its own pack, however the files are ordered" (seed: u32) with scenarios {
-  sample = model.random_visit_with_items(seed)
+  sample = samples.random_visit_with_items(seed)
   visits: List<Visit> = [
     Visit { turbine: "A1", tasks: sample.tasks },
     Visit { turbine: "A2", tasks: sample.tasks[1..] },

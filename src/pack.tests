@@ -3,6 +3,7 @@
 import ./catalog { Meal, Window }
 import ./model
 import ./planner
+import ./samples
 
 fn split_at(whole: Str, mark: Str) -> (Text, Text) {
   (head, some(tail)) = whole.cut_text(mark) else panic("'{whole}' has no '{mark}'")
@@ -17,7 +18,7 @@ fn between(whole: Str, opening: Str, closing: Str) -> Text {
 fn read_amount(printed: Str) -> Amount {
   (number, rest) = split_at(printed, " ")
   (unit, name) = split_at(rest, " ")
-  item = model.items.first_where(known => known.name == name) else panic("no item is '{name}'")
+  item = samples.items.first_where(known => known.name == name) else panic("no item is '{name}'")
   expect unit == if item.kind is :consumable(some(declared)) { declared } else { "x" }
   Amount { item, quantity: Quantity.read(number) else panic("'{number}' isn't a quantity") }
 }
@@ -77,10 +78,10 @@ fn expected_row(list: Checklist, item: Item) -> BagRow? {
 test "the printed bags have each item once, where it's needed, and as much as is needed" (
   seed: u32,
 ) {
-  sample = model.random_visit_with_items(seed)
+  sample = samples.random_visit_with_items(seed)
   plan = planner.plan(sample.procedures, sample.tasks) catch :impossible(_) { return }
   rows = read_bags(text("A1", plan))
-  expected = model.items.filter_map(item => expected_row(plan.checklist, item))
+  expected = samples.items.filter_map(item => expected_row(plan.checklist, item))
   expect rows.sorted_by(row => row.amount.item.name)
     == expected.sorted_by(row => row.amount.item.name)
   expect rows.map(row => row.destination?.height else -1000).is_sorted()
@@ -163,7 +164,7 @@ fn expected_instruction(procedure: Procedure, index: Size) -> Instruction {
 }
 
 test "a crew that follows the pack does the checked steps, and climbs what it says" (seed: u32) {
-  sample = model.random_visit_with_items(seed)
+  sample = samples.random_visit_with_items(seed)
   plan = planner.plan(sample.procedures, sample.tasks) catch :impossible(_) { return }
   printed = text("A1", plan)
   crew = follow_checklist(printed)
@@ -179,7 +180,7 @@ test "a crew that follows the pack does the checked steps, and climbs what it sa
 test "a pack doesn't call its climb the least possible if a shorter one exists" {
   var longer_climbs = 0
   for seed in 0..100 {
-    sample = model.random_visit(seed, states: 3, tasks: 4)
+    sample = samples.random_visit(seed, states: 3, tasks: 4)
     (least_climb, _) = model.least_cost(sample) else continue
     plan = planner.plan(sample.procedures, sample.tasks, 300) catch :too_tangled(_) { continue }
     printed = text("A1", plan)
@@ -243,7 +244,7 @@ fn follow_times(printed: Str, window: Window) -> Int {
 }
 
 test "a crew with a stopwatch agrees with every printed time" (seed: u32, opens: u8) {
-  sample = model.with_times(seed, model.random_visit_with_items(seed))
+  sample = samples.with_times(seed, samples.random_visit_with_items(seed))
   window = Window { opens, closes: 1439, ascent: 1 + seed % 23, descent: 1 + seed % 17 }
   plan = planner.plan(sample.procedures, sample.tasks, window: window) catch :impossible(_) {
     return
@@ -256,7 +257,7 @@ test "a break is printed where a stopwatch puts it, and changes no step and no b
   set_time_limit(120s)
   var places = Set<Text>()
   for seed in 0..500 {
-    sample = model.with_times(seed, model.random_visit_with_items(seed))
+    sample = samples.with_times(seed, samples.random_visit_with_items(seed))
     plain = Window { opens: 60, closes: 1439, ascent: 1 + seed % 23, descent: 1 + seed % 17 }
     window = Window { ..plain, meal: Meal { minutes: 1 + seed % 59, due: 60 + seed % 300 } }
     unfed = planner.plan(sample.procedures, sample.tasks, window: plain) catch :impossible(_) {
@@ -289,9 +290,9 @@ test "a pack ends in its window, and each task is wholly on it or is only named 
   has_meal = each(false, true)
   var deferred_tasks = 0
   for seed in 0..500 {
-    sample = model.with_times(seed, model.random_visit_with_items(seed))
-    plain = model.in_random_window(seed, sample.tasks)
-    visit = if has_meal { model.with_meal(seed, plain) } else { plain }
+    sample = samples.with_times(seed, samples.random_visit_with_items(seed))
+    plain = samples.in_random_window(seed, sample.tasks)
+    visit = if has_meal { samples.with_meal(seed, plain) } else { plain }
     fitted = fitting.fit(sample.procedures, visit) catch _ { continue }
     printed = text("A1", fitted.plan, fitted.deferred)
     expect follow_times(printed, visit.window else panic("the visit has a window")) >= 0

@@ -1,6 +1,7 @@
 import ./helpers { described, lines_of }
 import ./model
 import ./planner
+import ./samples
 
 const lockouts = """
   tool padlock
@@ -70,10 +71,10 @@ test "a tool that's kept in place can't be used, and a state uses consumables at
 }
 
 test "the bags hold just what a crew would have had to fetch" (seed: u32) {
-  sample = model.random_visit_with_items(seed)
+  sample = samples.random_visit_with_items(seed)
   plan = planner.plan(sample.procedures, sample.tasks) catch :impossible(_) { return }
   contents = lifting_bags(plan.checklist).flat_map(bag => bag.contents)
-  for item in model.items {
+  for item in samples.items {
     entries = contents.filter(packed => packed.item == item)
     expect entries.size <= 1
     expect entries.sum(packed => packed.quantity) == model.fetched(plan.checklist, item)

@@ -1,6 +1,7 @@
 import ./helpers { described, described_with_library }
 import ./model
 import ./pack
+import ./samples
 
 const states = """
   state stopped
@@ -80,7 +81,7 @@ test "a task whose needs contradict each other is named" {
   ) fails :impossible("B")
 }
 
-fn expect_same_as_model(sample: model.Sample) {
+fn expect_same_as_model(sample: samples.Sample) {
   least = model.least_cost(sample)
   found = plan(sample.procedures, sample.tasks) catch :impossible(_) {
     expect least is none
@@ -92,14 +93,14 @@ fn expect_same_as_model(sample: model.Sample) {
 }
 
 test "climbs and prepares as little as trying every order does" (seed: u32) {
-  expect_same_as_model(model.random_visit(seed, states: 1 + seed % 4, tasks: 1 + seed / 4 % 4))
+  expect_same_as_model(samples.random_visit(seed, states: 1 + seed % 4, tasks: 1 + seed / 4 % 4))
 }
 
 // A wrong shortcut may show in only one visit of a thousand.
 test "the search's shortcuts lose nothing, on thousands of visits" {
   set_time_limit(120s)
   for seed in 0..3000 {
-    expect_same_as_model(model.random_visit(seed, states: 2 + seed % 3, tasks: 3))
+    expect_same_as_model(samples.random_visit(seed, states: 2 + seed % 3, tasks: 3))
   }
 }
 
@@ -107,18 +108,20 @@ test "the search's shortcuts lose nothing, on thousands of visits" {
 test "visits whose levels have needs climb and prepare as little as trying every order does" {
   set_time_limit(120s)
   for seed in 0..8000 {
-    expect_same_as_model(model.random_visit_with_level_needs(seed, states: 2 + seed % 3, tasks: 3))
+    expect_same_as_model(
+      samples.random_visit_with_level_needs(seed, states: 2 + seed % 3, tasks: 3)
+    )
   }
 }
 
-fn outcome(sample: model.Sample, budget: Int) -> Text {
+fn outcome(sample: samples.Sample, budget: Int) -> Text {
   pack.text("A1", plan(sample.procedures, sample.tasks, budget)) catch reason { "{reason}" }
 }
 
 test "a level's needs give the same pack as writing them under each step, however short the search" {
   set_time_limit(120s)
   for seed in 0..2000 {
-    sample = model.random_visit_with_level_needs(seed, states: 3 + seed % 4, tasks: 4)
+    sample = samples.random_visit_with_level_needs(seed, states: 3 + seed % 4, tasks: 4)
     var written_out = copy sample
     for edit procedure in written_out.procedures {
       for edit step in procedure.steps {
@@ -140,7 +143,7 @@ test "any two of the library's tasks climb and prepare as little as trying every
   first_task = procedures.count(procedure => procedure.kind is not :task)  // States come first.
   for one in first_task..procedures.size {
     for other in first_task..one {
-      sample = model.Sample {
+      sample = samples.Sample {
         procedures: procedures[..first_task] + [procedures[one], procedures[other]],
         tasks: [first_task, first_task + 1],
       }
@@ -161,7 +164,7 @@ test "a search that's cut short is still safe, and only calls its climb the leas
   set_time_limit(120s)
   var longer_climbs = 0
   for seed in 0..600 {
-    sample = model.random_visit(seed, states: 3, tasks: 4)
+    sample = samples.random_visit(seed, states: 3, tasks: 4)
     (least_climb, _) = model.least_cost(sample) else continue
     for budget in [300, 1000, 3000] {
       found = plan(sample.procedures, sample.tasks, budget) catch :too_tangled(_) { continue }
@@ -186,8 +189,8 @@ test "no set of steps could be struck out, however short the search" {
   set_time_limit(120s)
   for seed in 0..400 {
     for sample in [
-      model.random_visit(seed, states: 3 + seed % 4, tasks: 6),
-      model.random_visit_with_interlocks(seed, states: 3 + seed % 4, tasks: 3),
+      samples.random_visit(seed, states: 3 + seed % 4, tasks: 6),
+      samples.random_visit_with_interlocks(seed, states: 3 + seed % 4, tasks: 3),
     ] {
       for budget in [300, 1000, 3000, 10_000] {
         found = plan(sample.procedures, sample.tasks, budget) catch _ { continue }
@@ -198,7 +201,7 @@ test "no set of steps could be struck out, however short the search" {
   }
 }
 
-fn expect_merging_adds_no_climb(sample: model.Sample, budget: Int) {
+fn expect_merging_adds_no_climb(sample: samples.Sample, budget: Int) {
   merged = plan(sample.procedures, sample.tasks, budget) catch _ { return }
   for visit_size in [1, sample.tasks.size / 2] {
     var apart: Metres = 0
@@ -211,13 +214,13 @@ fn expect_merging_adds_no_climb(sample: model.Sample, budget: Int) {
 }
 
 test "the first route that a short search finds isn't kept if two visits would climb less" {
-  expect_merging_adds_no_climb(model.random_visit(589, states: 4, tasks: 6), budget: 3000)
+  expect_merging_adds_no_climb(samples.random_visit(589, states: 4, tasks: 6), budget: 3000)
 }
 
 test "a visit never climbs more than its halves, or its tasks, would as visits of their own" {
   set_time_limit(120s)
   for seed in 0..400 {
-    sample = model.random_visit(seed, states: 3 + seed % 4, tasks: 4 + seed % 3 * 2)
+    sample = samples.random_visit(seed, states: 3 + seed % 4, tasks: 4 + seed % 3 * 2)
     for budget in [1000, 3000, 10_000] { expect_merging_adds_no_climb(sample, budget) }
   }
 }
@@ -230,9 +233,9 @@ test "giving up on a task isn't reported as its being impossible" {
 test "with forty of each state, a visit climbs the same, or is just as impossible" {
   set_time_limit(120s)
   for seed in 0..100 {
-    var sample = model.random_visit_with_interlocks(seed, states: 3, tasks: 1 + seed % 2)
+    var sample = samples.random_visit_with_interlocks(seed, states: 3, tasks: 1 + seed % 2)
     least = model.least_cost(sample).map(((metres, _)) => metres)
-    for state in 0..3 { sample = model.with_copies(sample, state, 39) }
+    for state in 0..3 { sample = samples.with_copies(sample, state, 39) }
     found = plan(sample.procedures, sample.tasks) catch :impossible(_) {
       expect least is none
       continue
@@ -245,9 +248,9 @@ test "with forty of each state, a visit climbs the same, or is just as impossibl
 test "a possible task is planned with forty of one state, each on a level of its own" {
   set_time_limit(120s)
   for seed in 0..100 {
-    small = model.random_visit_with_interlocks(seed, states: 3, tasks: 1)
+    small = samples.random_visit_with_interlocks(seed, states: 3, tasks: 1)
     if model.least_cost(small) is none { continue }
-    var sample = model.with_copies(small, seed % 3, 39)
+    var sample = samples.with_copies(small, seed % 3, 39)
     for id in 0..sample.procedures.size {
       for edit step in sample.procedures[id].steps { step.level.name += " for {id}" }
     }
@@ -283,7 +286,7 @@ fn timed_cost(found: Plan) -> (Metres, Int, Int) {
 }
 
 // Returns whether the order that would be chosen without a window is slower.
-fn expect_same_as_timed_model(sample: model.Sample) -> Bool {
+fn expect_same_as_timed_model(sample: samples.Sample) -> Bool {
   least = model.least_timed_cost(sample)
   found = plan(sample.procedures, sample.tasks, window: all_day) catch :impossible(_) {
     expect least is none
@@ -299,10 +302,10 @@ test "with a window, metres win, then minutes and then steps, as when every orde
   var quicker_orders = 0
   for seed in 0..3000 {
     for sample in [
-      model.random_visit_with_level_needs(seed, states: 2 + seed % 3, tasks: 3),
-      model.random_visit_with_clashes(seed, states: 2 + seed % 3, tasks: 3),
+      samples.random_visit_with_level_needs(seed, states: 2 + seed % 3, tasks: 3),
+      samples.random_visit_with_clashes(seed, states: 2 + seed % 3, tasks: 3),
     ] {
-      if expect_same_as_timed_model(model.with_times(seed, sample)) { quicker_orders += 1 }
+      if expect_same_as_timed_model(samples.with_times(seed, sample)) { quicker_orders += 1 }
     }
   }
 
@@ -313,10 +316,10 @@ test "five twins cost what one state of five times the minutes does, beside one 
   set_time_limit(120s)
   for seed in 0..4000 {
     state = seed % 2
-    visit = model.random_visit_with_interlocks(seed, states: 2, tasks: 2)
+    visit = samples.random_visit_with_interlocks(seed, states: 2, tasks: 2)
     var small =
-      model.with_times(seed, model.with_one_change(seed, model.with_copies(visit, state, 1)))
-    large = model.with_copies(small, state, 4)
+      samples.with_times(seed, samples.with_one_change(seed, samples.with_copies(visit, state, 1)))
+    large = samples.with_copies(small, state, 4)
     for edit step in small.procedures[state].steps { step.takes = 5 * step.minutes() }
     least = model.least_timed_cost(small).map(((metres, minutes, _)) => (metres, minutes))
     found = plan(large.procedures, large.tasks, window: all_day) catch :impossible(_) {
@@ -353,7 +356,7 @@ test "one state is entered twice to save entering five twins twice" {
       enter finish
       undo off
     """)
-  sample = model.with_copies(model.Sample { procedures: small.procedures, tasks: [0, 1] }, 2, 4)
+  sample = samples.with_copies(samples.Sample { procedures: small.procedures, tasks: [0, 1] }, 2, 4)
   expect_same_as_model(sample)
 }
 
@@ -361,16 +364,16 @@ test "states that can each only be undone while all are entered aren't planned a
   small = described(
     "task A\n at Top\n step a\n  needs lit\nstate lit\n at Top\n enter on\n undo off\n  needs lit"
   )
-  sample = model.with_copies(model.Sample { procedures: small.procedures, tasks: [0] }, 1, 4)
+  sample = samples.with_copies(samples.Sample { procedures: small.procedures, tasks: [0] }, 1, 4)
   expect plan(sample.procedures, sample.tasks) fails :impossible("A")
 }
 
 test "with no window, times make no difference to the pack, however short the search" {
   set_time_limit(120s)
   for seed in 0..1000 {
-    sample = model.random_visit_with_clashes(seed, states: 3 + seed % 4, tasks: 5)
+    sample = samples.random_visit_with_clashes(seed, states: 3 + seed % 4, tasks: 5)
     for budget in [1000, 100_000] {
-      expect outcome(model.with_times(seed, sample), budget) == outcome(sample, budget)
+      expect outcome(samples.with_times(seed, sample), budget) == outcome(sample, budget)
     }
   }
 }

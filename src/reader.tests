@@ -1,7 +1,7 @@
 import random
 import ./catalog { Need, Procedure, Step, Visit }
 import ./helpers { described, mistake_in }
-import ./model
+import ./samples
 import ./writer
 
 test "reads states, tasks and visits, in any order and any case" {
@@ -83,7 +83,7 @@ test "a level's needs are written as anywhere else, and may come after the steps
 
 test "a random visit is read back just as it was written" (seed: u32) {
   var rng = random.new(seed)
-  sample = model.random_visit_with_items(seed)
+  sample = samples.random_visit_with_items(seed)
   written = Catalog {
     procedures: sample.procedures,
     visits: [

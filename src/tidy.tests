@@ -1,5 +1,6 @@
 import ./helpers { described, lines_of }
 import ./model
+import ./samples
 
 const roof_work = """
   state hatch open
@@ -88,7 +89,8 @@ test "a route that wanders is left safe, and with no steps at all that could be 
   set_time_limit(120s)
   var routes = 0
   for seed in 0..10_000 {
-    sample = model.random_visit_with_interlocks(seed, states: 2 + seed % 4, tasks: 1 + seed / 4 % 3)
+    sample =
+      samples.random_visit_with_interlocks(seed, states: 2 + seed % 4, tasks: 1 + seed / 4 % 3)
     lines = improved(sample.procedures, model.wander(seed, sample.procedures) else continue)
     expect checklist.check(sample.procedures, sample.tasks, lines) succeeds
     expect model.fewest_lines(sample.procedures, lines) == lines.size

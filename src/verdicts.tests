@@ -2,6 +2,7 @@ import ./catalog { Procedure, ProcedureId, Visit }
 import ./helpers { described_with_library }
 import ./model
 import ./pack
+import ./samples
 
 expect unplannable_text(:too_tangled("Service")).contains("may be possible")
 
@@ -30,8 +31,8 @@ test "however short the search, an overrun is the best order's unless it says ot
   set_time_limit(120s)
   var sure = 0, unsure = 0
   for seed in 0..1000 {
-    (procedures, plain) = model.random_visit_with_window(seed, states: 3, tasks: 1 + seed / 4 % 4)
-    visit = if seed % 2 == 0 { model.with_meal(seed, plain) } else { plain }
+    (procedures, plain) = samples.random_visit_with_window(seed, states: 3, tasks: 1 + seed / 4 % 4)
+    visit = if seed % 2 == 0 { samples.with_meal(seed, plain) } else { plain }
     window = visit.window else panic("the visit has a window")
     for budget in [100, 300, 1000, planner.usual_budget] {
       told = overruns_told(procedures, visit, budget) catch Unplannable(_) { continue }
