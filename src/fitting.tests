@@ -1,15 +1,13 @@
 import ./catalog { Meal, Window }
-import ./helpers { described }
+import ./helpers { described, task_ids }
 import ./model { Choice }
 import ./samples
 
-// Fits the tasks, which come first in the description, at a second for each metre.
+// Fits all the site's tasks, at a second for each metre.
 fn chosen(site: Str, minutes: Int, musts: [ProcedureId] = [], meal: Meal? = none) -> Choice {
   procedures = described(site).procedures
-  tasks =
-    List.filled_by(procedures.count(procedure => procedure.kind is :task), id => ProcedureId(id))
   window = Window { opens: 0, closes: minutes, ascent: 1, descent: 1, meal }
-  choice_for(procedures, Visit { turbine: "A1", tasks, musts, window })
+  choice_for(procedures, Visit { turbine: "A1", tasks: task_ids(procedures), musts, window })
 }
 
 fn choice_for(procedures: [Procedure], visit: Visit) -> Choice {

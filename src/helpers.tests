@@ -1,5 +1,5 @@
 // Samples that the tests of several modules share.
-import ./catalog { Catalog }
+import ./catalog { Catalog, Procedure, ProcedureId }
 import ./checklist { Line }
 import ./outline
 import ./reader
@@ -23,6 +23,10 @@ pub fn described(text: Str) -> Catalog {
 pub fn mistake_in(text: Str) -> Text {
   _ = described(text) catch mistake { return "{mistake.place}: {mistake.message}" }
   "none"
+}
+
+pub fn task_ids(procedures: [Procedure]) -> List<ProcedureId> {
+  List.filled_by(procedures.size, id => ProcedureId(id)).filter(id => procedures[id].kind is :task)
 }
 
 // Finds the lines for steps that each have one word of their own, as in "lock grease unlock".

@@ -36,7 +36,7 @@ pub type Choice =
 // Follows the rules for choosing in README.md.
 pub fn choose(procedures: [Procedure], visit: Visit) -> Choice {
   window = visit.window else panic("there's only a choice with a window")
-  if least_cost(only(procedures, visit.tasks)) is none { return :impossible }
+  if least_effort(Sample { procedures, tasks: visit.tasks }) is none { return :impossible }
   if lateness(procedures, visit.tasks, window) <= 0 { return :done(visit.tasks, []) }
 
   var taken = copy visit.musts
@@ -58,47 +58,43 @@ pub fn choose(procedures: [Procedure], visit: Visit) -> Choice {
   )
 }
 
-// The states come first, so they keep their ids.
-fn only(procedures: [Procedure], tasks: [ProcedureId]) -> Sample {
-  states = procedures.filter(procedure => procedure.kind is not :task)
-  Sample {
-    procedures: states + tasks.map(task => procedures[task]),
-    tasks: List.filled_by(tasks.size, number => states.size + number),
-  }
-}
-
 // The crew ends where it began, so it descends as far as it climbs.
 pub fn lateness(procedures: [Procedure], tasks: [ProcedureId], window: Window) -> Int {
-  (metres, minutes, _) =
-    least_timed_cost(only(procedures, tasks)) else panic("they're all possible")
-  seconds = (metres * (window.ascent + window.descent)).to_int(:up)
-  var leaves = 60 * (window.opens + minutes) + seconds
+  least =
+    least_effort(Sample { procedures, tasks }, is_timed: true) else panic("they're all possible")
+  seconds = (least.metres * (window.ascent + window.descent)).to_int(:up)
+  var leaves = 60 * (window.opens + least.minutes) + seconds
   if window.meal is some(meal) and leaves > 60 * meal.due { leaves += 60 * meal.minutes }
   (leaves + 59) / 60 - window.closes
 }
 
 data Position { height: Height, done: List<Int> }
 
-// Returns the fewest metres climbed, and for those the fewest steps that change a state.
-pub fn least_cost(sample: Sample) -> (Metres, Int)? {
-  (metres, _, changes) = try cheapest(sample, is_timed: false)
-  (metres, changes)
-}
+// The metres climbed, the minutes spent on steps if they're timed, and the steps that change a
+// state.
+pub data Effort { metres: Metres = 0, minutes: Int = 0, changes: Int = 0 }
 
-// Returns the fewest metres climbed, then minutes spent on steps, then steps that change a state.
-pub fn least_timed_cost(sample: Sample) -> (Metres, Int, Int)? { cheapest(sample, is_timed: true) }
+pub Effort is Ordered
 
-fn cheapest(sample: Sample, is_timed: Bool) -> (Metres, Int, Int)? {
-  start = Position { height: 0, done: List.filled(sample.procedures.size, 0) }
-  var costs = Map<Position, (Metres, Int, Int)>()
+// Returns none if the tasks can't be done.
+pub fn least_effort(sample: Sample, is_timed: Bool = false) -> Effort? {
+  var start = Position { height: 0, done: List.filled(sample.procedures.size, 0) }
+  for id, procedure in sample.procedures {
+    // A task that isn't due is as good as done.
+    if procedure.kind is :task and not sample.tasks.has(id) {
+      start.done[id] = procedure.steps.size
+    }
+  }
+
+  var efforts = Map<Position, Effort>()
   var changed = Deque<Position>()
-  var totals = List<(Metres, Int, Int)>()
-  costs[start] = (0, 0, 0)
+  var totals = List<Effort>()
+  efforts[start] = Effort {}
   changed.push_back(start)
   while changed.pop_front() is some(here) {
-    (metres, minutes, changes) = copy costs[here]
+    so_far = copy efforts[here]
     if is_all_done(sample.procedures, here.done) {
-      totals.push((metres + max(-here.height, 0), minutes, changes))
+      totals.push(Effort { ..so_far, metres: so_far.metres + max(-here.height, 0) })
     }
 
     for id, procedure in sample.procedures {
@@ -110,13 +106,14 @@ fn cheapest(sample: Sample, is_timed: Bool) -> (Metres, Int, Int)? {
 
       is_state = procedure.kind is not :task
       takes = if is_timed { procedure.steps[here.done[id]].takes else panic("no time") } else { 0 }
-      cost = (
-        metres + max(next.height - here.height, 0),
-        minutes + takes,
-        changes + if is_state { 1 } else { 0 },
-      )
-      if costs.get(next) is some(known) and known <= cost { continue }
-      costs[next] = cost
+      effort = Effort {
+        metres: so_far.metres + max(next.height - here.height, 0),
+        minutes: so_far.minutes + takes,
+        changes: so_far.changes + if is_state { 1 } else { 0 },
+      }
+
+      if efforts.get(next) is some(known) and known <= effort { continue }
+      efforts[next] = effort
       changed.push_back(next)
     }
   }

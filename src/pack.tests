@@ -181,7 +181,7 @@ test "a pack doesn't call its climb the least possible if a shorter one exists" 
   var longer_climbs = 0
   for seed in 0..100 {
     sample = samples.random_visit(seed, states: 3, tasks: 4)
-    (least_climb, _) = model.least_cost(sample) else continue
+    least_climb = model.least_effort(sample)?.metres else continue
     plan = planner.plan(sample.procedures, sample.tasks, 300) catch :too_tangled(_) { continue }
     printed = text("A1", plan)
     if follow_checklist(printed).climbed == least_climb { continue }

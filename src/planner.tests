@@ -1,7 +1,7 @@
-import ./helpers { described, described_with_library }
-import ./model
+import ./helpers { described, described_with_library, task_ids }
+import ./model { Effort }
 import ./pack
-import ./samples
+import ./samples { Sample }
 
 const states = """
   state stopped
@@ -23,11 +23,7 @@ const states = """
 // Plans a visit for all of these tasks, and returns its steps and its climb.
 fn planned(tasks: Str) -> Text {
   procedures = described("{tasks}\n{states}").procedures
-  due = List.filled_by(
-    procedures.count(procedure => procedure.kind is :task),
-    id => ProcedureId(id),
-  )
-  found = plan(procedures, due)
+  found = plan(procedures, task_ids(procedures))
   words = found.checklist.lines.map(line => found.checklist.step(line).text)
   "{words.join(" ")}, {found.climbed.to_int(:down)} m"
 }
@@ -81,15 +77,29 @@ test "a task whose needs contradict each other is named" {
   ) fails :impossible("B")
 }
 
-fn expect_same_as_model(sample: samples.Sample) {
-  least = model.least_cost(sample)
-  found = plan(sample.procedures, sample.tasks) catch :impossible(_) {
-    expect least is none
-    return
-  }
+const all_day = Window { opens: 0, closes: 1439, ascent: 10, descent: 6 }
 
-  changes = found.checklist.lines.count(line => not sample.tasks.has(line.procedure))
-  expect least == (found.climbed, changes) and found.certainty is :best_order
+fn plan_if_possible(sample: Sample, window: Window? = none) -> Plan? {
+  found = plan(sample.procedures, sample.tasks, window: window) catch :impossible(_) { return none }
+  found
+}
+
+fn effort_of(found: Plan, is_timed: Bool) -> Effort {
+  list = found.checklist
+  Effort {
+    metres: found.climbed,
+    minutes: if is_timed { list.lines.sum(line => list.step(line).minutes()) } else { 0 },
+    changes: list.lines.count(line => not list.tasks.has(line.procedure)),
+  }
+}
+
+fn expect_same_as_model(sample: Sample, window: Window? = none) {
+  is_timed = window is not none
+  least = model.least_effort(sample, is_timed)
+  match plan_if_possible(sample, window) {
+    some(found) => expect least == effort_of(found, is_timed) and found.certainty is :best_order
+    none => expect least is none
+  }
 }
 
 test "climbs and prepares as little as trying every order does" (seed: u32) {
@@ -114,7 +124,7 @@ test "visits whose levels have needs climb and prepare as little as trying every
   }
 }
 
-fn outcome(sample: samples.Sample, budget: Int) -> Text {
+fn outcome(sample: Sample, budget: Int) -> Text {
   pack.text("A1", plan(sample.procedures, sample.tasks, budget)) catch reason { "{reason}" }
 }
 
@@ -140,16 +150,12 @@ test "a level's needs give the same pack as writing them under each step, howeve
 test "any two of the library's tasks climb and prepare as little as trying every order does" {
   set_time_limit(120s)
   procedures = described_with_library().procedures
-  first_task = procedures.count(procedure => procedure.kind is not :task)  // States come first.
-  for one in first_task..procedures.size {
-    for other in first_task..one {
-      sample = samples.Sample {
-        procedures: procedures[..first_task] + [procedures[one], procedures[other]],
-        tasks: [first_task, first_task + 1],
-      }
-
+  tasks = task_ids(procedures)
+  for at, one in tasks {
+    for other in tasks[..at] {
+      sample = Sample { procedures, tasks: [one, other] }
       expect_same_as_model(sample)
-      _ = expect_same_as_timed_model(sample)
+      expect_same_as_model(sample, all_day)
     }
   }
 }
@@ -165,7 +171,7 @@ test "a search that's cut short is still safe, and only calls its climb the leas
   var longer_climbs = 0
   for seed in 0..600 {
     sample = samples.random_visit(seed, states: 3, tasks: 4)
-    (least_climb, _) = model.least_cost(sample) else continue
+    least_climb = model.least_effort(sample)?.metres else continue
     for budget in [300, 1000, 3000] {
       found = plan(sample.procedures, sample.tasks, budget) catch :too_tangled(_) { continue }
       if found.climbed == least_climb { continue }
@@ -179,9 +185,7 @@ test "a search that's cut short is still safe, and only calls its climb the leas
 
 test "a search that's cut short doesn't restart the turbine just to stop it again" {
   procedures = described_with_library().procedures
-  first_task = procedures.count(procedure => procedure.kind is not :task)
-  due = List.filled_by(procedures.size - first_task, task => ProcedureId(first_task + task))
-  list = plan(procedures, due, budget: 1000).checklist
+  list = plan(procedures, task_ids(procedures), budget: 1000).checklist
   expect list.lines.count(line => list.step(line).text.starts_with("Stop the turbine")) == 1
 }
 
@@ -201,7 +205,7 @@ test "no set of steps could be struck out, however short the search" {
   }
 }
 
-fn expect_merging_adds_no_climb(sample: samples.Sample, budget: Int) {
+fn expect_merging_adds_no_climb(sample: Sample, budget: Int) {
   merged = plan(sample.procedures, sample.tasks, budget) catch _ { return }
   for visit_size in [1, sample.tasks.size / 2] {
     var apart: Metres = 0
@@ -234,7 +238,7 @@ test "with forty of each state, a visit climbs the same, or is just as impossibl
   set_time_limit(120s)
   for seed in 0..100 {
     var sample = samples.random_visit_with_interlocks(seed, states: 3, tasks: 1 + seed % 2)
-    least = model.least_cost(sample).map(((metres, _)) => metres)
+    least = model.least_effort(sample)?.metres
     for state in 0..3 { sample = samples.with_copies(sample, state, 39) }
     found = plan(sample.procedures, sample.tasks) catch :impossible(_) {
       expect least is none
@@ -249,7 +253,7 @@ test "a possible task is planned with forty of one state, each on a level of its
   set_time_limit(120s)
   for seed in 0..100 {
     small = samples.random_visit_with_interlocks(seed, states: 3, tasks: 1)
-    if model.least_cost(small) is none { continue }
+    if model.least_effort(small) is none { continue }
     var sample = samples.with_copies(small, seed % 3, 39)
     for id in 0..sample.procedures.size {
       for edit step in sample.procedures[id].steps { step.level.name += " for {id}" }
@@ -277,24 +281,10 @@ test "twenty isolations are all made before the one climb" {
   expect planned((tasks + isolations).join("\n")).ends_with(", 100 m")
 }
 
-const all_day = Window { opens: 0, closes: 1439, ascent: 10, descent: 6 }
-
-fn timed_cost(found: Plan) -> (Metres, Int, Int) {
-  list = found.checklist
-  changes = list.lines.count(line => not list.tasks.has(line.procedure))
-  (found.climbed, list.lines.sum(line => list.step(line).minutes()), changes)
-}
-
-// Returns whether the order that would be chosen without a window is slower.
-fn expect_same_as_timed_model(sample: samples.Sample) -> Bool {
-  least = model.least_timed_cost(sample)
-  found = plan(sample.procedures, sample.tasks, window: all_day) catch :impossible(_) {
-    expect least is none
-    return false
-  }
-
-  expect least == timed_cost(found) and found.certainty is :best_order
-  least != timed_cost(plan(sample.procedures, sample.tasks))
+fn is_quicker_in_a_window(sample: Sample) -> Bool {
+  timed = plan_if_possible(sample, all_day) else return false
+  untimed = plan(sample.procedures, sample.tasks)
+  effort_of(timed, is_timed: true).minutes < effort_of(untimed, is_timed: true).minutes
 }
 
 test "with a window, metres win, then minutes and then steps, as when every order is tried" {
@@ -305,7 +295,9 @@ test "with a window, metres win, then minutes and then steps, as when every orde
       samples.random_visit_with_level_needs(seed, states: 2 + seed % 3, tasks: 3),
       samples.random_visit_with_clashes(seed, states: 2 + seed % 3, tasks: 3),
     ] {
-      if expect_same_as_timed_model(samples.with_times(seed, sample)) { quicker_orders += 1 }
+      timed = samples.with_times(seed, sample)
+      expect_same_as_model(timed, all_day)
+      if is_quicker_in_a_window(timed) { quicker_orders += 1 }
     }
   }
 
@@ -321,13 +313,14 @@ test "five twins cost what one state of five times the minutes does, beside one 
       samples.with_times(seed, samples.with_one_change(seed, samples.with_copies(visit, state, 1)))
     large = samples.with_copies(small, state, 4)
     for edit step in small.procedures[state].steps { step.takes = 5 * step.minutes() }
-    least = model.least_timed_cost(small).map(((metres, minutes, _)) => (metres, minutes))
+    least = model.least_effort(small, is_timed: true)
     found = plan(large.procedures, large.tasks, window: all_day) catch :impossible(_) {
       expect least is none
       continue
     }
 
-    expect least == (found.climbed, timed_cost(found).1)
+    expect least?.metres == found.climbed
+    expect least?.minutes == effort_of(found, is_timed: true).minutes
   }
 }
 
@@ -356,7 +349,7 @@ test "one state is entered twice to save entering five twins twice" {
       enter finish
       undo off
     """)
-  sample = samples.with_copies(samples.Sample { procedures: small.procedures, tasks: [0, 1] }, 2, 4)
+  sample = samples.with_copies(Sample { procedures: small.procedures, tasks: [0, 1] }, 2, 4)
   expect_same_as_model(sample)
 }
 
@@ -364,7 +357,7 @@ test "states that can each only be undone while all are entered aren't planned a
   small = described(
     "task A\n at Top\n step a\n  needs lit\nstate lit\n at Top\n enter on\n undo off\n  needs lit"
   )
-  sample = samples.with_copies(samples.Sample { procedures: small.procedures, tasks: [0] }, 1, 4)
+  sample = samples.with_copies(Sample { procedures: small.procedures, tasks: [0] }, 1, 4)
   expect plan(sample.procedures, sample.tasks) fails :impossible("A")
 }
 

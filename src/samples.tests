@@ -217,7 +217,7 @@ pub const items: List<Item> = [
 // levels have needs unless that would make it impossible, and so leave no pack to test.
 pub fn random_visit_with_items(seed: Int) -> Sample {
   var rng = random.new(seed), sample = random_visit_with_level_needs(seed, states: 3, tasks: 3)
-  if model.least_cost(sample) is none { sample = random_visit(seed, states: 3, tasks: 3) }
+  if model.least_effort(sample) is none { sample = random_visit(seed, states: 3, tasks: 3) }
   for edit procedure in sample.procedures {
     procedure.keeps = random_amounts(edit rng).filter(amount => amount.item.kind is :tool)
     for index in 0..procedure.steps.size {

@@ -18,7 +18,7 @@ test "a search for any route finds a safe one just if trying every order does" {
         expect checklist.check(sample.procedures, sample.tasks, lines) succeeds
         expect route.certainty is :unsure
       } else {
-        expect outcome is :impossible and model.least_cost(sample) is none
+        expect outcome is :impossible and model.least_effort(sample) is none
       }
     }
   }
