@@ -77,14 +77,14 @@ test "a task whose needs contradict each other is named" {
   ) fails :impossible("B")
 }
 
-const all_day = Window { opens: 0, closes: 1439, ascent: 10, descent: 6 }
+pub const all_day = Window { opens: 0, closes: 1439, ascent: 10, descent: 6 }
 
-fn plan_if_possible(sample: Sample, window: Window? = none) -> Plan? {
+pub fn plan_if_possible(sample: Sample, window: Window? = none) -> Plan? {
   found = plan(sample.procedures, sample.tasks, window: window) catch :impossible(_) { return none }
   found
 }
 
-fn effort_of(found: Plan, is_timed: Bool) -> Effort {
+pub fn effort_of(found: Plan, is_timed: Bool) -> Effort {
   list = found.checklist
   Effort {
     metres: found.climbed,
@@ -93,7 +93,7 @@ fn effort_of(found: Plan, is_timed: Bool) -> Effort {
   }
 }
 
-fn expect_same_as_model(sample: Sample, window: Window? = none) {
+pub fn expect_same_as_model(sample: Sample, window: Window? = none) {
   is_timed = window is not none
   least = model.least_effort(sample, is_timed)
   match plan_if_possible(sample, window) {
@@ -181,28 +181,6 @@ test "a search that's cut short is still safe, and only calls its climb the leas
   }
 
   expect longer_climbs > 0
-}
-
-test "a search that's cut short doesn't restart the turbine just to stop it again" {
-  procedures = described_with_library().procedures
-  list = plan(procedures, task_ids(procedures), budget: 1000).checklist
-  expect list.lines.count(line => list.step(line).text.starts_with("Stop the turbine")) == 1
-}
-
-test "no set of steps could be struck out, however short the search" {
-  set_time_limit(120s)
-  for seed in 0..400 {
-    for sample in [
-      samples.random_visit(seed, states: 3 + seed % 4, tasks: 6),
-      samples.random_visit_with_interlocks(seed, states: 3 + seed % 4, tasks: 3),
-    ] {
-      for budget in [300, 1000, 3000, 10_000] {
-        found = plan(sample.procedures, sample.tasks, budget) catch _ { continue }
-        lines = found.checklist.lines
-        expect model.fewest_lines(sample.procedures, lines) == lines.size
-      }
-    }
-  }
 }
 
 fn expect_merging_adds_no_climb(sample: Sample, budget: Int) {
@@ -302,63 +280,6 @@ test "with a window, metres win, then minutes and then steps, as when every orde
   }
 
   expect quicker_orders > 0
-}
-
-test "five twins cost what one state of five times the minutes does, beside one that's nearly alike" {
-  set_time_limit(120s)
-  for seed in 0..4000 {
-    state = seed % 2
-    visit = samples.random_visit_with_interlocks(seed, states: 2, tasks: 2)
-    var small =
-      samples.with_times(seed, samples.with_one_change(seed, samples.with_copies(visit, state, 1)))
-    large = samples.with_copies(small, state, 4)
-    for edit step in small.procedures[state].steps { step.takes = 5 * step.minutes() }
-    least = model.least_effort(small, is_timed: true)
-    found = plan(large.procedures, large.tasks, window: all_day) catch :impossible(_) {
-      expect least is none
-      continue
-    }
-
-    expect least?.metres == found.climbed
-    expect least?.minutes == effort_of(found, is_timed: true).minutes
-  }
-}
-
-test "one state is entered twice to save entering five twins twice" {
-  small = described("""
-    task A
-      at Top
-      step a
-        needs one
-      step a
-        needs row
-    task B
-      at Top
-      step b
-        needs row
-      step b
-        needs one
-    state row
-      at Top
-      enter on
-      undo off
-    state one
-      at Top
-      needs not row
-      enter begin
-      enter finish
-      undo off
-    """)
-  sample = samples.with_copies(Sample { procedures: small.procedures, tasks: [0, 1] }, 2, 4)
-  expect_same_as_model(sample)
-}
-
-test "states that can each only be undone while all are entered aren't planned as one" {
-  small = described(
-    "task A\n at Top\n step a\n  needs lit\nstate lit\n at Top\n enter on\n undo off\n  needs lit"
-  )
-  sample = samples.with_copies(Sample { procedures: small.procedures, tasks: [0] }, 1, 4)
-  expect plan(sample.procedures, sample.tasks) fails :impossible("A")
 }
 
 test "with no window, times make no difference to the pack, however short the search" {

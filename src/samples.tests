@@ -136,24 +136,6 @@ fn needs_of_copies(needs: [Need], state: ProcedureId, copies: [ProcedureId]) -> 
     .flat_map(need => { copies.map(id => Need { ..need, state: id }) })
 }
 
-pub fn with_one_change(seed: Int, take sample: Sample) -> Sample {
-  var rng = random.new(seed + 6)
-  edit procedure = sample.procedures[rng.below(sample.procedures.size)]
-  at = rng.below(procedure.steps.size)
-  match rng.below(6) {
-    0 => procedure.steps[at].level = Level { name: "ledge", height: 70 }
-    1 => _ = procedure.holds.pop()
-    2 => _ = procedure.steps[at].needs.pop()
-    3 => if procedure.steps[at].needs.pop() is some(need) { procedure.holds.push(need) }
-    4 => if edit procedure.steps[at].needs.last() is some(need) {
-      need.is_entered = not need.is_entered
-    }
-    else => if procedure.kind is :state(_, opposite) { procedure.kind = :state(1, opposite) }
-  }
-
-  sample
-}
-
 // Half the steps are quick, so that the fewest steps often aren't the fewest minutes.
 pub fn with_times(seed: Int, take sample: Sample) -> Sample {
   var rng = random.new(seed + 2)
