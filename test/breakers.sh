@@ -4,56 +4,104 @@
 set -eu
 library=$(dirname "$0")/../examples/library.txt
 
-# After their prefix, the arguments are the levels that the breakers are on in turn.
-breakers() {
-  prefix=$1
-  shift
-  for number in $(seq 40); do
-    printf 'state %s\n  at %s\n  needs turbine stopped\n' "$prefix$number" "$1"
-    printf '  enter Open it\n    takes 1 min\n  undo Close it\n    takes 1 min\n'
-    set -- "$@" "$1"
-    shift
+breaker() {
+  name=$1 level=$2
+  cat <<END
+state $name
+  at $level
+  needs turbine stopped
+  enter Open it
+    takes 1 min
+  undo Close it
+    takes 1 min
+END
+}
+
+# N1 to N40 are all in the nacelle, and S1 to S40 are spread over four levels.
+number=0
+while [ $number -lt 40 ]; do
+  for spread_level in Nacelle 'Tower base' 'Yaw deck' Hub; do
+    number=$((number + 1))
+    breaker N$number Nacelle
+    breaker S$number "$spread_level"
   done
-}
+done > breakers.txt
+needs_every_n=$(seq -f '    needs N%g' 40)
+needs_every_s=$(seq -f '    needs S%g' 40)
 
-# The arguments are a level and the step's needs.
-step() {
-  printf '  step Work\n    takes 10 min\n    at %s\n' "$1"
-  shift
-  printf '    needs %s\n' "$@"
-}
+cat > jobs.txt <<END
+state indexed
+  at Nacelle
+  undo Clear it
+    takes 1 min
+  enter Index it
+    takes 1 min
+    needs turbine running
 
-near=$(seq -f N%g 40)
-spread=$(seq -f S%g 40)
-{
-  breakers N Nacelle
-  breakers S Nacelle 'Tower base' 'Yaw deck' Hub
-  printf 'state indexed\n  at Nacelle\n  undo Clear it\n    takes 1 min\n'
-  printf '  enter Index it\n    takes 1 min\n    needs turbine running\n'
-  echo 'task Near'
-  step Nacelle $near; step Nacelle 'turbine running'; step Nacelle $near
-  echo 'task Spread'
-  step Nacelle $spread; step 'Tower base' 'turbine running'; step Nacelle $spread
-  echo 'task Indexed'
-  step Nacelle $near indexed
-  echo 'task Live'
-  step Nacelle $spread; step Nacelle $spread 'turbine running'
-} > jobs.txt
+task Near
+  at Nacelle
+  step Work
+    takes 10 min
+$needs_every_n
+  step Test run
+    takes 10 min
+    needs turbine running
+  step Retighten
+    takes 10 min
+$needs_every_n
 
+task Spread
+  at Nacelle
+  step Work
+    takes 10 min
+$needs_every_s
+  step Test run
+    takes 10 min
+    at Tower base
+    needs turbine running
+  step Retighten
+    takes 10 min
+$needs_every_s
+
+task Indexed
+  at Nacelle
+  step Work
+    takes 10 min
+$needs_every_n
+    needs indexed
+
+task Live
+  at Nacelle
+  step Work
+    takes 10 min
+$needs_every_s
+  step Test run
+    takes 10 min
+$needs_every_s
+    needs turbine running
+END
+
+library_tasks=$(sed -n 's/^task /  task /p' "$library")
 for job in Near Spread Indexed; do
-  printf 'visit %s alone\n  task %s\n' $job $job
-  printf 'visit %s among\n  task %s\n' $job $job
-  sed -n 's/^task /  task /p' "$library"
-  printf 'visit %s timed\n  window 08:00-16:00\n  must %s\n' $job $job
-  sed -n 's/^task /  task /p' "$library"
+  cat <<END
+visit $job alone
+  task $job
+visit $job among
+  task $job
+$library_tasks
+visit $job timed
+  window 08:00-16:00
+  must $job
+$library_tasks
+END
 done > visits.txt
-"$PROGRAM" "$library" jobs.txt visits.txt --out packs
+"$PROGRAM" "$library" breakers.txt jobs.txt visits.txt --out packs
 grep -q '^169 steps, with 280 m ' 'packs/Near alone.txt'
 grep -q '^181 steps, with 194 m ' 'packs/Spread alone.txt'
 grep -q '^86 steps, with 188 m ' 'packs/Indexed alone.txt'
 
 printf 'visit V\n  task Live\n' > visits.txt
 code=0
-"$PROGRAM" "$library" jobs.txt visits.txt 2> errors.txt || code=$?
+"$PROGRAM" "$library" breakers.txt jobs.txt visits.txt 2> errors.txt || code=$?
 test "$code" = 1
 grep -qF "'Live' can't be done" errors.txt
