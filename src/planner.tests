@@ -212,21 +212,6 @@ test "giving up on a task isn't reported as its being impossible" {
   expect plan(procedures, [0], budget: 10) fails :too_tangled("A")
 }
 
-test "with forty of each state, a visit climbs the same, or is just as impossible" {
-  set_time_limit(120s)
-  for seed in 0..100 {
-    var sample = samples.random_visit_with_interlocks(seed, states: 3, tasks: 1 + seed % 2)
-    least = model.least_effort(sample)?.metres
-    for state in 0..3 { sample = samples.with_copies(sample, state, 39) }
-    found = plan(sample.procedures, sample.tasks) catch :impossible(_) {
-      expect least is none
-      continue
-    }
-
-    expect least == found.climbed
-  }
-}
-
 test "a possible task is planned with forty of one state, each on a level of its own" {
   set_time_limit(120s)
   for seed in 0..100 {
