@@ -83,14 +83,14 @@ Descend 4 m to the boarding level (0 m) and leave
 
 ## Running it
 
-Give the command any number of files. It's usual to keep a library of tasks in one, and the week's visits in another. It prints a pack for each visit, or with `--out` it saves each one in a folder, as packs/HT-03.txt and so on.
+Give the command one or more files. It's usual to keep a library of tasks in one, and the week's visits in another. It prints a pack for each visit, or with `--out` it saves each one in a folder, as packs/HT-03.txt and so on.
 
 ```
 tmp/main examples/library.txt examples/visits.txt
 tmp/main examples/library.txt examples/visits.txt --out packs
 ```
 
-Of those packs, [HT-03](test/packs/HT-03.txt) has two tasks, [HT-07](test/packs/HT-07.txt) has all eleven, and [HT-11](test/packs/HT-11.txt) has those of the eleven that fit its hours.
+Of those packs, [HT-03](test/packs/HT-03.txt) has two tasks, [HT-07](test/packs/HT-07.txt) has all eleven of the library's, and [HT-11](test/packs/HT-11.txt) has those of the eleven that fit its hours.
 
 The exit code is 1 for a mistake in the files, a task that can't be planned or a window that's too short, and then no pack is written. It's 2 for a wrong option, or a file that can't be read or saved.
 
@@ -200,6 +200,8 @@ Board at 08:30, leave at 09:49, with 11 min to spare
 DEFERRED
   - Sample the oil (4 min over)
 ```
+
+These are the lines about time:
 
 | Line | Where | What it says |
 |-|-|-|

@@ -2,7 +2,8 @@
 import ./catalog { Metres, Procedure }
 
 // Costs are compared field by field, so nothing makes up for more climbing. Orders that climb the
-// same also descend the same, and do the same tasks, so only their states' steps can differ.
+// same also descend the same, and do the same tasks, so travel times and the tasks' own steps are
+// left out.
 pub data Cost { climbed: Metres = 0, state_minutes: Int = 0, state_steps: Int = 0 }
 
 pub Cost is Ordered
